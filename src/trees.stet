@@ -1,0 +1,127 @@
+// Labeled trees, with or without a root. Nodes are kept in a flat list and refer to each other by
+// number, so nothing that works on a tree has to recurse.
+
+import ./arrangements { Arrangement }
+
+// In a tree with a root, a node's links are its children. In a tree with none, they're all of its
+// neighbors, so each link is listed at both of its ends.
+pub data Node<Label: Owned> { label: Label, arrangement: Arrangement, links: List<Int> = [] }
+
+// A node's number is its index in `nodes`. Every way to make a Tree ensures that it is one.
+//
+// Careful: `==` on trees compares their numbering and order too. To ignore those, compare forms.
+pub type Tree<Label: Owned> { pub readonly nodes: List<Node<Label>>, pub readonly root: Int? }
+
+pub type NotATree =
+  | empty
+  | unknown_node(Int)
+  | reached_twice(Int)
+  | unreachable(Int)
+  | no_link_back(Int, Int)
+
+pub NotATree is Shown {
+  fn text(self) -> Text {
+    match self {
+      :empty => "a tree needs at least one node"
+      :unknown_node(node) => "there is no node {node}"
+      :reached_twice(node) => "more than one path leads to node {node}"
+      :unreachable(node) => "no path leads to node {node}"
+      :no_link_back(from, to) => "node {from} links to node {to}, which doesn't link back"
+    }
+  }
+}
+
+// Starts a tree with just its root, which is node 0.
+pub fn Tree.new(take label: Label, arrangement: Arrangement) -> Tree<Label> {
+  Tree { nodes: [Node { label, arrangement }], root: 0 }
+}
+
+// Adds a leaf after the other links of `parent`, and returns its number.
+pub fn Tree.add(
+  edit self,
+  parent: Int,
+  take label: Label,
+  arrangement: Arrangement,
+) -> ignorable Int {
+  require 0 <= parent < @nodes.size
+
+  leaf = @nodes.size
+  @nodes.push(Node { label, arrangement, links: if @root is none { [parent] } else { [] } })
+  @nodes[parent].links.push(leaf)
+  leaf
+}
+
+// Makes a tree from nodes that each list their children.
+pub fn Tree.rooted(take nodes: List<Node<Label>>, root: Int) -> Tree<Label> fails NotATree {
+  check_links(nodes, root)
+  Tree { nodes, root }
+}
+
+// Makes a tree with no root, from nodes that each list all of their neighbors.
+pub fn Tree.unrooted(take nodes: List<Node<Label>>) -> Tree<Label> fails NotATree {
+  check_links(nodes, none)
+  Tree { nodes, root: none }
+}
+
+// Makes a tree with no root, from edges that are each given once, in either direction. A node's
+// neighbors are in the order of its edges.
+pub fn Tree.from_edges<Label: Owned + Copy>(
+  labels: [(Label, Arrangement)],
+  edges: [(Int, Int)],
+) -> Tree<Label> fails NotATree {
+  var nodes = labels.map(((label, arrangement)) => Node<Label> { label, arrangement })
+  for (from, to) in edges {
+    check_exists(from, nodes.size)
+    check_exists(to, nodes.size)
+    nodes[from].links.push(to)
+    nodes[to].links.push(from)
+  }
+
+  Tree.unrooted(nodes)
+}
+
+// Forgets the root, and keeps the nodes' numbers. A node's parent becomes its first neighbor.
+pub fn Tree.without_root<Label: Owned + Copy>(self) -> Tree<Label> {
+  var nodes = copy @nodes
+  if @root is not none {
+    for parent, node in @nodes {
+      for child in node.links { nodes[child].links.insert(0, parent) }
+    }
+  }
+
+  Tree { nodes, root: none }
+}
+
+// Fails unless exactly one path leads to each node, from the root or else from node 0.
+fn check_links<Label: Owned>(nodes: [Node<Label>], root: Int?) fails NotATree {
+  if nodes.is_empty() { fail :empty }
+  start = root else 0
+  check_exists(start, nodes.size)
+  for node in nodes {
+    for link in node.links { check_exists(link, nodes.size) }
+  }
+
+  var is_reached = List.filled(nodes.size, false)
+  var waiting: List<(Int, Int?)> = [(start, none)]
+  is_reached[start] = true
+  while waiting.pop() is some((node, came_from)) {
+    links = nodes[node].links
+    var way_back: Int? = none
+    if root is none and came_from is some(previous) {
+      way_back = links.find(previous) else fail :no_link_back(previous, node)
+    }
+
+    for slot, link in links {
+      if way_back == slot { continue }
+      if is_reached[link] { fail :reached_twice(link) }
+      is_reached[link] = true
+      waiting.push((link, node))
+    }
+  }
+
+  if is_reached.find(false) is some(node) { fail :unreachable(node) }
+}
+
+fn check_exists(node: Int, node_count: Int) fails NotATree {
+  if not 0 <= node < node_count { fail :unknown_node(node) }
+}
