@@ -1,6 +1,6 @@
 // Makes trees for the other tests.
 
-import canontree { Arrangement, Tree }
+import canontree { Arrangement, Node, Tree }
 import random
 
 // Grows a tree from a root, with each later node under a random earlier one. It often uses just one
@@ -21,4 +21,56 @@ pub fn from_parents(parents: [Int], arrangement: Arrangement) -> Tree<Int> {
   var tree = Tree<Int>.new(0, arrangement)
   for parent in parents { tree.add(parent, 0, arrangement) }
   tree
+}
+
+// Like `random_tree`, but half of these have no root, and the numbering and order are scrambled.
+pub fn any_tree(edit rng: random.Rng, size: Int) -> Tree<Int> {
+  tree = random_tree(edit rng, size)
+  has_root = rng.chance(0.5)
+  var nodes = if has_root { copy tree.nodes } else { copy tree.without_root().nodes }
+  for edit node in nodes { rng.shuffle(edit node.links) }
+  disguised(edit rng, if has_root { Tree.rooted(nodes, 0) } else { Tree.unrooted(nodes) })
+}
+
+// Returns an equal tree, with new numbers, its bags shuffled and its rings turned.
+pub fn disguised(edit rng: random.Rng, tree: Tree<Int>) -> Tree<Int> {
+  var numbers = List.filled_by(tree.nodes.size, node => node), nodes = copy tree.nodes
+  rng.shuffle(edit numbers)
+  for number, node in tree.nodes {
+    var links = node.links.map(link => numbers[link])
+    match node.arrangement {
+      :list => {}
+      :bag => rng.shuffle(edit links)
+      :ring => links.rotate_left(rng.between(0, links.size))
+    }
+
+    nodes[numbers[number]] = Node { ..node, links }
+  }
+
+  if tree.root is some(root) { Tree.rooted(nodes, numbers[root]) } else { Tree.unrooted(nodes) }
+}
+
+// Reads a tree such as "r(a[xy]b{xx})". A label is one letter, and its children are in [] for a
+// list, {} for a bag or () for a ring. A bare letter is an empty list. Nodes are numbered as read.
+pub fn parse(text: Str) -> Tree<Char> {
+  var nodes = List<Node<Char>>(), open = List<Int>()
+  for c in text.chars {
+    match c {
+      '[' | '{' | '(' => {
+        open.push(nodes.size - 1)
+        nodes[nodes.size - 1].arrangement = match c {
+          '[' => :list
+          '{' => :bag
+          else => :ring
+        }
+      }
+      ']' | '}' | ')' => open.pop()
+      else => {
+        if open.last() is some(parent) { nodes[parent].links.push(nodes.size) }
+        nodes.push(Node { label: c, arrangement: :list })
+      }
+    }
+  }
+
+  Tree.rooted(nodes, 0)
 }

@@ -1,0 +1,78 @@
+import canontree { Form, Node, Tree, form, standardize }
+import random
+
+import ./samples { any_tree, disguised, from_parents, parse }
+
+fn are_equal(a: Str, b: Str) -> Bool { form(parse(a)) == form(parse(b)) }
+
+fn are_equal_unrooted(a: Str, b: Str) -> Bool {
+  form(parse(a).without_root()) == form(parse(b).without_root())
+}
+
+test "a list keeps its order" {
+  expect are_equal(`r[ab]`, `r[ab]`) and not are_equal(`r[ab]`, `r[ba]`)
+}
+
+test "a bag ignores order, and keeps its counts" {
+  expect are_equal(`r{aab}`, `r{baa}`)
+  expect not are_equal(`r{aab}`, `r{abb}`) and not are_equal(`r{aab}`, `r{ab}`)
+}
+
+test "a ring rotates, and doesn't flip" {
+  expect are_equal(`r(abc)`, `r(cab)`) and not are_equal(`r(abc)`, `r(cba)`)
+  expect not are_equal(`r(aabb)`, `r(abab)`) and not are_equal(`r(abab)`, `r(ab)`)
+}
+
+test "each node follows its own arrangement" {
+  expect are_equal(`r{s(abc)t[a{xy}b]}`, `r{t[a{yx}b]s(bca)}`)
+  expect not are_equal(`r{s(abc)t[a{xy}b]}`, `r{t[ba{yx}]s(bca)}`)
+}
+
+test "the arrangement is part of a node, even one with no children" {
+  expect not are_equal(`r[ab]`, `r{ab}`) and not are_equal(`r{}`, `r()`)
+}
+
+test "the root matters until it's forgotten" {
+  expect not are_equal(`a{b{c{}}}`, `b{a{}c{}}`) and are_equal_unrooted(`a{b{c{}}}`, `b{a{}c{}}`)
+  expect form(parse(`a`)) != form(parse(`a`).without_root())
+}
+
+test "two centers can come in either order" {
+  expect are_equal_unrooted(`a{x{}b{y{}}}`, `b{y{}a{x{}}}`)
+  expect not are_equal_unrooted(`a{x{}b{y{}}}`, `a{y{}b{x{}}}`)
+}
+
+test "with no root, a ring or a list orders all of a node's neighbors" {
+  expect are_equal_unrooted(`a[r(bc)]`, `r(cab)`) and not are_equal_unrooted(`a[r(bc)]`, `r(bac)`)
+  expect are_equal_unrooted(`a[r[bc]]`, `r[abc]`) and not are_equal_unrooted(`a[r[bc]]`, `r[bca]`)
+}
+
+test "forms work as a Map's keys" {
+  var counts = Map<Form<Char>, Int>()
+  for text in [`r{ab}`, `r{aa}`, `r{ba}`] { counts.increment(form(parse(text))) }
+  expect counts.values() == [2, 1]
+}
+
+test "a form is numbered breadth first, and says where each node went" {
+  standardized = standardize(parse(`r{s(ba)c}`))
+  expect standardized.form.nodes.map(node => node.label) == ['r', 'c', 's', 'a', 'b']
+  expect standardized.form.nodes.map(node => node.links) == [[1, 2], [], [3, 4], [], []]
+  expect standardized.positions == [0, 2, 4, 3, 1] and standardized.originals == [0, 4, 1, 3, 2]
+}
+
+test "the centers come first in a form with no root" {
+  expect standardize(from_parents([0, 1, 2], :bag).without_root()).originals == [1, 2, 0, 3]
+}
+
+test "no renumbering or rearranging changes a form" (seed: u64) {
+  var rng = random.new(seed)
+  tree = any_tree(edit rng, rng.between(1, 200))
+  expect form(disguised(edit rng, tree)) == form(tree)
+}
+
+test "a form's own tree is already standard" (seed: u64) {
+  var rng = random.new(seed)
+  standard = form(any_tree(edit rng, rng.between(1, 60)))
+  again = standardize(standard.tree())
+  expect again.form == standard and again.positions.is_sorted()
+}
