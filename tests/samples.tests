@@ -74,3 +74,32 @@ pub fn parse(text: Str) -> Tree<Char> {
 
   Tree.rooted(nodes, 0)
 }
+
+// Returns every ordered shape of this size, as `from_parents` takes it.
+pub fn all_shapes(size: Int) -> List<List<Int>> {
+  if size == 1 { return [[]] }
+
+  // The last node goes under the one before it, or under one of that node's ancestors.
+  all_shapes(size - 1).flat_map(parents => {
+    var grown = List<List<Int>>(), parent = size - 2
+    loop {
+      grown.push(parents + [parent])
+      if parent == 0 { return grown }
+      parent = parents[parent - 1]
+    }
+  })
+}
+
+// Returns every tree of this size that has a root, in every mix of labels and arrangements.
+pub fn all_trees(size: Int, label_count: Int) -> List<Tree<Int>> {
+  kind_count = 3 * label_count
+  all_shapes(size).flat_map(parents => List.filled_by(kind_count.pow(size), digits => {
+    kinds = List.filled_by(size, node => digits / kind_count.pow(node) % kind_count)
+    var tree = Tree<Int>.new(kinds[0] / 3, Arrangement.all[kinds[0] % 3])
+    for at, parent in parents {
+      tree.add(parent, kinds[at + 1] / 3, Arrangement.all[kinds[at + 1] % 3])
+    }
+
+    tree
+  }))
+}

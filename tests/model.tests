@@ -1,0 +1,35 @@
+// A slow model, written from the words of the spec. It tries every allowed rearrangement, and uses
+// nothing of the package but its Tree.
+
+import canontree { Arrangement, Tree }
+
+pub fn allowed_orders(items: [Int], arrangement: Arrangement) -> List<List<Int>> {
+  if items.is_empty() { return [[]] }
+  match arrangement {
+    :list => [copy items]
+    :ring => List.filled_by(items.size, turn => copy items[turn..] + copy items[..turn])
+    :bag => List.filled_by(items.size, at => at).flat_map(at => {
+      others = copy items[..at] + copy items[at + 1..]
+      allowed_orders(others, :bag).map(rest => copy items[at..at + 1] + rest)
+    })
+  }
+}
+
+// Of all the ways to write a tree down, returns the first in dictionary order. A tree with no root
+// can be written from any node.
+pub fn spelling(tree: Tree<Int>) -> Text {
+  if tree.root is some(root) { return "rooted {branch_spelling(tree, root, none)}" }
+  List.filled_by(tree.nodes.size, node => branch_spelling(tree, node, none)).sorted()[0]
+}
+
+// The same, for the part of the tree that's reached from `top` without going through `came_from`.
+pub fn branch_spelling(tree: Tree<Int>, top: Int, came_from: Int?) -> Text {
+  node = tree.nodes[top]
+  parts: List<Text> = node.links.map(link => {
+    if came_from == link { "back" } else { branch_spelling(tree, link, top) }
+  })
+
+  orders = allowed_orders(List.filled_by(parts.size, slot => slot), node.arrangement)
+  least = orders.map(order => order.map(slot => parts[slot]).join(",")).sorted()[0]
+  "{node.label} {node.arrangement}({least})"
+}
