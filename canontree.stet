@@ -28,6 +28,16 @@ pub fn standardize<Label: Owned + Copy + Ordered + Key>(tree: Tree<Label>) -> St
   forms.standardize(tree)
 }
 
+// Returns each node's partner in `to`, or none if the trees aren't equal. Partners have the same
+// label and arrangement, and their links are partners too, in an order that the arrangement allows.
+// A symmetric tree has several such pairings, and this returns one.
+pub fn correspondence<Label: Owned + Copy + Ordered + Key>(
+  from: Tree<Label>,
+  to: Tree<Label>,
+) -> List<Int>? {
+  forms.correspondence(from, to)
+}
+
 // Returns the one or two nodes whose farthest node is nearest, in ascending order. A root makes no
 // difference to that.
 pub fn centers<Label: Owned + Copy>(tree: Tree<Label>) -> List<Int> {

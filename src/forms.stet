@@ -31,6 +31,18 @@ pub fn standardize<Label: Owned + Copy + Ordered>(tree: Tree<Label>) -> Standard
   Standardized { form: Form { nodes, has_root: tree.root is not none }, positions, originals }
 }
 
+// Pairs each node of one tree with the node of the other that has the same place in their form.
+pub fn correspondence<Label: Owned + Copy + Ordered>(
+  from: Tree<Label>,
+  to: Tree<Label>,
+) -> List<Int>? {
+  if from.nodes.size != to.nodes.size { return none }
+  source = standardize(from)
+  target = standardize(to)
+  if source.form != target.form { return none }
+  source.positions.map(position => target.originals[position])
+}
+
 // Returns the standard arrangement as a tree of its own.
 pub fn Form.tree<Label: Owned + Copy>(self) -> Tree<Label> {
   (if @has_root { Tree.rooted(@nodes, 0) } else { Tree.unrooted(@nodes) }) catch _ {

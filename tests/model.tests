@@ -33,3 +33,30 @@ pub fn branch_spelling(tree: Tree<Int>, top: Int, came_from: Int?) -> Text {
   least = orders.map(order => order.map(slot => parts[slot]).join(",")).sorted()[0]
   "{node.label} {node.arrangement}({least})"
 }
+
+// Whether a one-to-one pairing preserves the root, the labels, the arrangements and the links.
+pub fn is_correspondence(from: Tree<Int>, to: Tree<Int>, partners: [Int]) -> Bool {
+  if partners.size != from.nodes.size { return false }
+  if partners.sorted() != List.filled_by(to.nodes.size, node => node) { return false }
+  if from.root.map(root => partners[root]) != to.root { return false }
+  for number, node in from.nodes {
+    partner = to.nodes[partners[number]]
+    if partner.label != node.label or partner.arrangement != node.arrangement { return false }
+    links = node.links.map(link => partners[link])
+    is_allowed = if node.arrangement is :bag {
+      links.sorted() == partner.links.sorted()
+    } else {
+      allowed_orders(links, node.arrangement).has(partner.links)
+    }
+
+    if not is_allowed { return false }
+  }
+
+  true
+}
+
+// Tries every way to pair the nodes.
+pub fn all_correspondences(from: Tree<Int>, to: Tree<Int>) -> List<List<Int>> {
+  pairings = allowed_orders(List.filled_by(to.nodes.size, node => node), :bag)
+  pairings.filter(partners => is_correspondence(from, to, partners))
+}

@@ -1,0 +1,56 @@
+import canontree { correspondence, standardize }
+import random
+
+import ./model { all_correspondences, is_correspondence }
+import ./samples { all_trees, any_tree, disguised, parse }
+
+test "nodes are paired through bags and rings" {
+  expect correspondence(parse(`r{s(abc)x}`), parse(`r{xs(cab)}`)) == [0, 2, 4, 5, 3, 1]
+}
+
+test "repeated children each get a partner of their own" {
+  expect correspondence(parse(`r{aab}`), parse(`r{baa}`)) == [0, 2, 3, 1]
+}
+
+test "trees with no root are paired from their centers" {
+  (from, to) = (parse(`a{b{c{d{}}}}`), parse(`d{c{b{a{}}}}`))
+  expect correspondence(from.without_root(), to.without_root()) == [3, 2, 1, 0]
+}
+
+test "trees that differ have no correspondence" {
+  expect correspondence(parse(`r(abc)`), parse(each(`r(cba)`, `r(ab)`, `r{abc}`))) is none
+  expect correspondence(parse(`r`), parse(`r`).without_root()) is none
+}
+
+test "a tree is paired with itself node for node" (seed: u64) {
+  var rng = random.new(seed)
+  tree = any_tree(edit rng, rng.between(1, 60))
+  expect correspondence(tree, tree) == List.filled_by(tree.nodes.size, node => node)
+}
+
+test "a tree has a true correspondence with its disguise, and with its form" (seed: u64) {
+  var rng = random.new(seed)
+  tree = any_tree(edit rng, rng.between(1, 200))
+  other = disguised(edit rng, tree)
+  expect correspondence(tree, other) is some(partners) and is_correspondence(tree, other, partners)
+
+  standardized = standardize(tree)
+  expect is_correspondence(tree, standardized.form.tree(), standardized.positions)
+  expect is_correspondence(standardized.form.tree(), tree, standardized.originals)
+}
+
+test "small trees have a correspondence exactly when trying every pairing finds one" {
+  set_time_limit(120s)
+  has_root = each(true, false)
+  trees = all_trees(4, 1).map(tree => if has_root { copy tree } else { tree.without_root() })
+  for from in trees {
+    for to in trees {
+      possible = all_correspondences(from, to)
+      if correspondence(from, to) is some(partners) {
+        expect possible.has(partners)
+      } else {
+        expect possible.is_empty()
+      }
+    }
+  }
+}
