@@ -5,6 +5,7 @@ pub module
 import ./src/arrangements
 import ./src/forms
 import ./src/hanging
+import ./src/symmetry
 import ./src/trees
 
 pub type Arrangement = arrangements.Arrangement
@@ -36,6 +37,22 @@ pub fn correspondence<Label: Owned + Copy + Ordered + Key>(
   to: Tree<Label>,
 ) -> List<Int>? {
   forms.correspondence(from, to)
+}
+
+// Groups the nodes that can take each other's place, when the tree is rearranged so that it looks
+// the same. Each node is in one group, which may hold just that node. A group is in ascending
+// order, and the groups are in order of their first nodes.
+pub fn symmetric_positions<Label: Owned + Ordered + Key>(tree: Tree<Label>) -> List<List<Int>> {
+  symmetry.symmetric_positions(tree)
+}
+
+// Groups the nodes whose branches are equal, wherever they are, in the same order as
+// `symmetric_positions`. Swapping two such branches doesn't change the tree's form. A branch is a
+// node and all that lies beyond it, as seen from the root or else the center.
+pub fn interchangeable_branches<Label: Owned + Ordered + Key>(
+  tree: Tree<Label>,
+) -> List<List<Int>> {
+  symmetry.interchangeable_branches(tree)
 }
 
 // Returns the one or two nodes whose farthest node is nearest, in ascending order. A root makes no

@@ -18,3 +18,18 @@ pub fn arranged(links: [Int], arrangement: Arrangement, rank_of: pure fn(Int) ->
 
   ordered
 }
+
+// Given the ranks of links in their standard order, returns a class for each link. Two share a
+// class exactly when an allowed rearrangement moves one to the other, and leaves the ranks as they
+// were.
+pub fn link_classes(ranks: [Int], arrangement: Arrangement) -> List<Int> {
+  if ranks.is_empty() { return [] }
+  match arrangement {
+    :list => List.filled_by(ranks.size, slot => slot)
+    :bag => copy ranks
+    :ring => {
+      period = least_rotation(ranks).period
+      List.filled_by(ranks.size, slot => slot % period)
+    }
+  }
+}

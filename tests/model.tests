@@ -60,3 +60,21 @@ pub fn all_correspondences(from: Tree<Int>, to: Tree<Int>) -> List<List<Int>> {
   pairings = allowed_orders(List.filled_by(to.nodes.size, node => node), :bag)
   pairings.filter(partners => is_correspondence(from, to, partners))
 }
+
+// Groups the nodes that some correspondence of the tree with itself pairs up.
+pub fn symmetric_groups(tree: Tree<Int>) -> List<List<Int>> {
+  symmetries = all_correspondences(tree, tree)
+  nodes = List.filled_by(tree.nodes.size, node => node)
+  nodes.group_by(node => symmetries.map(partners => partners[node]).min()).values()
+}
+
+// Finds the same groups in a larger tree, by giving one node at a time a label that no other has.
+pub fn symmetric_groups_by_marking(tree: Tree<Int>) -> List<List<Int>> {
+  spellings = List.filled_by(tree.nodes.size, marked => {
+    var nodes = copy tree.nodes
+    nodes[marked].label = -1 - nodes[marked].label
+    spelling(if tree.root is some(root) { Tree.rooted(nodes, root) } else { Tree.unrooted(nodes) })
+  })
+
+  List.filled_by(tree.nodes.size, node => node).group_by(node => spellings[node][..]).values()
+}

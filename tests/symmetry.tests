@@ -1,0 +1,109 @@
+import canontree { Tree, centers, form, interchangeable_branches, symmetric_positions }
+import random
+
+import ./model
+import ./samples { all_trees, any_tree, from_parents, parse }
+
+test "equal children of a bag are symmetric, and so is what hangs from them" {
+  expect symmetric_positions(parse(`r{s[ab]xs[ab]}`)) == [[0], [1, 5], [2, 6], [3, 7], [4]]
+}
+
+test "equal children of a list are interchangeable, and not symmetric" {
+  tree = parse(`r[aa]`)
+  expect interchangeable_branches(tree) == [[0], [1, 2]]
+  expect symmetric_positions(tree) == [[0], [1], [2]]
+}
+
+test "children of a ring are only symmetric if a turn keeps the whole pattern" {
+  expect symmetric_positions(parse(`r(aabaab)`)) == [[0], [1, 4], [2, 5], [3, 6]]
+  expect symmetric_positions(parse(`r(aba)`)) == [[0], [1], [2], [3]]
+}
+
+test "branches are interchangeable at any depth" {
+  groups = interchangeable_branches(parse(`r[s{ab}t[s{ba}]]`))
+  expect groups == [[0], [1, 5], [2, 7], [3, 6], [4]]
+}
+
+test "a path with no root can be turned end for end" {
+  path = from_parents([0, 1, 2], :bag)
+  expect symmetric_positions(path) == [[0], [1], [2], [3]]
+  expect symmetric_positions(path.without_root()) == [[0, 3], [1, 2]]
+  expect interchangeable_branches(path.without_root()) == [[0, 3], [1, 2]]
+}
+
+test "the symmetric positions of small trees are those that trying every pairing finds" {
+  (size, label_count) = each((1, 1), (2, 2), (3, 2), (4, 2), (5, 1))
+  has_root = each(true, false)
+  for rooted in all_trees(size, label_count) {
+    tree = if has_root { copy rooted } else { rooted.without_root() }
+    expect symmetric_positions(tree) == model.symmetric_groups(tree)
+  }
+}
+
+// The model tries every order of a bag, so this keeps it to bags of five links.
+fn narrow_tree(edit rng: random.Rng) -> Tree<Int> {
+  loop {
+    tree = any_tree(edit rng, rng.between(1, 12))
+    if tree.nodes.all(node => node.arrangement != :bag or node.links.size <= 5) { return tree }
+  }
+}
+
+test "the symmetric positions of random trees are those that marking a node finds" (seed: u64) {
+  var rng = random.new(seed)
+  tree = narrow_tree(edit rng)
+  expect symmetric_positions(tree) == model.symmetric_groups_by_marking(tree)
+}
+
+// Returns each node's neighbor on the way to the root or the center.
+fn parents_of(tree: Tree<Int>) -> List<Int?> {
+  var parents = List<Int?>.filled(tree.nodes.size, none)
+  var waiting: List<Int> = if tree.root is some(root) { [root] } else { centers(tree) }
+  if waiting is [left, right] { (parents[left], parents[right]) = (right, left) }
+  while waiting.pop() is some(node) {
+    for link in tree.nodes[node].links.filter(link => parents[node] != link) {
+      parents[link] = node
+      waiting.push(link)
+    }
+  }
+
+  parents
+}
+
+test "branches are grouped exactly when the model writes them the same way" (seed: u64) {
+  var rng = random.new(seed)
+  tree = narrow_tree(edit rng)
+  parents = parents_of(tree)
+  nodes = List.filled_by(tree.nodes.size, node => node)
+  groups = nodes.group_by(node => model.branch_spelling(tree, node, parents[node])).values()
+  expect interchangeable_branches(tree) == groups
+}
+
+// Unhooks two branches, and hangs each where the other was.
+fn with_swapped(tree: Tree<Int>, a: Int, b: Int) -> Tree<Int> {
+  parents = parents_of(tree)
+  var nodes = copy tree.nodes
+  for (leaving, arriving) in [(a, b), (b, a)] {
+    parent = parents[leaving] else panic("only the whole tree has no parent")
+    for slot, link in tree.nodes[parent].links {
+      if link == leaving { nodes[parent].links[slot] = arriving }
+    }
+
+    for slot, link in tree.nodes[arriving].links {
+      if parents[arriving] == link { nodes[arriving].links[slot] = parent }
+    }
+  }
+
+  if tree.root is some(root) { Tree.rooted(nodes, root) } else { Tree.unrooted(nodes) }
+}
+
+test "swapping interchangeable branches never changes the form" (seed: u64) {
+  var rng = random.new(seed)
+  tree = any_tree(edit rng, rng.between(1, 60))
+  for group in interchangeable_branches(tree) {
+    // Two centers hang from each other, so there's nothing to unhook them from.
+    if tree.root is none and group == centers(tree) { continue }
+    for other in group[1..] {
+      expect form(with_swapped(tree, group[0], other)) == form(tree)
+    }
+  }
+}
