@@ -1,0 +1,103 @@
+// Runs each call on deep, wide and bushy trees, and prints how long it took. Recursion would
+// overflow the stack here, and quadratic work wouldn't finish. An argument sets the number of
+// nodes.
+
+import canontree { Arrangement, Node, Tree }
+import random
+
+const default_size = 300_000
+
+type Shape = path | star | nearly_even_ring | binary | scattered
+
+data WrongAnswer { call: Text }
+data NotASize {}
+
+fn grow(shape: Shape, size: Int) -> Tree<Int> {
+  var rng = random.new(1)
+  var tree = Tree<Int>.new(0, if shape is :nearly_even_ring { :ring } else { :bag })
+  for node in 1..size {
+    match shape {
+      :path => tree.add(node - 1, 0, :bag)
+      :star => tree.add(0, node % 1000, :bag)
+      :nearly_even_ring => tree.add(0, Int(node == size / 2), :bag)
+      :binary => tree.add((node - 1) / 2, 0, :ring)
+      :scattered => tree.add(rng.below(node), rng.below(3), Arrangement.all[rng.below(3)])
+    }
+  }
+
+  tree
+}
+
+// Returns an equal tree that's numbered backward, with its bags reversed and its rings turned.
+fn rearranged(tree: Tree<Int>) -> Tree<Int> {
+  size = tree.nodes.size
+  nodes = tree.nodes.reversed().map(node => {
+    var links = node.links.map(link => size - 1 - link)
+    match node.arrangement {
+      :list => {}
+      :bag => links.reverse()
+      :ring => links.rotate_left(links.size / 2)
+    }
+
+    Node { ..node, links }
+  })
+
+  if tree.root is none { Tree.unrooted(nodes) } else { Tree.rooted(nodes, size - 1) }
+}
+
+fn expected_symmetric_groups(shape: Shape, size: Int, has_root: Bool) -> Int? {
+  match shape {
+    :path => if has_root { size } else { size.ceil_div(2) }
+    :star => min(size, 1001)
+    :nearly_even_ring => size
+    :binary | :scattered => none
+  }
+}
+
+fn timed(call: Str, is_right: fn() -> Bool) -> Text {
+  start = Clock.monotonic()
+  if not is_right() { fail WrongAnswer { call } }
+  "{call} {(Clock.monotonic() - start).ms()} ms"
+}
+
+fn try_calls(shape: Shape, tree: Tree<Int>) {
+  size = tree.nodes.size
+  other = rearranged(tree)
+  has_root = tree.root is not none
+  times = [
+    timed("form", () => canontree.form(tree).nodes.size == size),
+    timed("correspondence", () => {
+      partners = canontree.correspondence(tree, other) else return false
+      for number, node in tree.nodes {
+        partner = other.nodes[partners[number]]
+        links = node.links.map(link => partners[link])
+        if partner.label != node.label or links.sorted() != partner.links.sorted() { return false }
+      }
+
+      true
+    }),
+    timed("symmetric_positions", () => {
+      groups = canontree.symmetric_positions(tree)
+      if expected_symmetric_groups(shape, size, has_root) is some(count) and groups.size != count {
+        return false
+      }
+
+      groups.sum(group => group.size) == size
+    }),
+    timed("interchangeable_branches", () => {
+      canontree.interchangeable_branches(tree).sum(group => group.size) == size
+    }),
+  ]
+
+  Console.print("{shape}, {if has_root { "rooted" } else { "unrooted" }}: {times.join(", ")}")
+}
+
+fn main() {
+  size = if Env.args() is [count] { count.to_int() else fail NotASize {} } else { default_size }
+  if size < 4 { fail NotASize {} }
+  for shape in Shape.all {
+    tree = grow(shape, size)
+    try_calls(shape, tree)
+    try_calls(shape, tree.without_root())
+  }
+}
