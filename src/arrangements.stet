@@ -5,9 +5,19 @@ import ./rotations { least_rotation }
 // A list's order is fixed. A bag may be put in any order. A ring may be rotated, but not flipped.
 pub type Arrangement = list | bag | ring
 
+pub spec fn is_allowed_order(order: [Int], links: [Int], arrangement: Arrangement) -> Bool {
+  match arrangement {
+    :list => order == links
+    :bag => is_permutation(order, links)
+    :ring => any turn in 0..=links.size { order == links[turn..] + links[..turn] }
+  }
+}
+
 // Of the orders that the arrangement allows, returns the one whose ranks come first in dictionary
 // order.
 pub fn arranged(links: [Int], arrangement: Arrangement, rank_of: pure fn(Int) -> Int) -> List<Int> {
+  claim is_allowed_order(result, links, arrangement)
+
   var ordered = copy links
   if links.size < 2 { return ordered }
   match arrangement {

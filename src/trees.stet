@@ -11,6 +11,14 @@ pub data Node<Label: Owned> { label: Label, arrangement: Arrangement, links: Lis
 //
 // Careful: `==` on trees compares their numbering and order too. To ignore those, compare forms.
 pub type Tree<Label: Owned> { pub readonly nodes: List<Node<Label>>, pub readonly root: Int? }
+  claim links_exist(@nodes)
+  claim if @root is some(root) { 0 <= root < @nodes.size }
+
+pub spec fn links_exist<Label: Owned>(nodes: [Node<Label>]) -> Bool {
+  every node in nodes {
+    every link in node.links { 0 <= link < nodes.size }
+  }
+}
 
 pub type NotATree =
   | empty
@@ -94,10 +102,16 @@ pub fn Tree.without_root<Label: Owned + Copy>(self) -> Tree<Label> {
 
 // Fails unless exactly one path leads to each node, from the root or else from node 0.
 fn check_links<Label: Owned>(nodes: [Node<Label>], root: Int?) fails NotATree {
+  claim if succeeds { links_exist(nodes) and 0 <= (root else 0) < nodes.size }
+
   if nodes.is_empty() { fail :empty }
   start = root else 0
   check_exists(start, nodes.size)
-  for node in nodes {
+  for at, node in nodes {
+    invariant every earlier in nodes[..at] {
+      every link in earlier.links { 0 <= link < nodes.size }
+    }
+
     for link in node.links { check_exists(link, nodes.size) }
   }
 
