@@ -1,5 +1,9 @@
 // Rearranges and renumbers a tree into its standard form.
 
+import ./arrangements { is_allowed_order }
+import ./pairings {
+  are_inverses, is_correspondence, is_partner, renumbered, renumbering_keeps_order_allowed,
+}
 import ./ranking { Ranking }
 import ./trees { Node, Tree }
 
@@ -19,6 +23,11 @@ pub data Standardized<Label: Owned> {
 }
 
 pub fn standardize<Label: Owned + Copy + Ordered>(tree: Tree<Label>) -> Standardized<Label> {
+  claim is_correspondence(tree.nodes, result.form.nodes, result.positions)
+  claim are_inverses(result.positions, result.originals)
+  claim result.form.has_root == (tree.root is not none)
+  claim if tree.root is some(root) { result.positions[root] == 0 }
+
   ranking = Ranking.of(tree)
   links = List.filled_by(tree.nodes.size, node => ranking.arranged_links(tree, node))
   (positions, originals) = number_breadth_first(links, ranking.arranged_tops())
@@ -27,6 +36,19 @@ pub fn standardize<Label: Owned + Copy + Ordered>(tree: Tree<Label>) -> Standard
     arrangement: tree.nodes[node].arrangement,
     links: links[node].map(link => positions[link]),
   })
+
+  prove every n in 0..tree.nodes.size {
+    is_partner(tree.nodes[n], nodes[positions[n]], positions)
+  } by {
+    prove is_allowed_order(links[n], tree.nodes[n].links, tree.nodes[n].arrangement)
+    prove nodes[positions[n]].links == renumbered(links[n], positions)
+    renumbering_keeps_order_allowed(
+      links[n],
+      tree.nodes[n].links,
+      tree.nodes[n].arrangement,
+      positions,
+    )
+  }
 
   Standardized { form: Form { nodes, has_root: tree.root is not none }, positions, originals }
 }
@@ -54,20 +76,50 @@ const unnumbered = -1
 
 // Returns each node's new number, and the node that has each new number.
 fn number_breadth_first(links: [List<Int>], tops: [Int]) -> (List<Int>, List<Int>) {
+  claim result.0.size == links.size and are_inverses(result.0, result.1)
+  claim if tops.size > 0 { result.0[tops[0]] == 0 }
+
   var positions = List.filled(links.size, unnumbered), originals = List<Int>()
   number_new(tops, edit positions, edit originals)
   for visited in 0..links.size {
+    invariant positions.size == links.size and visited <= originals.size
+    invariant agree(positions, originals)
+    invariant if tops.size > 0 { originals.size > 0 and originals[0] == tops[0] }
+
     node = originals.get(visited) else panic("a tree is connected")
     number_new(links[node], edit positions, edit originals)
   }
 
+  proof pigeonhole_in_range(originals, node => node, 0, links.size)
   (positions, originals)
 }
 
 fn number_new(nodes: [Int], edit positions: [Int], edit originals: List<Int>) {
-  for node in nodes {
+  proved require agree(positions, originals)
+  claim agree(positions, originals) and (old originals).is_prefix_of(originals)
+  claim if (old originals).is_empty() and nodes.size > 0 {
+    originals.size > 0 and originals[0] == nodes[0]
+  }
+
+  for at, node in nodes {
+    invariant agree(positions, originals) and (old originals).is_prefix_of(originals)
+    invariant if (old originals).is_empty() {
+      if at == 0 { originals.is_empty() } else { originals.size > 0 and originals[0] == nodes[0] }
+    }
+
     if positions[node] != unnumbered { continue }
     positions[node] = originals.size
     originals.push(node)
   }
+}
+
+// The two lists undo each other, for the nodes that have a number so far.
+spec fn agree(positions: [Int], originals: [Int]) -> Bool {
+  (every p in 0..originals.size {
+    0 <= originals[p] < positions.size and positions[originals[p]] == p
+  })
+    and every n in 0..positions.size {
+      positions[n] == unnumbered
+        or (0 <= positions[n] < originals.size and originals[positions[n]] == n)
+    }
 }

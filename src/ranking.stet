@@ -3,7 +3,7 @@
 // Two branches get the same rank exactly when they're equal. Ranks come from sorting, so they don't
 // depend on how the tree was numbered. They only mean something within one tree.
 
-import ./arrangements { arranged }
+import ./arrangements { arranged, is_allowed_order }
 import ./hanging { Hanging, hang }
 import ./trees { Tree }
 
@@ -19,6 +19,8 @@ type Outline<Label> { label: read Label, arrangement: Int, link_ranks: List<Int>
 Outline is Ordered
 
 pub fn Ranking.of<Label: Owned + Ordered>(tree: Tree<Label>) -> Ranking {
+  claim if tree.root is some(root) { result.hanging.tops == [root] }
+
   var ranking = Ranking { hanging: hang(tree), ranks: List.filled(tree.nodes.size, 0) }
   heights = heights_of(ranking.hanging)
   var lowest_first = List.filled_by(tree.nodes.size, node => node)
@@ -39,6 +41,8 @@ pub fn Ranking.of<Label: Owned + Ordered>(tree: Tree<Label>) -> Ranking {
 
 // Returns a node's links in their standard order.
 pub fn Ranking.arranged_links<Label: Owned>(self, tree: Tree<Label>, node: Int) -> List<Int> {
+  claim is_allowed_order(result, tree.nodes[node].links, tree.nodes[node].arrangement)
+
   arranged(tree.nodes[node].links, tree.nodes[node].arrangement, link => @link_rank(node, link))
 }
 
