@@ -5,6 +5,7 @@ pub module
 import ./src/arrangements
 import ./src/forms
 import ./src/hanging
+import ./src/pairings { are_inverses, is_correspondence, pairs_roots }
 import ./src/symmetry
 import ./src/trees
 
@@ -21,11 +22,17 @@ pub type Standardized<Label> = forms.Standardized<Label>
 // Here and below, a label has to be a Key so that it can't hold a float. A NaN doesn't equal itself
 // and has no place in an order.
 pub fn form<Label: Owned + Copy + Ordered + Key>(tree: Tree<Label>) -> Form<Label> {
+  claim result == standardize(tree).form
+
   forms.standardize(tree).form
 }
 
 // Returns the tree's form, and where each node went in it.
 pub fn standardize<Label: Owned + Copy + Ordered + Key>(tree: Tree<Label>) -> Standardized<Label> {
+  claim is_correspondence(tree.nodes, result.form.nodes, result.positions)
+  claim pairs_roots(tree.root, if result.form.has_root { 0 } else { none }, result.positions)
+  claim are_inverses(result.positions, result.originals)
+
   forms.standardize(tree)
 }
 
@@ -36,6 +43,11 @@ pub fn correspondence<Label: Owned + Copy + Ordered + Key>(
   from: Tree<Label>,
   to: Tree<Label>,
 ) -> List<Int>? {
+  claim if form(from) returns a and form(to) returns b { (result is not none) == (a == b) }
+  claim if result is some(partners) {
+    is_correspondence(from.nodes, to.nodes, partners) and pairs_roots(from.root, to.root, partners)
+  }
+
   forms.correspondence(from, to)
 }
 

@@ -2,7 +2,8 @@
 
 import ./arrangements { is_allowed_order }
 import ./pairings {
-  are_inverses, is_correspondence, is_partner, renumbered, renumbering_keeps_order_allowed,
+  are_inverses, correspondences_meet, pairs_roots, is_correspondence, is_partner, renumbered,
+  renumbering_keeps_order_allowed,
 }
 import ./ranking { Ranking }
 import ./trees { Node, Tree }
@@ -58,11 +59,24 @@ pub fn correspondence<Label: Owned + Copy + Ordered>(
   from: Tree<Label>,
   to: Tree<Label>,
 ) -> List<Int>? {
+  claim if standardize(from) returns a and standardize(to) returns b {
+    (result is not none) == (a.form == b.form)
+  }
+
+  claim if result is some(partners) {
+    is_correspondence(from.nodes, to.nodes, partners) and pairs_roots(from.root, to.root, partners)
+  }
+
   if from.nodes.size != to.nodes.size { return none }
   source = standardize(from)
   target = standardize(to)
   if source.form != target.form { return none }
-  source.positions.map(position => target.originals[position])
+  partners = source.positions.map(position => target.originals[position])
+  proof correspondences_meet(
+    from.nodes, to.nodes, source.form.nodes, source.positions, target.positions, target.originals,
+    partners,
+  )
+  partners
 }
 
 // Returns the standard arrangement as a tree of its own.

@@ -26,6 +26,11 @@ pub spec fn is_partner<Label: Owned + Equal>(
     and is_allowed_order(partner.links, renumbered(node.links, partners), node.arrangement)
 }
 
+// One tree's root has the other's as its partner, or else neither tree has one.
+pub spec fn pairs_roots(from: Int?, to: Int?, partners: [Int]) -> Bool {
+  if from is some(root) { to is not none and partners.get(root) == to } else { to is none }
+}
+
 // `partners` gives each node of `from` a node of `to` all to itself, and leaves none over.
 pub spec fn is_correspondence<Label: Owned + Equal>(
   from: [Node<Label>],
@@ -60,5 +65,105 @@ pub proof fn renumbering_keeps_order_allowed(
           == renumbered(links, partners)[turn..] + renumbered(links, partners)[..turn]
       }
     }
+  }
+}
+
+proof fn allowed_order_reverses(order: [Int], links: [Int], arrangement: Arrangement) {
+  require is_allowed_order(order, links, arrangement)
+  claim is_allowed_order(links, order, arrangement)
+
+  if arrangement is :ring {
+    prove every turn in 0..=links.size {
+      if order == links[turn..] + links[..turn] { is_allowed_order(links, order, :ring) }
+    } by {
+      prove links == order[links.size - turn..] + order[..links.size - turn]
+    }
+  }
+}
+
+proof fn turns_add_up(last: [Int], middle: [Int], first: [Int], turn: Int, further: Int) {
+  require 0 <= turn <= first.size, middle == first[turn..] + first[..turn]
+  require 0 <= further <= middle.size, last == middle[further..] + middle[..further]
+  claim is_allowed_order(last, first, :ring)
+
+  total = if turn + further <= first.size { turn + further } else { turn + further - first.size }
+  prove last == first[total..] + first[..total]
+}
+
+proof fn allowed_orders_chain(last: [Int], middle: [Int], first: [Int], arrangement: Arrangement) {
+  require is_allowed_order(middle, first, arrangement), is_allowed_order(last, middle, arrangement)
+  claim is_allowed_order(last, first, arrangement)
+
+  match arrangement {
+    :list => {}
+    :bag => permutation_transitive(last, middle, first)
+    :ring => {
+      prove every turn in 0..=first.size {
+        if middle == first[turn..] + first[..turn] { is_allowed_order(last, first, :ring) }
+      } by {
+        prove every further in 0..=middle.size {
+          if last == middle[further..] + middle[..further] { is_allowed_order(last, first, :ring) }
+        } by {
+          turns_add_up(last, middle, first, turn, further)
+        }
+      }
+    }
+  }
+}
+
+// Two nodes that have the same partner in a third tree are each other's partners.
+proof fn partners_meet<Label: Owned + Equal>(
+  source: Node<Label>,
+  target: Node<Label>,
+  common: Node<Label>,
+  source_positions: [Int],
+  target_positions: [Int],
+  target_originals: [Int],
+  partners: [Int],
+) {
+  require is_partner(source, common, source_positions), is_partner(target, common, target_positions)
+  require are_inverses(target_positions, target_originals)
+  require partners == renumbered(source_positions, target_originals)
+  require every link in target.links { 0 <= link < target_positions.size }
+  claim is_partner(source, target, partners)
+
+  from_source = renumbered(source.links, source_positions)
+  from_target = renumbered(target.links, target_positions)
+  allowed_order_reverses(common.links, from_target, source.arrangement)
+  allowed_orders_chain(from_target, common.links, from_source, source.arrangement)
+  renumbering_keeps_order_allowed(from_target, from_source, source.arrangement, target_originals)
+  prove renumbered(from_target, target_originals) == target.links
+  prove renumbered(from_source, target_originals) == renumbered(source.links, partners)
+}
+
+// Two trees that correspond to the same third tree correspond to each other.
+pub proof fn correspondences_meet<Label: Owned + Equal>(
+  source: [Node<Label>],
+  target: [Node<Label>],
+  common: [Node<Label>],
+  source_positions: [Int],
+  target_positions: [Int],
+  target_originals: [Int],
+  partners: [Int],
+) {
+  require is_correspondence(source, common, source_positions)
+  require is_correspondence(target, common, target_positions)
+  require are_inverses(target_positions, target_originals), links_exist(target)
+  require partners == renumbered(source_positions, target_originals)
+  claim is_correspondence(source, target, partners)
+
+  prove every n in 0..source.size {
+    0 <= partners[n] < target.size and is_partner(source[n], target[partners[n]], partners)
+  } by {
+    prove target_positions[partners[n]] == source_positions[n]
+    partners_meet(
+      source[n],
+      target[partners[n]],
+      common[source_positions[n]],
+      source_positions,
+      target_positions,
+      target_originals,
+      partners,
+    )
   }
 }
