@@ -1,8 +1,7 @@
 // Rearranges and renumbers a tree into its standard form.
 
-import ./arrangements { is_allowed_order }
 import ./pairings {
-  are_inverses, correspondences_meet, pairs_roots, is_correspondence, is_partner, renumbered,
+  are_inverses, correspondences_meet, is_correspondence, is_partner, pairs_roots,
   renumbering_keeps_order_allowed,
 }
 import ./ranking { Ranking }
@@ -41,8 +40,6 @@ pub fn standardize<Label: Owned + Copy + Ordered>(tree: Tree<Label>) -> Standard
   prove every n in 0..tree.nodes.size {
     is_partner(tree.nodes[n], nodes[positions[n]], positions)
   } by {
-    prove is_allowed_order(links[n], tree.nodes[n].links, tree.nodes[n].arrangement)
-    prove nodes[positions[n]].links == renumbered(links[n], positions)
     renumbering_keeps_order_allowed(
       links[n],
       tree.nodes[n].links,
@@ -96,10 +93,6 @@ fn number_breadth_first(links: [List<Int>], tops: [Int]) -> (List<Int>, List<Int
   var positions = List.filled(links.size, unnumbered), originals = List<Int>()
   number_new(tops, edit positions, edit originals)
   for visited in 0..links.size {
-    invariant positions.size == links.size and visited <= originals.size
-    invariant agree(positions, originals)
-    invariant if tops.size > 0 { originals.size > 0 and originals[0] == tops[0] }
-
     node = originals.get(visited) else panic("a tree is connected")
     number_new(links[node], edit positions, edit originals)
   }
@@ -115,12 +108,7 @@ fn number_new(nodes: [Int], edit positions: [Int], edit originals: List<Int>) {
     originals.size > 0 and originals[0] == nodes[0]
   }
 
-  for at, node in nodes {
-    invariant agree(positions, originals) and (old originals).is_prefix_of(originals)
-    invariant if (old originals).is_empty() {
-      if at == 0 { originals.is_empty() } else { originals.size > 0 and originals[0] == nodes[0] }
-    }
-
+  for node in nodes {
     if positions[node] != unnumbered { continue }
     positions[node] = originals.size
     originals.push(node)

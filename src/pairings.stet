@@ -59,12 +59,7 @@ pub proof fn renumbering_keeps_order_allowed(
   match arrangement {
     :list => {}
     :bag => permutation_map(order, links, link => partners.get(link) else -1)
-    :ring => {
-      prove every turn in 0..=links.size {
-        renumbered(links[turn..] + links[..turn], partners)
-          == renumbered(links, partners)[turn..] + renumbered(links, partners)[..turn]
-      }
-    }
+    :ring => {}
   }
 }
 
@@ -132,7 +127,6 @@ proof fn partners_meet<Label: Owned + Equal>(
   allowed_order_reverses(common.links, from_target, source.arrangement)
   allowed_orders_chain(from_target, common.links, from_source, source.arrangement)
   renumbering_keeps_order_allowed(from_target, from_source, source.arrangement, target_originals)
-  prove renumbered(from_target, target_originals) == target.links
   prove renumbered(from_source, target_originals) == renumbered(source.links, partners)
 }
 
@@ -155,7 +149,6 @@ pub proof fn correspondences_meet<Label: Owned + Equal>(
   prove every n in 0..source.size {
     0 <= partners[n] < target.size and is_partner(source[n], target[partners[n]], partners)
   } by {
-    prove target_positions[partners[n]] == source_positions[n]
     partners_meet(
       source[n],
       target[partners[n]],

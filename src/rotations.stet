@@ -14,10 +14,12 @@ pub fn least_rotation(ring: [Int]) -> LeastRotation {
   claim 1 <= result.period <= ring.size and repeats_after(ring, result.start, result.period)
   claim every turn in 1..result.period { not repeats_after(ring, result.start, turn) }
 
-  // Two starts are compared at a time, and every other start before `rival` has been ruled out.
   var best = 0, rival = 1, matched = 0
   while rival < ring.size and matched < ring.size {
+    // Two starts are compared at a time, and they read the same so far.
     invariant 0 <= best < rival and 0 <= matched <= ring.size and agree(ring, best, rival, matched)
+
+    // Every other start before `rival` has been ruled out.
     invariant every other in 0..min(rival, ring.size) { other == best or not is_least(ring, other) }
 
     ours = item_at(ring, best + matched)

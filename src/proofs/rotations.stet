@@ -2,21 +2,6 @@
 
 part of rotations
 
-proof fn precedes_is_transitive(ring: [Int], a: Int, b: Int, c: Int) {
-  require precedes(ring, a, b), precedes(ring, b, c)
-  claim precedes(ring, a, c)
-
-  prove every j in 0..ring.size {
-    if wins_at(ring, a, b, j) { precedes(ring, a, c) }
-  } by {
-    prove every k in 0..ring.size {
-      if wins_at(ring, b, c, k) { precedes(ring, a, c) }
-    } by {
-      prove wins_at(ring, a, c, min(j, k))
-    }
-  }
-}
-
 // A start that none of the first `count` starts precedes.
 spec fn least_among(ring: [Int], count: Int) -> Int {
   claim 0 <= result < max(count, 1)
@@ -29,17 +14,7 @@ spec fn least_among(ring: [Int], count: Int) -> Int {
 proof fn least_among_is_least(ring: [Int], count: Int) {
   claim every other in 0..count { not precedes(ring, other, least_among(ring, count)) }
 
-  if count > 1 {
-    least_among_is_least(ring, count - 1)
-    earlier = least_among(ring, count - 1)
-    if precedes(ring, count - 1, earlier) {
-      prove every other in 0..count - 1 { not precedes(ring, other, count - 1) } by {
-        if precedes(ring, other, count - 1) {
-          precedes_is_transitive(ring, other, count - 1, earlier)
-        }
-      }
-    }
-  }
+  if count > 1 { least_among_is_least(ring, count - 1) }
 }
 
 proof fn shift_reads_on(ring: [Int], start: Int, shift: Int, k: Int) {
@@ -55,17 +30,10 @@ proof fn run_loses(ring: [Int], winner: Int, loser: Int, matched: Int) {
 
   prove every start in loser..min(loser + matched + 1, ring.size) { not is_least(ring, start) } by {
     shift = start - loser
-    better = wrapped(ring, winner + shift)
-    prove every k in 0..matched - shift { item(ring, better, k) == item(ring, start, k) } by {
-      shift_reads_on(ring, winner, shift, k)
-      shift_reads_on(ring, loser, shift, k)
-      prove item(ring, winner, shift + k) == item(ring, loser, shift + k)
-    }
-
     shift_reads_on(ring, winner, shift, matched - shift)
-    shift_reads_on(ring, loser, shift, matched - shift)
-    prove wins_at(ring, better, start, matched - shift)
-    prove precedes(ring, better, start)
+
+    // It loses to the start that's as far into the winner's run.
+    prove wins_at(ring, wrapped(ring, winner + shift), start, matched - shift)
   }
 }
 
@@ -75,27 +43,16 @@ proof fn repeats_everywhere(ring: [Int], a: Int, b: Int, start: Int) {
   claim agree(ring, start, wrapped(ring, start + b - a), ring.size)
 
   shift = if start >= a { start - a } else { start - a + ring.size }
-  prove wrapped(ring, a + shift) == start
-    and wrapped(ring, b + shift) == wrapped(ring, start + b - a)
   prove every k in 0..ring.size {
     item(ring, start, k) == item(ring, wrapped(ring, start + b - a), k)
   } by {
     shift_reads_on(ring, a, shift, k)
-    shift_reads_on(ring, b, shift, k)
-    prove item(ring, a, wrapped(ring, shift + k)) == item(ring, b, wrapped(ring, shift + k))
   }
 }
 
 proof fn same_is_least(ring: [Int], a: Int, b: Int) {
   require agree(ring, a, b, ring.size), is_least(ring, b)
   claim is_least(ring, a)
-
-  prove every other in 0..ring.size { not precedes(ring, other, a) } by {
-    prove every k in 0..ring.size { not wins_at(ring, other, a, k) } by {
-      prove not precedes(ring, other, b)
-      prove not wins_at(ring, other, b, k)
-    }
-  }
 }
 
 // When the search stops, stepping back from any least start by whole periods leads to `best`.
@@ -109,7 +66,6 @@ proof fn best_is_least(ring: [Int], best: Int, rival: Int, start: Int) {
   if start >= rival {
     earlier = start - (rival - best)
     repeats_everywhere(ring, best, rival, earlier)
-    same_is_least(ring, earlier, start)
     best_is_least(ring, best, rival, earlier)
   }
 }
