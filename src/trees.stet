@@ -11,7 +11,7 @@ pub data Node<Label: Owned> { label: Label, arrangement: Arrangement, links: Lis
 //
 // Careful: `==` on trees compares their numbering and order too. To ignore those, compare forms.
 pub type Tree<Label: Owned> { pub readonly nodes: List<Node<Label>>, pub readonly root: Int? }
-  claim links_exist(@nodes)
+  claim @nodes.size > 0 and links_exist(@nodes)
   claim if @root is some(root) { 0 <= root < @nodes.size }
 
 pub spec fn links_exist<Label: Owned>(nodes: [Node<Label>]) -> Bool {
