@@ -4,7 +4,7 @@ import canontree { Arrangement, Form, Tree, form }
 import random
 
 import ./model { spelling }
-import ./samples { all_shapes, all_trees, any_tree, from_parents }
+import ./samples { all_shapes, all_trees, all_unrooted_trees, any_tree, from_parents }
 
 fn expect_forms_match_spellings(trees: [Tree<Int>]) {
   var spellings = Map<Form<Int>, Text>(), forms = Map<Text, Form<Int>>()
@@ -17,8 +17,7 @@ fn expect_forms_match_spellings(trees: [Tree<Int>]) {
 
 test "small trees share a form exactly when the model writes them the same way" {
   (size, label_count) = each((1, 2), (2, 2), (3, 2), (4, 2), (5, 1))
-  trees = all_trees(size, label_count)
-  expect_forms_match_spellings(trees + trees.map(tree => tree.without_root()))
+  expect_forms_match_spellings(all_trees(size, label_count) + all_unrooted_trees(size, label_count))
 }
 
 test "so do random trees, and a form is a rearrangement of its tree" (seed: u64) {

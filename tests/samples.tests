@@ -103,3 +103,18 @@ pub fn all_trees(size: Int, label_count: Int) -> List<Tree<Int>> {
     tree
   }))
 }
+
+// Returns every tree of this size that has no root. A node's former parent takes each place among
+// its neighbors, since a list tells those apart.
+pub fn all_unrooted_trees(size: Int, label_count: Int) -> List<Tree<Int>> {
+  var trees = all_trees(size, label_count).map(tree => tree.without_root())
+  for node in 1..size {
+    trees = trees.flat_map(tree => List.filled_by(tree.nodes[node].links.size, slot => {
+      var nodes = copy tree.nodes
+      nodes[node].links[..slot + 1].rotate_left(1)
+      Tree.unrooted(nodes)
+    }))
+  }
+
+  trees
+}

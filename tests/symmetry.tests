@@ -2,7 +2,7 @@ import canontree { Tree, centers, form, interchangeable_branches, symmetric_posi
 import random
 
 import ./model
-import ./samples { all_trees, any_tree, from_parents, parse }
+import ./samples { all_trees, all_unrooted_trees, any_tree, from_parents, parse }
 
 test "equal children of a bag are symmetric, and so is what hangs from them" {
   expect symmetric_positions(parse(`r{s[ab]xs[ab]}`)) == [[0], [1, 5], [2, 6], [3, 7], [4]]
@@ -32,10 +32,9 @@ test "a path with no root can be turned end for end" {
 }
 
 test "the symmetric positions of small trees are those that trying every pairing finds" {
+  set_time_limit(120s)
   (size, label_count) = each((1, 1), (2, 2), (3, 2), (4, 2), (5, 1))
-  has_root = each(true, false)
-  for rooted in all_trees(size, label_count) {
-    tree = if has_root { copy rooted } else { rooted.without_root() }
+  for tree in all_trees(size, label_count) + all_unrooted_trees(size, label_count) {
     expect symmetric_positions(tree) == model.symmetric_groups(tree)
   }
 }
