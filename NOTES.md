@@ -14,6 +14,8 @@
 6. Links that don't make a tree are refused, and no tree is refused for being deep or wide.
 
 ## Other rules
-- A ring rotates, and is never flipped over.
-- A tree has at least one node.
 - A tree with a root never equals a tree without one.
+- A form's nodes are numbered breadth first, from the root or from the one or two centers.
+- A tree's correspondence with itself pairs each node with itself.
+- A group's nodes are in ascending order, and groups are in order of their first nodes.
+- `centers` ignores a tree's root.

@@ -1,4 +1,8 @@
 // Canonical forms for labeled trees whose sibling order or root doesn't matter.
+//
+// Make a Tree, and say for each node whether its links are a list, a bag or a ring. `form` then
+// gives equal trees the same value, and `correspondence` pairs up their nodes. Each call takes
+// O(n log n) steps, and none recurses.
 
 pub module
 
