@@ -1,4 +1,7 @@
 import canontree { Node, NotATree, Tree }
+import random
+
+import ./samples { any_tree }
 
 fn nodes_with(links: [List<Int>]) -> List<Node<Int>> {
   links.map(each_links => Node { label: 0, arrangement: :bag, links: each_links })
@@ -22,6 +25,13 @@ test "a leaf links back when the tree has no root" {
   expect links_of(tree) == [[1], [0]]
 }
 
+test "a leaf comes after its parent's other links, even when the tree has no root" {
+  var tree = Tree.unrooted(nodes_with([[1], [0]]))
+  expect tree.add(1, 7, :ring) == 2 and tree.add(1, 8, :list) == 3
+  expect tree.root is none and links_of(tree) == [[1], [0, 2, 3], [1], [1]]
+  expect tree.nodes[2] == Node { label: 7, arrangement: :ring, links: [1] }
+}
+
 test "forgetting the root puts each parent before the children" {
   tree = Tree.rooted(nodes_with([[], [3, 0], [1], []]), 2).without_root()
   expect tree.root is none and links_of(tree) == [[1], [2, 3, 0], [1], [1]]
@@ -32,6 +42,32 @@ test "edges give a node its neighbors in their order" {
   tree = Tree<Int>.from_edges([(5, :ring), (6, :bag), (7, :list)], [(2, 0), (0, 1)])
   expect tree.root is none and links_of(tree) == [[2, 1], [0], [0]]
   expect tree.nodes[2] == Node { label: 7, arrangement: :list, links: [0] }
+}
+
+test "an edge's direction doesn't change its place among a node's links" {
+  edges: List<(Int, Int)> = [each((1, 0), (0, 1)), each((2, 0), (0, 2))]
+  tree = Tree<Int>.from_edges([(0, :list), (1, :list), (2, :list)], edges)
+  expect links_of(tree) == [[1, 2], [0], [0]]
+}
+
+test "a tree's edges are accepted in any order and direction, and keep that order" (seed: u64) {
+  var rng = random.new(seed)
+  source = any_tree(edit rng, rng.between(1, 60)).without_root()
+  var edges = List<(Int, Int)>()
+  for from, node in source.nodes {
+    for to in node.links.filter(link => from < link) {
+      edges.push(if rng.chance(0.5) { (from, to) } else { (to, from) })
+    }
+  }
+
+  rng.shuffle(edit edges)
+  tree = Tree<Int>.from_edges(source.nodes.map(node => (node.label, node.arrangement)), edges)
+  expect tree.root is none and tree.nodes.size == source.nodes.size
+  for number, node in source.nodes {
+    touching = edges.filter(((from, to)) => from == number or to == number)
+    links = touching.map(((from, to)) => if from == number { to } else { from })
+    expect tree.nodes[number] == Node { ..node, links }
+  }
 }
 
 test "children that don't make a tree are refused" {
