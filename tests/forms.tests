@@ -1,7 +1,7 @@
 import canontree { Form, Node, Tree, form, standardize }
 import random
 
-import ./samples { any_tree, disguised, from_parents, parse }
+import ./samples { any_tree, disguised, from_parents, parse, patterned_tree }
 
 fn are_equal(a: Str, b: Str) -> Bool { form(parse(a)) == form(parse(b)) }
 
@@ -67,6 +67,12 @@ test "the centers come first in a form with no root" {
 test "no renumbering or rearranging changes a form" (seed: u64) {
   var rng = random.new(seed)
   tree = any_tree(edit rng, rng.between(1, 200))
+  expect form(disguised(edit rng, tree)) == form(tree)
+}
+
+test "nor does it for wide branches that nearly repeat" (seed: u64) {
+  var rng = random.new(seed)
+  tree = patterned_tree(edit rng)
   expect form(disguised(edit rng, tree)) == form(tree)
 }
 

@@ -78,3 +78,34 @@ pub fn symmetric_groups_by_marking(tree: Tree<Int>) -> List<List<Int>> {
 
   List.filled_by(tree.nodes.size, node => node).group_by(node => spellings[node][..]).values()
 }
+
+// Like `branch_spelling`, but it sorts a bag's parts, so it can write a bag of any width.
+pub fn wide_spelling(tree: Tree<Int>, top: Int, came_from: Int?) -> Text {
+  node = tree.nodes[top]
+  parts: List<Text> = node.links.map(link => {
+    if came_from == link { "back" } else { wide_spelling(tree, link, top) }
+  })
+
+  least = if node.arrangement is :bag {
+    parts.sorted().join(",")
+  } else {
+    orders = allowed_orders(List.filled_by(parts.size, slot => slot), node.arrangement)
+    orders.map(order => order.map(slot => parts[slot]).join(",")).sorted()[0]
+  }
+
+  "{node.label} {node.arrangement}({least})"
+}
+
+// Like `symmetric_groups_by_marking`, for a tree of any width. With no root, the tree is written
+// from the marked node.
+pub fn wide_symmetric_groups(tree: Tree<Int>) -> List<List<Int>> {
+  List
+    .filled_by(tree.nodes.size, node => node)
+    .group_by(marked => {
+      root = tree.root else return wide_spelling(tree, marked, none)
+      var nodes = copy tree.nodes
+      nodes[marked].label = -1 - nodes[marked].label
+      wide_spelling(Tree.rooted(nodes, root), root, none)
+    })
+    .values()
+}

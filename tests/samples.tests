@@ -32,6 +32,24 @@ pub fn any_tree(edit rng: random.Rng, size: Int) -> Tree<Int> {
   disguised(edit rng, if has_root { Tree.rooted(nodes, 0) } else { Tree.unrooted(nodes) })
 }
 
+// Makes a tree of a few wide branches. Each has the same pattern of leaves, repeated, and half of
+// them then have one leaf changed. So they're equal or nearly so, which random trees seldom are.
+pub fn patterned_tree(edit rng: random.Rng) -> Tree<Int> {
+  pattern = List.filled_by(rng.between(1, 12), _ => rng.below(3))
+  width = pattern.size * rng.between(1, 3)
+  arrangement = Arrangement.all[rng.below(3)]
+  var tree = Tree<Int>.new(0, Arrangement.all[rng.below(3)])
+  for _ in 0..rng.between(2, 4) {
+    branch = tree.add(0, 0, arrangement)
+    changed = rng.below(2 * width)
+    for slot in 0..width {
+      tree.add(branch, pattern[slot % pattern.size] + Int(slot == changed), :list)
+    }
+  }
+
+  disguised(edit rng, if rng.chance(0.5) { tree } else { tree.without_root() })
+}
+
 // Returns an equal tree, with new numbers, its bags shuffled and its rings turned.
 pub fn disguised(edit rng: random.Rng, tree: Tree<Int>) -> Tree<Int> {
   var numbers = List.filled_by(tree.nodes.size, node => node), nodes = copy tree.nodes

@@ -1,8 +1,8 @@
-import canontree { Tree, centers, form, interchangeable_branches, symmetric_positions }
+import canontree { Arrangement, Tree, centers, form, interchangeable_branches, symmetric_positions }
 import random
 
 import ./model
-import ./samples { all_trees, all_unrooted_trees, any_tree, from_parents, parse }
+import ./samples { all_trees, all_unrooted_trees, any_tree, from_parents, parse, patterned_tree }
 
 test "equal children of a bag are symmetric, and so is what hangs from them" {
   expect symmetric_positions(parse(`r{s[ab]xs[ab]}`)) == [[0], [1, 5], [2, 6], [3, 7], [4]]
@@ -17,6 +17,40 @@ test "equal children of a list are interchangeable, and not symmetric" {
 test "children of a ring are only symmetric if a turn keeps the whole pattern" {
   expect symmetric_positions(parse(`r(aabaab)`)) == [[0], [1, 4], [2, 5], [3, 6]]
   expect symmetric_positions(parse(`r(aba)`)) == [[0], [1], [2], [3]]
+}
+
+test "a long pattern repeats around a ring" {
+  groups = symmetric_positions(parse(`r(abcdeabcde)`))
+  expect groups == [[0], [1, 6], [2, 7], [3, 8], [4, 9], [5, 10]]
+}
+
+test "a ring's positions are symmetric when they're whole periods apart, whatever the period" {
+  (period, repeats) = (each(2..=40), each(1..=3))
+  var tree = Tree<Int>.new(0, :ring)
+  for slot in 0..period * repeats { tree.add(0, Int(slot % period == period / 2), :list) }
+  groups = List.filled_by(period, slot => List.filled_by(repeats, lap => 1 + slot + lap * period))
+  expect symmetric_positions(each(tree, tree.without_root()))[1..] == groups
+}
+
+test "wide branches that differ only in their last child aren't interchangeable" {
+  groups = interchangeable_branches(parse(`r{s[aaaaaaaab]s[aaaaaaaac]}`))
+  expect groups.has([1]) and groups.has([11])
+}
+
+test "one child tells two wide branches apart, wherever it is" {
+  (arrangement, width) = (each(Arrangement.all), each(9, 17, 65))
+  for odd_slot in 0..width {
+    var tree = Tree<Int>.new(0, :bag)
+    for _ in 0..3 { tree.add(0, 0, arrangement) }
+    for (branch, odd_label) in [(1, 2), (2, 1), (3, 2)] {
+      for slot in 0..width {
+        tree.add(branch, if slot == odd_slot { odd_label } else { 0 }, :list)
+      }
+    }
+
+    expect interchangeable_branches(tree)[1..3] == [[1, 3], [2]]
+    expect symmetric_positions(tree)[1..3] == [[1, 3], [2]]
+  }
 }
 
 test "branches are interchangeable at any depth" {
@@ -75,6 +109,23 @@ test "branches are grouped exactly when the model writes them the same way" (see
   nodes = List.filled_by(tree.nodes.size, node => node)
   groups = nodes.group_by(node => model.branch_spelling(tree, node, parents[node])).values()
   expect interchangeable_branches(tree) == groups
+}
+
+test "the model for wide trees agrees with the one that tries every order" (seed: u64) {
+  var rng = random.new(seed)
+  tree = narrow_tree(edit rng)
+  expect model.wide_symmetric_groups(tree) == model.symmetric_groups_by_marking(tree)
+}
+
+test "wide branches that nearly repeat are grouped as the model groups them" (seed: u64) {
+  set_time_limit(120s)
+  var rng = random.new(seed)
+  tree = patterned_tree(edit rng)
+  parents = parents_of(tree)
+  nodes = List.filled_by(tree.nodes.size, node => node)
+  groups = nodes.group_by(node => model.wide_spelling(tree, node, parents[node])).values()
+  expect interchangeable_branches(tree) == groups
+  expect symmetric_positions(tree) == model.wide_symmetric_groups(tree)
 }
 
 // Unhooks two branches, and hangs each where the other was.
