@@ -1,0 +1,65 @@
+// Tries each kind of label that the README offers.
+
+import canontree { Form, Node, Tree, correspondence, form, interchangeable_branches }
+import random
+
+import ./samples { any_tree, disguised }
+
+data Screw { thread: Text, length: Int }
+
+Screw is Ordered
+
+fn bag_of<Label: Owned + Copy>(labels: [Label]) -> Tree<Label> {
+  var tree = Tree<Label>.new(labels[0], :bag)
+  for label in labels[1..] { tree.add(0, label, :list) }
+  tree
+}
+
+test "every part of a tuple counts" {
+  m3 = (copy "M3", 8)
+  longer = (copy "M3", 9)
+  m4 = (copy "M4", 8)
+  tree = bag_of([m3, longer, m4, m3, longer])
+  expect form(tree) == form(bag_of([m3, m3, m4, longer, longer]))
+  expect form(tree) != form(bag_of([m3, longer, m4, m3, each(m3, m4)]))
+  expect interchangeable_branches(tree) == [[0], [1, 4], [2], [3]]
+}
+
+test "every field of a record counts, and its forms work as a Map's keys" {
+  m3 = Screw { thread: "M3", length: 8 }
+  (longer, m4) = (Screw { ..m3, length: 9 }, Screw { ..m3, thread: "M4" })
+  var counts = Map<Form<Screw>, Int>()
+  for labels in [[m3, m4, longer], [m3, m4, m3], [m3, longer, m4], [m3, m3, longer]] {
+    counts.increment(form(bag_of(labels)))
+  }
+
+  expect counts.values() == [2, 1, 1]
+}
+
+fn relabeled<Label: Owned + Copy>(tree: Tree<Int>, labels: [Label]) -> Tree<Label> {
+  nodes = tree.nodes.map(node => {
+    Node<Label> { label: labels[node.label], arrangement: node.arrangement, links: node.links }
+  })
+
+  if tree.root is some(root) { Tree.rooted(nodes, root) } else { Tree.unrooted(nodes) }
+}
+
+// The two labels stand for 0 and 1, and are in that order.
+fn expect_same_as_ints<Label: Owned + Copy + Ordered + Key>(seed: u64, labels: [Label]) {
+  var rng = random.new(seed)
+  plain = any_tree(edit rng, rng.between(1, 40))
+  plain_twin = disguised(edit rng, plain)
+  (tree, twin) = (relabeled(plain, labels), relabeled(plain_twin, labels))
+  expect form(tree).nodes == relabeled(form(plain).tree(), labels).nodes
+  expect form(twin) == form(tree)
+  expect correspondence(tree, twin) == correspondence(plain, plain_twin)
+  expect interchangeable_branches(tree) == interchangeable_branches(plain)
+  expect canontree.symmetric_positions(tree) == canontree.symmetric_positions(plain)
+}
+
+test "texts, tuples and records give the answers that Ints do" (seed: u64) {
+  expect_same_as_ints<Text>(seed, ["M3", "M3 long"])
+  expect_same_as_ints<(Text, Int)>(seed, [("M3", 8), ("M3", 9)])
+  expect_same_as_ints<(Text, Int)>(seed, [("M3", 9), ("M4", 8)])
+  expect_same_as_ints(seed, [Screw { thread: "M3", length: 8 }, Screw { thread: "M3", length: 9 }])
+}
