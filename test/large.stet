@@ -54,6 +54,61 @@ fn expected_symmetric_groups(shape: Shape, size: Int, has_root: Bool) -> Int? {
   }
 }
 
+// Removes leaves in rounds, and returns the rounds. The last one holds the centers.
+fn peel(tree: Tree<Int>) -> List<List<Int>> {
+  nodes = tree.without_root().nodes
+  var links_left = nodes.map(node => node.links.size), rounds = List<List<Int>>()
+  var leaves = List.filled_by(nodes.size, node => node).filter(node => links_left[node] == 1)
+  while not leaves.is_empty() {
+    rounds.push(replace(edit leaves, []))
+    for leaf in rounds[rounds.size - 1] {
+      for link in nodes[leaf].links {
+        links_left[link] -= 1
+        if links_left[link] == 1 { leaves.push(link) }
+      }
+    }
+  }
+
+  rounds
+}
+
+// Returns one order for all the allowed orders of some classes.
+fn in_one_order(classes: [Int], arrangement: Arrangement) -> List<Int> {
+  greatest = classes.max() else return []
+  match arrangement {
+    :list => copy classes
+    :bag => classes.sorted()
+    :ring => {
+      turns = List.filled_by(classes.size, turn => turn).filter(turn => classes[turn] == greatest)
+      turns.map(turn => copy classes[turn..] + copy classes[..turn]).sorted()[0]
+    }
+  }
+}
+
+// Finds equal branches without ranking them, by looking each one up in a Map of those seen so far.
+// A link that leads up has no class yet. `grow` numbers a parent before its children.
+fn expected_branches(tree: Tree<Int>) -> List<List<Int>> {
+  numbers = List.filled_by(tree.nodes.size, node => node)
+  rounds: List<List<Int>> = if tree.root is none {
+    peel(tree)
+  } else {
+    numbers.reversed().map(node => [node])
+  }
+
+  var seen = Map<(Int, Arrangement, List<Int>), ()>(), classes = List.filled(numbers.size, -1)
+  for round in rounds {
+    found = round.map(number => {
+      node = tree.nodes[number]
+      below = in_one_order(node.links.map(link => classes[link]), node.arrangement)
+      seen.position_or_insert((node.label, node.arrangement, below), ())
+    })
+
+    for at, number in round { classes[number] = found[at] }
+  }
+
+  numbers.group_by(node => classes[node]).values()
+}
+
 fn timed(call: Str, is_right: fn() -> Bool) -> Text {
   start = Clock.monotonic()
   if not is_right() { fail WrongAnswer { call } }
@@ -64,6 +119,8 @@ fn try_calls(shape: Shape, tree: Tree<Int>) {
   size = tree.nodes.size
   other = rearranged(tree)
   has_root = tree.root is not none
+  branches = expected_branches(tree)
+  centers = peel(tree).last()?.sorted()
   times = [
     timed("form", () => canontree.form(tree).nodes.size == size),
     timed("correspondence", () => {
@@ -84,9 +141,8 @@ fn try_calls(shape: Shape, tree: Tree<Int>) {
 
       groups.sum(group => group.size) == size
     }),
-    timed("interchangeable_branches", () => {
-      canontree.interchangeable_branches(tree).sum(group => group.size) == size
-    }),
+    timed("interchangeable_branches", () => canontree.interchangeable_branches(tree) == branches),
+    timed("centers", () => centers == canontree.centers(tree)),
   ]
 
   Console.print("{shape}, {if has_root { "rooted" } else { "unrooted" }}: {times.join(", ")}")
