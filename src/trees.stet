@@ -1,7 +1,13 @@
 // Labeled trees, with or without a root. Nodes are kept in a flat list and refer to each other by
 // number, so nothing that works on a tree has to recurse.
 
+part proofs/trees
+
 import ./arrangements { Arrangement }
+import ./shapes {
+  Shape, is_tree, links_in, no_parent, tops_are_valid, parent_is_valid, links_are_valid,
+  link_is_valid,
+}
 
 // In a tree with a root, a node's links are its children. In a tree with none, they're all of its
 // neighbors, so each link is listed at both of its ends.
@@ -13,6 +19,7 @@ pub data Node<Label: Owned> { label: Label, arrangement: Arrangement, links: Lis
 pub type Tree<Label: Owned> { pub readonly nodes: List<Node<Label>>, pub readonly root: Int? }
   claim @nodes.size > 0 and links_exist(@nodes)
   claim if @root is some(root) { 0 <= root < @nodes.size }
+  claim is_tree(@nodes, @root)
 
 pub spec fn links_exist<Label: Owned>(nodes: [Node<Label>]) -> Bool {
   every node in nodes {
@@ -41,7 +48,9 @@ pub NotATree is Shown {
 
 // Starts a tree with just its root, which is node 0.
 pub fn Tree.new(take label: Label, arrangement: Arrangement) -> Tree<Label> {
-  Tree { nodes: [Node { label, arrangement }], root: 0 }
+  nodes: List<Node<Label>> = [Node { label, arrangement }]
+  proof lone_root_is_tree(nodes)
+  Tree { nodes, root: 0 }
 }
 
 // Adds a leaf after the other links of `parent`, and returns its number.
@@ -56,6 +65,7 @@ pub fn Tree.add(
   leaf = @nodes.size
   @nodes.push(Node { label, arrangement, links: if @root is none { [parent] } else { [] } })
   @nodes[parent].links.push(leaf)
+  proof leaf_keeps_tree(old @nodes, @nodes, @root, parent)
   leaf
 }
 
@@ -91,10 +101,20 @@ pub fn Tree.from_edges<Label: Owned + Copy>(
 // Forgets the root, and keeps the nodes' numbers. A node's parent becomes its first neighbor.
 pub fn Tree.without_root<Label: Owned + Copy>(self) -> Tree<Label> {
   var nodes = copy @nodes
-  if @root is not none {
+  if @root is some(root) {
+    proof has_one_parent(@nodes, root)
     for parent, node in @nodes {
-      for child in node.links { nodes[child].links.insert(0, parent) }
+      invariant links_back(@nodes, nodes, parent, 0) and nodes[root].links == @nodes[root].links
+
+      for slot, child in node.links {
+        invariant links_back(@nodes, nodes, parent, slot)
+          and nodes[root].links == @nodes[root].links
+
+        nodes[child].links.insert(0, parent)
+      }
     }
+
+    proof links_back_keep_tree(@nodes, nodes, root)
   }
 
   Tree { nodes, root: none }
@@ -103,6 +123,7 @@ pub fn Tree.without_root<Label: Owned + Copy>(self) -> Tree<Label> {
 // Fails unless exactly one path leads to each node, from the root or else from node 0.
 fn check_links<Label: Owned>(nodes: [Node<Label>], root: Int?) fails NotATree {
   claim if succeeds { links_exist(nodes) and 0 <= (root else 0) < nodes.size }
+  claim if succeeds { is_tree(nodes, root) }
 
   if nodes.is_empty() { fail :empty }
   start = root else 0
@@ -118,22 +139,45 @@ fn check_links<Label: Owned>(nodes: [Node<Label>], root: Int?) fails NotATree {
   var is_reached = List.filled(nodes.size, false)
   var waiting: List<(Int, Int?)> = [(start, none)]
   is_reached[start] = true
+  spec var shape = unhung(nodes, root)
   while waiting.pop() is some((node, came_from)) {
+    invariant shape.links == links_in(nodes) and shape.has_root == (root is not none)
+    invariant shape.top == start and shape.twin == start and has_hung(shape, is_reached)
+    invariant are_waiting(shape, is_reached, waiting)
+    invariant none_is_lost(shape, is_reached, waiting, none)
+
     links = nodes[node].links
     var way_back: Int? = none
     if root is none and came_from is some(previous) {
       way_back = links.find(previous) else fail :no_link_back(previous, node)
     }
 
+    proof unfold is_checked(shape, is_reached, node, 0)
     for slot, link in links {
-      if way_back == slot { continue }
+      invariant shape.links == links_in(nodes) and shape.has_root == (root is not none)
+      invariant shape.top == start and shape.twin == start and has_hung(shape, is_reached)
+      invariant is_reached[node] and shape.parent(node) == (came_from else no_parent)
+      invariant are_waiting(shape, is_reached, waiting)
+      invariant none_is_lost(shape, is_reached, waiting, node)
+      invariant is_checked(shape, is_reached, node, slot)
+
+      if way_back == slot {
+        proof unfold is_checked(shape, is_reached, node, slot)
+        proof unfold is_checked(shape, is_reached, node, slot + 1)
+        continue
+      }
+
       if is_reached[link] { fail :reached_twice(link) }
+      proof reaching_checks_link(shape, is_reached, node, slot)
+      spec shape = with_child(shape, node, link)
       is_reached[link] = true
       waiting.push((link, node))
     }
   }
 
   if is_reached.find(false) is some(node) { fail :unreachable(node) }
+  proof checked_shape_is_valid(shape, is_reached)
+  proof shape_shows_tree(shape, nodes, root)
 }
 
 fn check_exists(node: Int, node_count: Int) fails NotATree {
