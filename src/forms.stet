@@ -78,6 +78,8 @@ pub fn correspondence<Label: Owned + Copy + Ordered>(
 
 // Returns the standard arrangement as a tree of its own.
 pub fn Form.tree<Label: Owned + Copy>(self) -> Tree<Label> {
+  claim identical(result.nodes, @nodes) and result.root == if @has_root { 0 } else { none }
+
   (if @has_root { Tree.rooted(@nodes, 0) } else { Tree.unrooted(@nodes) }) catch _ {
     panic("a form is made from a tree")
   }

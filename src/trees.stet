@@ -48,6 +48,9 @@ pub NotATree is Shown {
 
 // Starts a tree with just its root, which is node 0.
 pub fn Tree.new(take label: Label, arrangement: Arrangement) -> Tree<Label> {
+  claim result.root == 0 and result.nodes.size == 1
+  claim is_node(result.nodes[0], label, arrangement, [])
+
   nodes: List<Node<Label>> = [Node { label, arrangement }]
   proof lone_root_is_tree(nodes)
   Tree { nodes, root: 0 }
@@ -61,6 +64,16 @@ pub fn Tree.add(
   arrangement: Arrangement,
 ) -> ignorable Int {
   require 0 <= parent < @nodes.size
+  claim result == old @nodes.size and @nodes.size == result + 1 and @root == old @root
+  claim is_node(@nodes[result], label, arrangement, if @root is none { [parent] } else { [] })
+  claim every n, node in old @nodes {
+    is_node(
+      @nodes[n],
+      node.label,
+      node.arrangement,
+      if n == parent { node.links + [result] } else { node.links },
+    )
+  }
 
   leaf = @nodes.size
   @nodes.push(Node { label, arrangement, links: if @root is none { [parent] } else { [] } })
@@ -71,12 +84,16 @@ pub fn Tree.add(
 
 // Makes a tree from nodes that each list their children.
 pub fn Tree.rooted(take nodes: List<Node<Label>>, root: Int) -> Tree<Label> fails NotATree {
+  claim if succeeds { identical(result.nodes, nodes) and result.root == root }
+
   check_links(nodes, root)
   Tree { nodes, root }
 }
 
 // Makes a tree with no root, from nodes that each list all of their neighbors.
 pub fn Tree.unrooted(take nodes: List<Node<Label>>) -> Tree<Label> fails NotATree {
+  claim if succeeds { identical(result.nodes, nodes) and result.root is none }
+
   check_links(nodes, none)
   Tree { nodes, root: none }
 }
@@ -87,8 +104,14 @@ pub fn Tree.from_edges<Label: Owned + Copy>(
   labels: [(Label, Arrangement)],
   edges: [(Int, Int)],
 ) -> Tree<Label> fails NotATree {
+  claim if succeeds {
+    result.root is none and has_edges(result.nodes, labels, edges)
+  }
+
   var nodes = labels.map(((label, arrangement)) => Node<Label> { label, arrangement })
-  for (from, to) in edges {
+  for at, (from, to) in edges {
+    invariant has_edges(nodes, labels, edges[..at])
+
     check_exists(from, nodes.size)
     check_exists(to, nodes.size)
     nodes[from].links.push(to)
@@ -100,6 +123,19 @@ pub fn Tree.from_edges<Label: Owned + Copy>(
 
 // Forgets the root, and keeps the nodes' numbers. A node's parent becomes its first neighbor.
 pub fn Tree.without_root<Label: Owned + Copy>(self) -> Tree<Label> {
+  claim result.root is none and result.nodes.size == @nodes.size
+  claim every n, node in @nodes {
+    identical(result.nodes[n].label, node.label) and result.nodes[n].arrangement == node.arrangement
+  }
+
+  claim if @root is some(root) {
+    result.nodes[root].links == @nodes[root].links and every parent, node in @nodes {
+      every child in node.links { result.nodes[child].links == [parent] + @nodes[child].links }
+    }
+  } else {
+    identical(result, self)
+  }
+
   var nodes = copy @nodes
   if @root is some(root) {
     proof has_one_parent(@nodes, root)
@@ -182,4 +218,32 @@ fn check_links<Label: Owned>(nodes: [Node<Label>], root: Int?) fails NotATree {
 
 fn check_exists(node: Int, node_count: Int) fails NotATree {
   if not 0 <= node < node_count { fail :unknown_node(node) }
+}
+
+// The claims above are written in terms of these definitions.
+
+spec fn is_node<Label: Owned>(
+  node: Node<Label>,
+  label: Label,
+  arrangement: Arrangement,
+  links: [Int],
+) -> Bool {
+  identical(node.label, label) and node.arrangement == arrangement and node.links == links
+}
+
+spec fn has_edges<Label: Owned>(
+  nodes: [Node<Label>],
+  labels: [(Label, Arrangement)],
+  edges: [(Int, Int)],
+) -> Bool {
+  nodes.size == labels.size and every n in 0..nodes.size {
+    is_node(nodes[n], labels[n].0, labels[n].1, neighbors(edges, n))
+  }
+}
+
+// The far end of each edge that touches a node, in the order of the edges.
+spec fn neighbors(edges: [(Int, Int)], node: Int) -> [Int] {
+  (from, to) = edges.last() else return []
+  earlier = neighbors(edges[..edges.size - 1], node)
+  earlier + (if from == node { [to] } else { [] }) + (if to == node { [from] } else { [] })
 }
