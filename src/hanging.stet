@@ -1,48 +1,96 @@
 // Gives a tree an up and a down. A tree with no root is hung from its center, since that's the same
 // place however the tree is numbered.
 
-import ./trees { Node, Tree }
+part proofs/hanging
+
+import ./proofs/walks { has_walked, is_breadth_first, unplaced }
+import ./shapes {
+  Shape, link_is_valid, links_are_valid, no_parent, parent_is_valid, tops_are_valid,
+}
+import ./trees { Tree }
 
 // `tops` has the root, the one center, or two centers. Two centers hang side by side, each as the
 // other's parent. `top_down` lists the nodes by their distance from the tops.
-pub data Hanging { tops: List<Int>, parents: List<Int?>, top_down: List<Int> }
+pub data Hanging {
+  tops: List<Int>,
+  parents: List<Int?>,
+  top_down: List<Int>,
+  shape: ProofOnly<Shape>,
+}
+
+// The shape is the tree's, and the other fields agree with it.
+pub spec fn Hanging.fits<Label: Owned>(self, tree: Tree<Label>) -> Bool {
+  is_hanging(@shape, tree, @tops, @parents, @top_down)
+}
 
 pub fn hang<Label: Owned>(tree: Tree<Label>) -> Hanging {
-  hang_from(tree.nodes, if tree.root is some(root) { [root] } else { centers(tree) })
+  claim result.fits(tree)
+
+  hang_from(tree, if tree.root is some(root) { [root] } else { centers(tree) })
 }
 
 // Returns the one or two nodes in the middle of a longest path, in ascending order.
 pub fn centers<Label: Owned>(tree: Tree<Label>) -> List<Int> {
   require tree.root is none
+  claim are_tops(tree, result)
 
   // The node that's farthest from any other is one end of a longest path.
-  hanging = hang_from(tree.nodes, [hang_from(tree.nodes, [0]).deepest()])
+  hanging = hang_from(tree, [hang_from(tree, [0]).deepest()])
   var path = List<Int>(), next: Int? = hanging.deepest()
   while next is some(node) {
+    invariant is_path_up(hanging.shape, path)
+    invariant if next is some(n) { hanging.shape.has(n) }
+    invariant if path.last() is some(last) {
+      is_parent(hanging.shape, last, next)
+    } else {
+      next is not none
+    }
+
+    proof parent_is_valid(hanging.shape, node)
     path.push(node)
     next = hanging.parents[node]
   }
 
+  proof parent_is_valid(hanging.shape, path[(path.size - 1) / 2])
   path[(path.size - 1) / 2..path.size / 2 + 1].sorted()
 }
 
-fn hang_from<Label: Owned>(nodes: [Node<Label>], take tops: List<Int>) -> Hanging {
-  var parents = List<Int?>.filled(nodes.size, none), top_down = copy tops
+fn hang_from<Label: Owned>(tree: Tree<Label>, take tops: List<Int>) -> Hanging {
+  proved require are_tops(tree, tops)
+  claim result.fits(tree) and result.tops == tops
+
+  var parents = List<Int?>.filled(tree.nodes.size, none), top_down = copy tops
   if tops is [left, right] {
     parents[left] = right
     parents[right] = left
   }
 
-  for visited in 0..nodes.size {
+  spec var places = first_places(tree.nodes.size, tops)
+  proof hanging_starts(tree, tops, parents)
+  for visited in 0..tree.nodes.size {
+    invariant places.size == tree.nodes.size and visited <= top_down.size
+    invariant has_hung(tree, tops, parents, top_down, places, visited, 0)
+
     node = top_down[visited]
-    for link in nodes[node].links {
+    for slot, link in tree.nodes[node].links {
+      invariant places.size == tree.nodes.size
+        and visited < top_down.size
+        and top_down[visited] == node
+      invariant has_hung(tree, tops, parents, top_down, places, visited, slot)
+
+      proof hanging_follows_link(tree, tops, parents, top_down, places, visited, slot)
       if parents[node] == link { continue }
       parents[link] = node
+      spec places = places.with_item_at(link, top_down.size)
       top_down.push(link)
     }
+
+    proof hanging_moves_on(tree, tops, parents, top_down, places, visited)
   }
 
-  Hanging { tops, parents, top_down }
+  proof hanging_ends(tree, tops, parents, top_down, places)
+  shape: ProofOnly<Shape> = proof_only(found_shape(tree, tops, parents, places))
+  Hanging { tops, parents, top_down, shape }
 }
 
 fn Hanging.deepest(self) -> Int { @top_down[@top_down.size - 1] }

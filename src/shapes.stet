@@ -1,6 +1,6 @@
 // Says what it means for links to make a tree. Only proofs use this.
 
-import ./trees { Node }
+import ./trees { Node, Tree }
 
 pub const no_parent = -1
 
@@ -29,6 +29,23 @@ pub spec fn Shape.links_of(self, node: Int) -> [Int] { @links.get(node) else [] 
 pub spec fn Shape.parent(self, node: Int) -> Int { @parents.get(node) else no_parent }
 
 pub spec fn Shape.level(self, node: Int) -> Int { max(@levels.get(node) else 0, 0) }
+
+pub spec fn Shape.top_count(self) -> Int {
+  if @top == @twin { 1 } else { 2 }
+}
+
+pub spec fn Shape.tops(self) -> [Int] {
+  if @top == @twin { [@top] } else { [@top, @twin] }
+}
+
+// Where a child is among its parent's links.
+pub spec fn Shape.slot(self, child: Int) -> Int {
+  opaque
+
+  claim result >= 0
+
+  @links_of(@parent(child)).find(child) else 0
+}
 
 pub spec fn Shape.is_valid(self) -> Bool {
   opaque
@@ -90,6 +107,13 @@ pub spec fn is_tree<Label: Owned>(nodes: [Node<Label>], root: Int?) -> Bool {
   any shape: Shape { shape.shows_tree(nodes, root) }
 }
 
+pub spec fn Shape.describes<Label: Owned>(self, tree: Tree<Label>) -> Bool {
+  @is_valid()
+    and @links == links_in(tree.nodes)
+    and @has_root == (tree.root is not none)
+    and @top == (tree.root else @top)
+}
+
 pub proof fn tops_are_valid(shape: Shape) {
   require shape.is_valid()
   claim shape.has_valid_tops()
@@ -120,4 +144,25 @@ pub proof fn link_is_valid(shape: Shape, node: Int, link: Int) {
   links_are_valid(shape, node)
   parent_is_valid(shape, node)
   parent_is_valid(shape, link)
+}
+
+pub proof fn slot_has_child(shape: Shape, child: Int) {
+  require shape.is_valid(), shape.is_child(child)
+
+  links = shape.links_of(shape.parent(child))
+  claim shape.slot(child) < links.size and links[shape.slot(child)] == child
+
+  parent_is_valid(shape, child)
+  unfold shape.slot(child)
+}
+
+pub proof fn slot_is_own(shape: Shape, node: Int, slot: Int) {
+  require shape.is_valid(), shape.has(node), 0 <= slot < shape.links_of(node).size
+
+  link = shape.links_of(node)[slot]
+  claim shape.parent(node) == link or shape.slot(link) == slot
+
+  link_is_valid(shape, node, link)
+  links_are_valid(shape, node)
+  if shape.parent(node) != link { slot_has_child(shape, link) }
 }

@@ -1,0 +1,312 @@
+// Lemmas for hanging a tree.
+
+part of hanging
+
+// The shape has the tree's links, hung from these tops.
+spec fn hangs_from<Label: Owned>(shape: Shape, tree: Tree<Label>, tops: [Int]) -> Bool {
+  shape.describes(tree) and shape.tops() == tops
+}
+
+// The tops are the root, or else any one node or two neighbors.
+spec fn are_tops<Label: Owned>(tree: Tree<Label>, tops: [Int]) -> Bool {
+  if tree.root is some(root) { return tops == [root] }
+  1 <= tops.size <= 2
+    and 0 <= tops[0] < tree.nodes.size
+    and (tops.size == 1 or tree.nodes[tops[0]].links.has(tops[1]))
+}
+
+// The parents that have been found are the shape's.
+spec fn parents_agree(shape: Shape, parents: [Int?], places: [Int]) -> Bool {
+  parents.size == places.size
+    and every n in 0..places.size { places[n] == unplaced or is_parent(shape, n, parents[n]) }
+}
+
+// Hangs a shape from one of its top's neighbors.
+spec fn stepped(shape: Shape, node: Int) -> Shape {
+  Shape {
+    ..shape,
+    top: node,
+    twin: node,
+    parents: range_list(0, shape.size()).map(n => if n == node {
+      no_parent
+    } else if n == shape.top {
+      node
+    } else {
+      shape.parent(n)
+    }),
+    levels: range_list(0, shape.size()).map(n => if n == node { 0 } else { shape.level(n) + 1 }),
+  }
+}
+
+proof fn step_keeps_valid(shape: Shape, node: Int) {
+  require shape.is_valid(),
+    not shape.has_root,
+    shape.twin == shape.top,
+    shape.links_of(shape.top).has(node)
+
+  next = stepped(shape, node)
+  claim next.is_valid()
+
+  tops_are_valid(shape)
+  link_is_valid(shape, shape.top, node)
+  parent_is_valid(shape, node)
+  prove every n in 0..shape.size() { next.has_valid_parent(n) } by { parent_is_valid(shape, n) }
+  prove every n in 0..shape.size() { next.has_valid_links(n, next.links_of(n).size) } by {
+    links_are_valid(shape, n)
+  }
+
+  unfold next.is_valid()
+}
+
+// Hangs a shape from any node, by a step for each of the node's ancestors.
+spec fn rehung(shape: Shape, node: Int) -> Shape {
+  decreases shape.level(node)
+
+  parent = shape.parent(node)
+  if shape.is_top(node) or shape.level(parent) >= shape.level(node) { return shape }
+  stepped(rehung(shape, parent), node)
+}
+
+proof fn rehung_is_valid(shape: Shape, node: Int) {
+  require shape.is_valid(), not shape.has_root, shape.twin == shape.top, shape.has(node)
+  decreases shape.level(node)
+
+  next = rehung(shape, node)
+  claim next.is_valid()
+    and next.links == shape.links
+    and not next.has_root
+    and next.top == node
+    and next.twin == node
+
+  parent_is_valid(shape, node)
+  if not shape.is_top(node) {
+    rehung_is_valid(shape, shape.parent(node))
+    step_keeps_valid(rehung(shape, shape.parent(node)), node)
+  }
+}
+
+spec fn with_twin(shape: Shape, twin: Int) -> Shape {
+  if not 0 <= shape.top < shape.parents.size { return shape }
+  Shape { ..shape, twin, parents: shape.parents.with_item_at(shape.top, twin) }
+}
+
+proof fn twin_keeps_valid(shape: Shape, twin: Int) {
+  require shape.is_valid(),
+    not shape.has_root,
+    shape.twin == shape.top,
+    shape.links_of(shape.top).has(twin)
+
+  next = with_twin(shape, twin)
+  claim next.is_valid()
+    and next.tops() == [shape.top, twin]
+    and next.links == shape.links
+    and not next.has_root
+
+  tops_are_valid(shape)
+  link_is_valid(shape, shape.top, twin)
+  prove every n in 0..shape.size() { next.has_valid_parent(n) } by { parent_is_valid(shape, n) }
+  prove every n in 0..shape.size() { next.has_valid_links(n, next.links_of(n).size) } by {
+    links_are_valid(shape, n)
+  }
+
+  unfold next.is_valid()
+}
+
+proof fn tree_hangs<Label: Owned>(tree: Tree<Label>, tops: [Int]) {
+  require are_tops(tree, tops)
+  claim any shape: Shape { hangs_from(shape, tree, tops) }
+
+  unfold shapes.is_tree(tree.nodes, tree.root)
+  prove every first: Shape {
+    if first.shows_tree(tree.nodes, tree.root) {
+      any shape: Shape { hangs_from(shape, tree, tops) }
+    }
+  } by {
+    if tree.root is none {
+      rehung_is_valid(first, tops[0])
+      if tops.size == 2 {
+        twin_keeps_valid(rehung(first, tops[0]), tops[1])
+        prove hangs_from(with_twin(rehung(first, tops[0]), tops[1]), tree, tops)
+      } else {
+        prove hangs_from(rehung(first, tops[0]), tree, tops)
+      }
+    } else {
+      prove hangs_from(first, tree, tops)
+    }
+  }
+}
+
+// How far `hang_from` has got, told of every shape that the tree has from these tops.
+spec fn has_hung<Label: Owned>(
+  tree: Tree<Label>,
+  tops: [Int],
+  parents: [Int?],
+  order: [Int],
+  places: [Int],
+  visited: Int,
+  slot: Int,
+) -> Bool {
+  opaque
+
+  every shape: Shape {
+    if hangs_from(shape, tree, tops) {
+      has_walked(shape, order, places, visited, slot) and parents_agree(shape, parents, places)
+    }
+  }
+}
+
+spec fn first_places(size: Int, tops: [Int]) -> [Int] {
+  range_list(0, size)
+    .map(n => if tops.get(0) == n { 0 } else if tops.get(1) == n { 1 } else { unplaced })
+}
+
+proof fn hanging_starts<Label: Owned>(tree: Tree<Label>, tops: [Int], parents: [Int?]) {
+  require are_tops(tree, tops), parents.size == tree.nodes.size
+  require if tops.size == 1 {
+    parents[tops[0]] is none
+  } else {
+    parents[tops[0]] == tops[1] and parents[tops[1]] == tops[0]
+  }
+
+  places = first_places(tree.nodes.size, tops)
+  claim has_hung(tree, tops, parents, tops, places, 0, 0)
+
+  prove every shape: Shape {
+    if hangs_from(shape, tree, tops) {
+      has_walked(shape, tops, places, 0, 0) and parents_agree(shape, parents, places)
+    }
+  } by {
+    tops_are_valid(shape)
+    walks.walk_starts(shape, tops, places)
+  }
+
+  unfold has_hung(tree, tops, parents, tops, places, 0, 0)
+}
+
+proof fn hanging_follows_link<Label: Owned>(
+  tree: Tree<Label>,
+  tops: [Int],
+  parents: [Int?],
+  order: [Int],
+  places: [Int],
+  visited: Int,
+  slot: Int,
+) {
+  require has_hung(tree, tops, parents, order, places, visited, slot), 0 <= visited < order.size
+  require parents.size == tree.nodes.size, places.size == tree.nodes.size
+
+  node = order[visited]
+
+  require 0 <= node < tree.nodes.size, 0 <= slot < tree.nodes[node].links.size
+
+  link = tree.nodes[node].links[slot]
+  next_parents = if parents[node] == link { parents } else { parents.with_item_at(link, node) }
+  next_order = if parents[node] == link { order } else { order + [link] }
+  next_places = if parents[node] == link { places } else { places.with_item_at(link, order.size) }
+  claim has_hung(tree, tops, next_parents, next_order, next_places, visited, slot + 1)
+
+  unfold has_hung(tree, tops, parents, order, places, visited, slot)
+  prove every shape: Shape {
+    if hangs_from(shape, tree, tops) {
+      has_walked(shape, next_order, next_places, visited, slot + 1)
+        and parents_agree(shape, next_parents, next_places)
+    }
+  } by {
+    walks.walk_agrees(shape, order, places, visited, slot)
+    walks.walk_follows_link(shape, order, places, visited, slot)
+  }
+
+  unfold has_hung(tree, tops, next_parents, next_order, next_places, visited, slot + 1)
+}
+
+proof fn hanging_moves_on<Label: Owned>(
+  tree: Tree<Label>,
+  tops: [Int],
+  parents: [Int?],
+  order: [Int],
+  places: [Int],
+  visited: Int,
+) {
+  require 0 <= visited < order.size, 0 <= order[visited] < tree.nodes.size
+
+  count = tree.nodes[order[visited]].links.size
+
+  require has_hung(tree, tops, parents, order, places, visited, count)
+
+  claim has_hung(tree, tops, parents, order, places, visited + 1, 0)
+
+  unfold has_hung(tree, tops, parents, order, places, visited, count)
+  prove every shape: Shape {
+    if hangs_from(shape, tree, tops) { has_walked(shape, order, places, visited + 1, 0) }
+  } by {
+    walks.walk_moves_on(shape, order, places, visited)
+  }
+
+  unfold has_hung(tree, tops, parents, order, places, visited + 1, 0)
+}
+
+spec fn found_shape<Label: Owned>(
+  tree: Tree<Label>,
+  tops: [Int],
+  parents: [Int?],
+  places: [Int],
+) -> Shape {
+  Shape {
+    links: shapes.links_in(tree.nodes),
+    has_root: tree.root is not none,
+    top: tops.first() else 0,
+    twin: tops.last() else 0,
+    parents: parents.map(parent => parent else no_parent),
+    levels: places,
+  }
+}
+
+proof fn hanging_ends<Label: Owned>(
+  tree: Tree<Label>,
+  tops: [Int],
+  parents: [Int?],
+  order: [Int],
+  places: [Int],
+) {
+  require are_tops(tree, tops), order.size >= tree.nodes.size
+  require has_hung(tree, tops, parents, order, places, tree.nodes.size, 0)
+
+  found = found_shape(tree, tops, parents, places)
+  claim is_hanging(found, tree, tops, parents, order)
+
+  tree_hangs(tree, tops)
+  unfold has_hung(tree, tops, parents, order, places, tree.nodes.size, 0)
+  prove every shape: Shape {
+    if hangs_from(shape, tree, tops) { is_hanging(found, tree, tops, parents, order) }
+  } by {
+    walks.walk_ends(shape, order, places)
+    tops_are_valid(shape)
+    prove found.parents == shape.parents
+    prove found == Shape { ..shape, levels: places }
+  }
+}
+
+spec fn is_hanging<Label: Owned>(
+  shape: Shape,
+  tree: Tree<Label>,
+  tops: [Int],
+  parents: [Int?],
+  order: [Int],
+) -> Bool {
+  hangs_from(shape, tree, tops)
+    and is_breadth_first(shape, order)
+    and parents.size == shape.size()
+    and every n in 0..parents.size { is_parent(shape, n, parents[n]) }
+}
+
+spec fn is_parent(shape: Shape, node: Int, parent: Int?) -> Bool {
+  (parent else no_parent) == shape.parent(node)
+    and (parent is none) == (shape.parent(node) == no_parent)
+}
+
+// Each node in the path is the parent of the one before it.
+spec fn is_path_up(shape: Shape, path: [Int]) -> Bool {
+  every at, node in path {
+    shape.has(node) and (at == 0 or shape.parent(path[at - 1]) == node)
+  }
+}

@@ -1,0 +1,183 @@
+// Follows a breadth-first walk down a shape, one link at a time. A walk lists the nodes in `order`,
+// and `places` has each node's index there.
+
+import ../pairings { are_inverses }
+import ../shapes { Shape, link_is_valid, links_are_valid, parent_is_valid, tops_are_valid }
+
+pub const unplaced = -1
+
+// The shape's levels are the places in a finished walk.
+pub spec fn is_breadth_first(shape: Shape, order: [Int]) -> Bool {
+  order.size == shape.size()
+    and are_inverses(shape.levels, order)
+    and starts_at_tops(shape, order)
+    and keeps_turns(shape, shape.levels)
+}
+
+spec fn starts_at_tops(shape: Shape, order: [Int]) -> Bool {
+  order.size >= shape.top_count()
+    and order[0] == shape.top
+    and order[shape.top_count() - 1] == shape.twin
+}
+
+// Children come in the order of their parents, and then of their parents' links.
+pub spec fn keeps_turns(shape: Shape, places: [Int]) -> Bool {
+  opaque
+
+  every a in 0..shape.size() {
+    every b in 0..shape.size() {
+      if shape.is_child(a)
+          and shape.is_child(b)
+          and place(places, a) != unplaced
+          and place(places, b) != unplaced {
+        if is_before(shape, places, a, place(places, shape.parent(b)), shape.slot(b)) {
+          place(places, a) < place(places, b)
+        }
+      }
+    }
+  }
+}
+
+spec fn place(places: [Int], node: Int) -> Int { places.get(node) else unplaced }
+
+// The link to this child comes before link `slot` of the node at place `visited`.
+spec fn is_before(shape: Shape, places: [Int], child: Int, visited: Int, slot: Int) -> Bool {
+  above = place(places, shape.parent(child))
+  above != unplaced and (above < visited or (above == visited and shape.slot(child) < slot))
+}
+
+// The two lists undo each other, for the nodes that have a place so far.
+pub spec fn agree(places: [Int], order: [Int]) -> Bool {
+  (every p in 0..order.size { 0 <= order[p] < places.size and places[order[p]] == p })
+    and every n in 0..places.size {
+      places[n] == unplaced or (0 <= places[n] < order.size and order[places[n]] == n)
+    }
+}
+
+// The walk has followed each link before link `slot` of the node at place `visited`.
+pub spec fn has_walked(shape: Shape, order: [Int], places: [Int], visited: Int, slot: Int) -> Bool {
+  opaque
+
+  places.size == shape.size()
+    and agree(places, order)
+    and starts_at_tops(shape, order)
+    and keeps_turns(shape, places)
+    and every n in 0..shape.size() {
+      if shape.is_child(n) {
+        (places[n] != unplaced) == is_before(shape, places, n, visited, slot)
+          and (places[n] == unplaced or place(places, shape.parent(n)) < places[n])
+      }
+    }
+}
+
+pub proof fn walk_starts(shape: Shape, order: [Int], places: [Int]) {
+  require shape.is_valid(), places.size == shape.size(), agree(places, order), order == shape.tops()
+  claim has_walked(shape, order, places, 0, 0)
+
+  unfold keeps_turns(shape, places)
+  unfold has_walked(shape, order, places, 0, 0)
+}
+
+pub proof fn walk_agrees(shape: Shape, order: [Int], places: [Int], visited: Int, slot: Int) {
+  require has_walked(shape, order, places, visited, slot)
+  claim places.size == shape.size() and agree(places, order)
+
+  unfold has_walked(shape, order, places, visited, slot)
+}
+
+// A link leads to a node that has a place exactly when it leads up.
+pub proof fn walk_follows_link(shape: Shape, order: [Int], places: [Int], visited: Int, slot: Int) {
+  require shape.is_valid(),
+    has_walked(shape, order, places, visited, slot),
+    0 <= visited < order.size
+
+  node = order[visited]
+
+  require 0 <= slot < shape.links_of(node).size
+
+  link = shape.links_of(node)[slot]
+  claim 0 <= link < places.size
+    and if shape.parent(node) == link {
+      places[link] != unplaced and has_walked(shape, order, places, visited, slot + 1)
+    } else {
+      places[link] == unplaced
+        and shape.is_child(link)
+        and shape.parent(link) == node
+        and has_walked(
+          shape,
+          order + [link],
+          places.with_item_at(link, order.size),
+          visited,
+          slot + 1,
+        )
+    }
+
+  unfold has_walked(shape, order, places, visited, slot)
+  link_is_valid(shape, node, link)
+  parent_is_valid(shape, node)
+  shapes.slot_is_own(shape, node, slot)
+  prove every n in 0..shape.size() {
+    if shape.is_child(n) and shape.parent(n) == node and shape.slot(n) == slot { n == link }
+  } by {
+    shapes.slot_has_child(shape, n)
+  }
+
+  if shape.parent(node) == link {
+    unfold has_walked(shape, order, places, visited, slot + 1)
+  } else {
+    next = places.with_item_at(link, order.size)
+    prove places[link] == unplaced
+    prove keeps_turns(shape, next) by {
+      unfold keeps_turns(shape, places)
+      unfold keeps_turns(shape, next)
+    }
+
+    unfold has_walked(shape, order + [link], next, visited, slot + 1)
+  }
+}
+
+pub proof fn walk_moves_on(shape: Shape, order: [Int], places: [Int], visited: Int) {
+  require shape.is_valid(), 0 <= visited < order.size
+
+  count = shape.links_of(order[visited]).size
+
+  require has_walked(shape, order, places, visited, count)
+
+  claim has_walked(shape, order, places, visited + 1, 0)
+
+  unfold has_walked(shape, order, places, visited, count)
+  prove every n in 0..shape.size() {
+    if shape.is_child(n) {
+      is_before(shape, places, n, visited, count) == is_before(shape, places, n, visited + 1, 0)
+    }
+  } by {
+    shapes.slot_has_child(shape, n)
+  }
+
+  unfold has_walked(shape, order, places, visited + 1, 0)
+}
+
+pub proof fn walk_ends(shape: Shape, order: [Int], places: [Int]) {
+  require shape.is_valid(),
+    has_walked(shape, order, places, shape.size(), 0),
+    order.size >= shape.size()
+
+  walked = Shape { ..shape, levels: places }
+  claim walked.is_valid() and is_breadth_first(walked, order)
+
+  unfold has_walked(shape, order, places, shape.size(), 0)
+  pigeonhole_in_range(order, node => node, 0, shape.size())
+  prove are_inverses(places, order)
+  prove keeps_turns(walked, places) by {
+    unfold keeps_turns(shape, places)
+    unfold keeps_turns(walked, places)
+  }
+
+  tops_are_valid(shape)
+  prove every n in 0..shape.size() { walked.has_valid_parent(n) } by { parent_is_valid(shape, n) }
+  prove every n in 0..shape.size() { walked.has_valid_links(n, walked.links_of(n).size) } by {
+    links_are_valid(shape, n)
+  }
+
+  unfold walked.is_valid()
+}
