@@ -7,9 +7,11 @@
 pub module
 
 import ./src/arrangements
+import ./src/distances { is_center }
 import ./src/forms
 import ./src/hanging
 import ./src/pairings { are_inverses, is_correspondence, pairs_roots }
+import ./src/shapes { links_in }
 import ./src/symmetry
 import ./src/trees
 
@@ -74,5 +76,11 @@ pub fn interchangeable_branches<Label: Owned + Ordered + Key>(
 // Returns the one or two nodes whose farthest node is nearest, in ascending order. A root makes no
 // difference to that.
 pub fn centers<Label: Owned + Copy>(tree: Tree<Label>) -> List<Int> {
+  claim result.size == 1 or (result.size == 2 and result[0] < result[1])
+  claim every center in result { 0 <= center < tree.nodes.size }
+  claim if tree.without_root() returns unrooted {
+    every n in 0..tree.nodes.size { result.has(n) == is_center(links_in(unrooted.nodes), n) }
+  }
+
   if tree.root is none { hanging.centers(tree) } else { hanging.centers(tree.without_root()) }
 }

@@ -3,6 +3,7 @@
 
 part proofs/hanging
 
+import ./distances { is_center, is_path_up }
 import ./proofs/walks { has_walked, is_breadth_first, unplaced }
 import ./shapes {
   Shape, link_is_valid, links_are_valid, no_parent, parent_is_valid, tops_are_valid,
@@ -23,8 +24,13 @@ pub spec fn Hanging.fits<Label: Owned>(self, tree: Tree<Label>) -> Bool {
   is_hanging(@shape, tree, @tops, @parents, @top_down)
 }
 
+// The shape hangs from its root, or else from its centers.
+pub spec fn is_hung_by_rule(shape: Shape) -> Bool {
+  shape.has_root or every n in 0..shape.size() { shape.is_top(n) == is_center(shape.links, n) }
+}
+
 pub fn hang<Label: Owned>(tree: Tree<Label>) -> Hanging {
-  claim result.fits(tree)
+  claim result.fits(tree) and is_hung_by_rule(result.shape)
 
   hang_from(tree, if tree.root is some(root) { [root] } else { centers(tree) })
 }
@@ -32,14 +38,17 @@ pub fn hang<Label: Owned>(tree: Tree<Label>) -> Hanging {
 // Returns the one or two nodes in the middle of a longest path, in ascending order.
 pub fn centers<Label: Owned>(tree: Tree<Label>) -> List<Int> {
   require tree.root is none
-  claim are_tops(tree, result)
+  claim are_tops(tree, result) and (result.size == 1 or result[0] < result[1])
+  claim every n in 0..tree.nodes.size { result.has(n) == is_center(shapes.links_in(tree.nodes), n) }
 
   // The node that's farthest from any other is one end of a longest path.
-  hanging = hang_from(tree, [hang_from(tree, [0]).deepest()])
+  first = hang_from(tree, [0])
+  hanging = hang_from(tree, [first.deepest()])
   var path = List<Int>(), next: Int? = hanging.deepest()
   while next is some(node) {
     invariant is_path_up(hanging.shape, path)
     invariant if next is some(n) { hanging.shape.has(n) }
+    invariant (path.first() else next) == hanging.deepest()
     invariant if path.last() is some(last) {
       is_parent(hanging.shape, last, next)
     } else {
@@ -52,6 +61,12 @@ pub fn centers<Label: Owned>(tree: Tree<Label>) -> List<Int> {
   }
 
   proof parent_is_valid(hanging.shape, path[(path.size - 1) / 2])
+  proof parent_is_valid(hanging.shape, path[path.size - 1])
+  proof distances.walk_can_measure(first.shape, first.top_down)
+  proof distances.walk_can_measure(hanging.shape, hanging.top_down)
+  proof distances.centers_are_in_middle(
+    first.shape, first.top_down, hanging.shape, hanging.top_down, path,
+  )
   path[(path.size - 1) / 2..path.size / 2 + 1].sorted()
 }
 

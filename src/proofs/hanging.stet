@@ -303,10 +303,3 @@ spec fn is_parent(shape: Shape, node: Int, parent: Int?) -> Bool {
   (parent else no_parent) == shape.parent(node)
     and (parent is none) == (shape.parent(node) == no_parent)
 }
-
-// Each node in the path is the parent of the one before it.
-spec fn is_path_up(shape: Shape, path: [Int]) -> Bool {
-  every at, node in path {
-    shape.has(node) and (at == 0 or shape.parent(path[at - 1]) == node)
-  }
-}

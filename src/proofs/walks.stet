@@ -181,3 +181,16 @@ pub proof fn walk_ends(shape: Shape, order: [Int], places: [Int]) {
 
   unfold walked.is_valid()
 }
+
+pub proof fn turns_decide_order(shape: Shape, order: [Int], a: Int, b: Int) {
+  require shape.is_valid(), is_breadth_first(shape, order), shape.is_child(a), shape.is_child(b)
+
+  (above_a, above_b) = (shape.level(shape.parent(a)), shape.level(shape.parent(b)))
+  claim if above_a < above_b or (above_a == above_b and shape.slot(a) < shape.slot(b)) {
+    shape.level(a) < shape.level(b)
+  }
+
+  parent_is_valid(shape, a)
+  parent_is_valid(shape, b)
+  unfold keeps_turns(shape, shape.levels)
+}
