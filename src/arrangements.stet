@@ -1,6 +1,9 @@
 // The ways in which a node's links may be rearranged.
 
-import ./rotations { least_rotation }
+part proofs/arrangements
+
+import ./pairings
+import ./rotations { least_rotation, least_turned, turned }
 
 // A list's order is fixed. A bag may be put in any order. A ring may be rotated, but not flipped.
 pub type Arrangement = list | bag | ring
@@ -13,17 +16,40 @@ pub spec fn is_allowed_order(order: [Int], links: [Int], arrangement: Arrangemen
   }
 }
 
+// The order that stands for all the allowed orders of some ranks.
+pub spec fn standard_order(ranks: [Int], arrangement: Arrangement) -> [Int] {
+  opaque
+
+  match arrangement {
+    :list => ranks
+    :bag => ascending(ranks)
+    :ring => least_turned(ranks)
+  }
+}
+
 // Of the orders that the arrangement allows, returns the one whose ranks come first in dictionary
 // order.
 pub fn arranged(links: [Int], arrangement: Arrangement, rank_of: pure fn(Int) -> Int) -> List<Int> {
   claim is_allowed_order(result, links, arrangement)
+  claim result.map(rank_of) == standard_order(links.map(rank_of), arrangement)
 
   var ordered = copy links
+  proof simple_orders_are_standard(links.map(rank_of), arrangement)
   if links.size < 2 { return ordered }
   match arrangement {
     :list => {}
-    :bag => ordered.sort_by_int(link => rank_of(link))
-    :ring => ordered.rotate_left(least_rotation(links.map(link => rank_of(link))).start)
+    :bag => {
+      ordered.sort_by_int(link => rank_of(link))
+      proof permutation_map(ordered, links, rank_of)
+      proof sorted_is_standard(ordered.map(rank_of), links.map(rank_of))
+    }
+    :ring => {
+      ranks = links.map(link => rank_of(link))
+      start = least_rotation(ranks).start
+      ordered.rotate_left(start)
+      proof least_is_standard(ranks, start)
+      prove ordered.map(rank_of) == turned(ranks, start)
+    }
   }
 
   ordered

@@ -63,7 +63,7 @@ pub proof fn renumbering_keeps_order_allowed(
   }
 }
 
-proof fn allowed_order_reverses(order: [Int], links: [Int], arrangement: Arrangement) {
+pub proof fn allowed_order_reverses(order: [Int], links: [Int], arrangement: Arrangement) {
   require is_allowed_order(order, links, arrangement)
   claim is_allowed_order(links, order, arrangement)
 
@@ -85,7 +85,12 @@ proof fn turns_add_up(last: [Int], middle: [Int], first: [Int], turn: Int, furth
   prove last == first[total..] + first[..total]
 }
 
-proof fn allowed_orders_chain(last: [Int], middle: [Int], first: [Int], arrangement: Arrangement) {
+pub proof fn allowed_orders_chain(
+  last: [Int],
+  middle: [Int],
+  first: [Int],
+  arrangement: Arrangement,
+) {
   require is_allowed_order(middle, first, arrangement), is_allowed_order(last, middle, arrangement)
   claim is_allowed_order(last, first, arrangement)
 

@@ -60,7 +60,18 @@ fn item_at(ring: [Int], index: Int) -> Int {
 
 // The claims above are written in terms of these definitions. A rotation is named by its start.
 
-spec fn is_least(ring: [Int], start: Int) -> Bool {
+pub spec fn turned(ring: [Int], turn: Int) -> [Int] {
+  if 0 <= turn <= ring.size { ring[turn..] + ring[..turn] } else { ring }
+}
+
+// The least rotation itself, which is the same wherever the ring was cut.
+pub spec fn least_turned(ring: [Int]) -> [Int] {
+  opaque
+
+  turned(ring, least_among(ring, ring.size))
+}
+
+pub spec fn is_least(ring: [Int], start: Int) -> Bool {
   every other in 0..ring.size { not precedes(ring, other, start) }
 }
 

@@ -69,3 +69,80 @@ proof fn best_is_least(ring: [Int], best: Int, rival: Int, start: Int) {
     best_is_least(ring, best, rival, earlier)
   }
 }
+
+proof fn unbeaten_starts_agree(ring: [Int], a: Int, b: Int, count: Int) {
+  require not precedes(ring, a, b), not precedes(ring, b, a), 0 <= count <= ring.size
+  decreases count
+  claim agree(ring, a, b, count)
+
+  if count > 0 {
+    unbeaten_starts_agree(ring, a, b, count - 1)
+    prove not wins_at(ring, a, b, count - 1) and not wins_at(ring, b, a, count - 1)
+  }
+}
+
+proof fn turned_reads_from(ring: [Int], start: Int) {
+  require 0 <= start <= ring.size
+  claim turned(ring, start).size == ring.size
+    and every k in 0..ring.size { turned(ring, start)[k] == item(ring, start, k) }
+}
+
+pub proof fn least_starts_read_alike(ring: [Int], start: Int) {
+  require 0 <= start < ring.size, is_least(ring, start)
+  claim turned(ring, start) == least_turned(ring)
+
+  least = least_among(ring, ring.size)
+  least_among_is_least(ring, ring.size)
+  unbeaten_starts_agree(ring, start, least, ring.size)
+  turned_reads_from(ring, start)
+  turned_reads_from(ring, least)
+  unfold least_turned(ring)
+}
+
+pub proof fn least_is_a_turn(ring: [Int]) {
+  claim any turn in 0..=ring.size { least_turned(ring) == ring[turn..] + ring[..turn] }
+
+  unfold least_turned(ring)
+  turn = least_among(ring, ring.size)
+  prove least_turned(ring) == ring[turn..] + ring[..turn]
+}
+
+proof fn turning_shifts_starts(ring: [Int], turn: Int, start: Int) {
+  require 0 <= turn <= ring.size, 0 <= start < ring.size
+  claim every k in 0..ring.size {
+    item(turned(ring, turn), start, k) == item(ring, wrapped(ring, turn + start), k)
+  }
+}
+
+proof fn turning_keeps_wins(ring: [Int], turn: Int, a: Int, b: Int) {
+  require 0 <= turn <= ring.size, 0 <= a < ring.size, 0 <= b < ring.size
+  require precedes(ring, wrapped(ring, turn + a), wrapped(ring, turn + b))
+  claim precedes(turned(ring, turn), a, b)
+
+  turning_shifts_starts(ring, turn, a)
+  turning_shifts_starts(ring, turn, b)
+  prove every k in 0..ring.size {
+    if wins_at(ring, wrapped(ring, turn + a), wrapped(ring, turn + b), k) {
+      wins_at(turned(ring, turn), a, b, k)
+    }
+  }
+}
+
+pub proof fn turning_keeps_least(ring: [Int], turn: Int) {
+  require 0 <= turn <= ring.size
+  claim least_turned(turned(ring, turn)) == least_turned(ring)
+
+  other = turned(ring, turn)
+  if ring.size == 0 { return }
+  least = least_among(other, ring.size)
+  start = wrapped(ring, turn + least)
+  least_among_is_least(other, ring.size)
+  prove every rival in 0..ring.size { not precedes(ring, rival, start) } by {
+    shifted = if rival >= turn { rival - turn } else { rival - turn + ring.size }
+    turning_keeps_wins(ring, turn, shifted, least)
+  }
+
+  least_starts_read_alike(ring, start)
+  prove turned(other, least) == turned(ring, start)
+  unfold least_turned(other)
+}
