@@ -21,7 +21,18 @@ pub data Hanging {
 
 // The shape is the tree's, and the other fields agree with it.
 pub spec fn Hanging.fits<Label: Owned>(self, tree: Tree<Label>) -> Bool {
-  is_hanging(@shape, tree, @tops, @parents, @top_down)
+  @is_valid() and @shape.describes(tree)
+}
+
+pub spec fn Hanging.is_valid(self) -> Bool {
+  @shape.is_valid()
+    and @tops == @shape.tops()
+    and is_breadth_first(@shape, @top_down)
+    and @has_parents(@shape.size())
+}
+
+pub spec fn Hanging.has_parents(self, count: Int) -> Bool {
+  @parents.size == count and every n in 0..count { is_parent(@shape, n, @parents[n]) }
 }
 
 // The shape hangs from its root, or else from its centers.

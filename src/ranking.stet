@@ -3,15 +3,35 @@
 // Two branches get the same rank exactly when they're equal. Ranks come from sorting, so they don't
 // depend on how the tree was numbered. They only mean something within one tree.
 
+part proofs/ranking
+
 import ./arrangements { arranged, is_allowed_order }
-import ./hanging { Hanging, hang }
+import ./hanging { Hanging, hang, is_hung_by_rule }
+import ./proofs/walks { is_breadth_first }
+import ./ranks {
+  Ranked, Sketch, are_heights, height_is_valid, rests_on_child, sketches_are_ordered,
+}
+import ./shapes
 import ./trees { Tree }
 
 // In a tree with no root, a node's links include the one to its parent. No branch has this rank, so
 // that link marks its place in a list, and comes first in a bag or a ring.
-const parent_rank = -1
+pub const parent_rank = -1
 
-pub type Ranking { pub readonly hanging: Hanging, pub readonly ranks: List<Int> }
+pub type Ranking {
+  pub readonly hanging: Hanging,
+  pub readonly ranks: List<Int>,
+  heights: ProofOnly<List<Int>>,
+}
+
+pub spec fn Ranking.model<Label: Owned>(self, tree: Tree<Label>) -> Ranked<Label> {
+  Ranked { nodes: tree.nodes, shape: @hanging.shape, heights: @heights, ranks: @ranks }
+}
+
+// The ranking has a parent and a rank for each node of this tree, though some ranks may still be 0.
+pub spec fn Ranking.covers<Label: Owned>(self, tree: Tree<Label>) -> Bool {
+  @hanging.has_parents(tree.nodes.size) and @ranks.size == tree.nodes.size
+}
 
 // All that tells a branch from another, once the branches below it are ranked.
 type Outline<Label> { label: read Label, arrangement: Int, link_ranks: List<Int> }
@@ -20,20 +40,70 @@ Outline is Ordered
 
 pub fn Ranking.of<Label: Owned + Ordered>(tree: Tree<Label>) -> Ranking {
   claim if tree.root is some(root) { result.hanging.tops == [root] }
+  claim result.hanging.fits(tree) and is_hung_by_rule(result.hanging.shape)
+  claim result.model(tree).is_valid()
 
-  var ranking = Ranking { hanging: hang(tree), ranks: List.filled(tree.nodes.size, 0) }
-  heights = heights_of(ranking.hanging)
+  hanging = hang(tree)
+  heights = heights_of(hanging)
+  var ranking = Ranking {
+    hanging,
+    ranks: List.filled(tree.nodes.size, 0),
+    heights: proof_only(heights),
+  }
+
   var lowest_first = List.filled_by(tree.nodes.size, node => node)
   lowest_first.sort_by_int(node => heights[node])
+  layers = lowest_first.chunks_by(node => heights[node])
+  proof layers_are_sorted(layers, lowest_first, heights)
 
   var rank = 0
-  for layer in lowest_first.chunks_by(node => heights[node]) {
-    var outlines = layer.map(node => (ranking.outline(tree, node), node))
-    outlines.sort()
+  spec var last = 0
+  proof unfold ranking.model(tree).is_ordered_by(ranking.ranks, 0)
+  for done, layer in layers {
+    invariant ranking.ranks.size == tree.nodes.size
+    invariant ranking.model(tree).is_ordered_by(ranking.ranks, rank)
+    invariant has_ranked_layers(ranking.ranks, heights, layers, done)
+    invariant if done == 0 { rank == 0 } else { rank > 0 and ranking.ranks.get(last) == rank }
+
+    spec before = ranking.model(tree)
+    spec height = heights[layer[0]]
+    outlines = ranking.sorted_outlines(tree, layer)
+    prove every (_, node) in outlines { 0 <= node < heights.size and heights[node] == height }
+
     for at, (outline, node) in outlines {
+      invariant ranking.ranks.size == tree.nodes.size and before.is_ordered_by(ranking.ranks, rank)
+      invariant every n in 0..heights.size {
+        heights[n] == height or ranking.ranks[n] == before.rank(n)
+      }
+
+      invariant every i in 0..at { ranking.ranks[outlines[i].1] != 0 }
+      invariant rank >= 0 and (rank == 0 or ranking.ranks.get(last) == rank)
+      invariant if at == 0 {
+        rank == 0 or heights[last] < height
+      } else {
+        rank > 0 and last == outlines[at - 1].1
+      }
+
+      spec top = rank
       if at == 0 or outline != outlines[at - 1].0 { rank += 1 }
+      proof if at > 0 {
+        outlines_order_sketches(
+          outline,
+          outlines[at - 1].0,
+          before.sketch(node),
+          before.sketch(last),
+        )
+      } else if top > 0 {
+        sketches_are_ordered(before.sketch(last), before.sketch(node), before.sketch(node))
+      }
+
+      proof next_rank_keeps_order(before, ranking.ranks, top, last, node, rank)
       ranking.ranks[node] = rank
+      spec last = node
     }
+
+    proof layer_keeps_order(before, ranking.model(tree), rank, height)
+    proof next_layer_is_ranked(before.ranks, ranking.ranks, heights, layers, done)
   }
 
   ranking
@@ -41,7 +111,11 @@ pub fn Ranking.of<Label: Owned + Ordered>(tree: Tree<Label>) -> Ranking {
 
 // Returns a node's links in their standard order.
 pub fn Ranking.arranged_links<Label: Owned>(self, tree: Tree<Label>, node: Int) -> List<Int> {
+  proved require @covers(tree) and 0 <= node < tree.nodes.size
   claim is_allowed_order(result, tree.nodes[node].links, tree.nodes[node].arrangement)
+  claim @model(tree).link_ranks(node, result) == @model(tree).sketch(node).link_ranks by {
+    unfold @model(tree).sketch(node)
+  }
 
   arranged(tree.nodes[node].links, tree.nodes[node].arrangement, link => @link_rank(node, link))
 }
@@ -53,8 +127,33 @@ pub fn Ranking.link_rank(self, node: Int, link: Int) -> Int {
 // Returns the root or the centers, in their standard order.
 pub fn Ranking.arranged_tops(self) -> List<Int> { @hanging.tops.sorted_by(top => @ranks[top]) }
 
-fn Ranking.outline<Label: Owned>(self, tree: Tree<Label>, node: Int) -> Outline<Label> {
+fn Ranking.sorted_outlines<Label: Owned + Ordered>(
+  self,
+  tree: Tree<Label>,
+  layer: [Int],
+) -> List<(Outline<Label>, Int)> {
   from tree
+  proved require @covers(tree) and every node in layer { 0 <= node < tree.nodes.size }
+  claim every (outline, node) in result {
+    layer.has(node) and outlines_sketch(outline, @model(tree).sketch(node))
+  }
+
+  claim every node in layer {
+    any entry in result { entry.1 == node }
+  }
+
+  claim every at in 1..result.size { not result[at].0 < result[at - 1].0 }
+
+  var outlines = layer.map(node => (@outline(tree, node), node))
+  proof outlines_can_be_sorted(outlines)
+  outlines.sort()
+  outlines
+}
+
+fn Ranking.outline<Label: Owned + Ordered>(self, tree: Tree<Label>, node: Int) -> Outline<Label> {
+  from tree
+  proved require @covers(tree) and 0 <= node < tree.nodes.size
+  claim outlines_sketch(result, @model(tree).sketch(node))
 
   Outline {
     label: tree.nodes[node].label,
@@ -65,11 +164,19 @@ fn Ranking.outline<Label: Owned>(self, tree: Tree<Label>, node: Int) -> Outline<
 
 // Returns each node's distance from the farthest leaf below it.
 fn heights_of(hanging: Hanging) -> List<Int> {
+  spec shape = hanging.shape
+  proved require hanging.is_valid()
+  claim are_heights(shape, result) and result.size == shape.size()
+
   var heights = List.filled(hanging.top_down.size, 0)
-  for node in reverse hanging.top_down[hanging.tops.size..] {
+  for at, node in reverse hanging.top_down[hanging.tops.size..] {
+    invariant has_heights_from(shape, heights, at + hanging.tops.size)
+
     parent = hanging.parents[node] else panic("only a root has no parent")
+    proof raising_keeps_heights(shape, hanging.top_down, heights, node)
     heights[parent] = max(heights[parent], heights[node] + 1)
   }
 
+  proof unfold are_heights(shape, heights)
   heights
 }

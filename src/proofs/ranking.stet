@@ -1,0 +1,244 @@
+// Lemmas for `Ranking.of`.
+
+part of ranking
+
+// Each layer has all the nodes of one height, each height has a layer, and they're in order.
+spec fn are_layers(layers: [List<Int>], nodes: [Int], height_of: fn(Int) -> Int) -> Bool {
+  (every layer in layers {
+    layer.size > 0 and every n in layer { nodes.has(n) and height_of(n) == height_of(layer[0]) }
+  })
+    and (every j in 0..layers.size {
+      every i in 0..j { height_of(layers[i][0]) < height_of(layers[j][0]) }
+    })
+    and every n in nodes {
+      any layer in layers { layer.has(n) }
+    }
+}
+
+proof fn chunks_are_layers(nodes: [Int], height_of: fn(Int) -> Int) {
+  require nodes.sorted((a, b) => height_of(a) < height_of(b))
+  decreases nodes.size
+
+  layers = nodes.chunks_by(height_of)
+  claim are_layers(layers, nodes, height_of)
+
+  if nodes.size == 0 { return }
+  unfold nodes.chunks_by(height_of)
+  end = layers[0].size
+  rest = nodes[end..]
+  prove layers == [nodes[..end]] + rest.chunks_by(height_of)
+  chunks_are_layers(rest, height_of)
+  prove every n in rest { height_of(nodes[0]) < height_of(n) }
+  prove every n in nodes { layers[0].has(n) or rest.has(n) }
+}
+
+spec fn are_layers_by(layers: [List<Int>], heights: [Int]) -> Bool {
+  (every layer in layers {
+    layer.size > 0 and every n in layer {
+      0 <= n < heights.size and heights.get(n) == heights.get(layer[0])
+    }
+  })
+    and (every n in 0..heights.size {
+      any layer in layers { layer.has(n) }
+    })
+    and (every j in 0..layers.size {
+      every i in 0..j {
+        (heights.get(layers[i][0]) else 0) < (heights.get(layers[j][0]) else 0)
+      }
+    })
+}
+
+proof fn layers_are_sorted(layers: [List<Int>], nodes: [Int], heights: [Int]) {
+  require every n in nodes { 0 <= n < heights.size }
+  require every n in 0..heights.size { nodes.has(n) }
+  require nodes.sorted((a, b) => heights[a] < heights[b])
+  require layers == nodes.chunks_by(n => heights[n])
+  claim are_layers_by(layers, heights)
+
+  chunks_are_layers(nodes, n => heights.get(n) else 0)
+  prove nodes.map(n => heights[n]) == nodes.map(n => heights.get(n) else 0)
+}
+
+// The first `count` layers have a rank, and no other node does.
+spec fn has_ranked_layers(ranks: [Int], heights: [Int], layers: [List<Int>], count: Int) -> Bool {
+  every n in 0..ranks.size {
+    (ranks[n] == 0)
+      == (layers.get(count) is some(next)
+        and next.first() is some(first)
+        and (heights.get(n) else 0) >= (heights.get(first) else 0))
+  }
+}
+
+// Ranks a node whose sketch is no earlier than any that's ranked so far, of which `last`'s is the
+// latest.
+proof fn next_rank_keeps_order<Label: Owned + Ordered>(
+  ranked: Ranked<Label>,
+  ranks: [Int],
+  top: Int,
+  last: Int,
+  node: Int,
+  rank: Int,
+) {
+  require ranked.is_ordered_by(ranks, top), ranked.has(node), ranks.size == ranked.nodes.size
+  require if top == 0 {
+    rank == 1
+  } else {
+    ranked.has(last)
+      and ranks[last] == top
+      and not ranked.sketch(node).precedes(ranked.sketch(last))
+      and rank == if ranked.sketch(node) == ranked.sketch(last) { top } else { top + 1 }
+  }
+
+  next = ranks.with_item_at(node, rank)
+  claim ranked.is_ordered_by(next, rank)
+
+  unfold ranked.is_ordered_by(ranks, top)
+  prove every n in 0..ranks.size {
+    if ranks[n] != 0 {
+      not ranked.sketch(node).precedes(ranked.sketch(n))
+        and ranked.sketch(n).precedes(ranked.sketch(node)) == (ranks[n] < rank)
+    }
+  } by {
+    sketches_are_ordered(ranked.sketch(n), ranked.sketch(node), ranked.sketch(last))
+    sketches_are_ordered(ranked.sketch(n), ranked.sketch(last), ranked.sketch(node))
+    sketches_are_ordered(ranked.sketch(last), ranked.sketch(n), ranked.sketch(node))
+    sketches_are_ordered(ranked.sketch(last), ranked.sketch(node), ranked.sketch(node))
+  }
+
+  sketches_are_ordered(ranked.sketch(node), ranked.sketch(node), ranked.sketch(node))
+  prove ranks[node] == 0 or ranks[node] == rank
+  prove every k in 1..=rank { next.has(k) } by {
+    if k < rank { prove ranks.has(k) } else { prove next[node] == k }
+  }
+
+  unfold ranked.is_ordered_by(next, rank)
+}
+
+spec fn outlines_sketch<Label: Owned + Ordered>(
+  outline: Outline<Label>,
+  sketch: Sketch<Label>,
+) -> Bool {
+  outline.label == sketch.label
+    and outline.arrangement == Int(sketch.arrangement)
+    and outline.link_ranks == sketch.link_ranks
+}
+
+proof fn outlines_can_be_sorted<Label: Owned + Ordered>(outlines: [(Outline<Label>, Int)]) {
+  claim is_strict_weak_order(outlines, (a, b) => a < b)
+}
+
+proof fn outlines_order_sketches<Label: Owned + Ordered>(
+  a: Outline<Label>,
+  b: Outline<Label>,
+  sketch_a: Sketch<Label>,
+  sketch_b: Sketch<Label>,
+) {
+  require outlines_sketch(a, sketch_a),
+    outlines_sketch(b, sketch_b),
+    sketch_a.height == sketch_b.height
+  claim (a < b) == sketch_a.precedes(sketch_b) and (a == b) == (sketch_a == sketch_b)
+
+  unfold sketch_a.precedes(sketch_b)
+}
+
+// A sketch only depends on the ranks of lower nodes.
+proof fn lower_ranks_decide_sketch<Label: Owned + Ordered>(
+  before: Ranked<Label>,
+  after: Ranked<Label>,
+  node: Int,
+) {
+  require before.is_well_formed(),
+    after == Ranked { ..before, ranks: after.ranks },
+    before.has(node)
+  require every n in 0..before.nodes.size {
+    before.height(n) >= before.height(node) or after.rank(n) == before.rank(n)
+  }
+
+  claim after.sketch(node) == before.sketch(node)
+
+  links = before.nodes[node].links
+  prove every link in links { after.link_rank(node, link) == before.link_rank(node, link) } by {
+    shapes.link_is_valid(before.shape, node, link)
+    height_is_valid(before.shape, before.heights, link)
+  }
+
+  prove after.link_ranks(node, links) == before.link_ranks(node, links)
+  unfold after.sketch(node)
+  unfold before.sketch(node)
+}
+
+proof fn layer_keeps_order<Label: Owned + Ordered>(
+  before: Ranked<Label>,
+  after: Ranked<Label>,
+  top: Int,
+  height: Int,
+) {
+  require before.is_well_formed(),
+    after == Ranked { ..before, ranks: after.ranks },
+    before.is_ordered_by(after.ranks, top)
+  require every n in 0..before.nodes.size {
+    before.height(n) == height or after.rank(n) == before.rank(n)
+  }
+
+  require every n in 0..before.nodes.size { before.height(n) <= height or after.rank(n) == 0 }
+  claim after.is_ordered_by(after.ranks, top)
+
+  prove every n in 0..before.nodes.size {
+    if after.rank(n) != 0 { after.sketch(n) == before.sketch(n) }
+  } by {
+    lower_ranks_decide_sketch(before, after, n)
+  }
+
+  unfold before.is_ordered_by(after.ranks, top)
+  unfold after.is_ordered_by(after.ranks, top)
+}
+
+proof fn next_layer_is_ranked(
+  before: [Int],
+  after: [Int],
+  heights: [Int],
+  layers: [List<Int>],
+  done: Int,
+) {
+  require are_layers_by(layers, heights),
+    0 <= done < layers.size,
+    has_ranked_layers(before, heights, layers, done)
+  require before.size == heights.size, after.size == heights.size
+  require every n in 0..heights.size {
+    heights[n] == heights[layers[done][0]] or after[n] == before[n]
+  }
+
+  require every n in layers[done] { after[n] != 0 }
+  claim has_ranked_layers(after, heights, layers, done + 1)
+}
+
+// The heights take account of each child whose level is at least `level`.
+spec fn has_heights_from(shape: shapes.Shape, heights: [Int], level: Int) -> Bool {
+  heights.size == shape.size() and every n in 0..heights.size {
+    heights[n] >= 0
+      and (not shape.is_child(n)
+        or shape.level(n) < level
+        or heights[n] < (heights.get(shape.parent(n)) else 0))
+      and (heights[n] == 0 or any child in 0..heights.size {
+        shape.is_child(child)
+          and shape.level(child) >= level
+          and shape.parent(child) == n
+          and heights[n] == heights[child] + 1
+      })
+  }
+}
+
+proof fn raising_keeps_heights(shape: shapes.Shape, order: [Int], heights: [Int], node: Int) {
+  require shape.is_valid(), is_breadth_first(shape, order), shape.is_child(node)
+  require has_heights_from(shape, heights, shape.level(node) + 1)
+
+  parent = shape.parent(node)
+  claim shape.has(parent)
+    and has_heights_from(
+      shape,
+      heights.with_item_at(parent, max(heights[parent], heights[node] + 1)),
+      shape.level(node),
+    )
+
+  shapes.parent_is_valid(shape, node)
+}
