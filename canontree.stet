@@ -9,10 +9,11 @@ pub module
 import ./src/arrangements
 import ./src/distances { is_center }
 import ./src/forms
+import ./src/groups { are_groups }
 import ./src/hanging
 import ./src/pairings { are_inverses, is_correspondence, pairs_roots }
 import ./src/shapes { links_in }
-import ./src/symmetry
+import ./src/symmetry { groups_equal_branches }
 import ./src/trees
 
 pub type Arrangement = arrangements.Arrangement
@@ -70,6 +71,8 @@ pub fn symmetric_positions<Label: Owned + Ordered + Key>(tree: Tree<Label>) -> L
 pub fn interchangeable_branches<Label: Owned + Ordered + Key>(
   tree: Tree<Label>,
 ) -> List<List<Int>> {
+  claim are_groups(result, tree.nodes.size) and groups_equal_branches(tree, result)
+
   symmetry.interchangeable_branches(tree)
 }
 

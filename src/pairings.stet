@@ -56,11 +56,30 @@ pub proof fn renumbering_keeps_order_allowed(
   require is_allowed_order(order, links, arrangement)
   claim is_allowed_order(renumbered(order, partners), renumbered(links, partners), arrangement)
 
+  mapping_keeps_order_allowed(order, links, arrangement, link => partners.get(link) else -1)
+}
+
+pub proof fn mapping_keeps_order_allowed(
+  order: [Int],
+  links: [Int],
+  arrangement: Arrangement,
+  f: fn(Int) -> Int,
+) {
+  claim if is_allowed_order(order, links, arrangement) {
+    is_allowed_order(order.map(f), links.map(f), arrangement)
+  }
+
   match arrangement {
     :list => {}
-    :bag => permutation_map(order, links, link => partners.get(link) else -1)
+    :bag => permutation_map(order, links, f)
     :ring => {}
   }
+}
+
+pub proof fn allowed_order_keeps_items(order: [Int], links: [Int], arrangement: Arrangement) {
+  require is_allowed_order(order, links, arrangement)
+  claim is_permutation(order, links) and order.size == links.size
+  claim (every link in order { links.has(link) }) and every link in links { order.has(link) }
 }
 
 pub proof fn allowed_order_reverses(order: [Int], links: [Int], arrangement: Arrangement) {
