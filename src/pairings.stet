@@ -184,3 +184,28 @@ pub proof fn correspondences_meet<Label: Owned + Equal>(
     )
   }
 }
+
+pub spec fn inverse(partners: [Int]) -> [Int] {
+  range_list(0, partners.size).map(node => partners.find(node) else -1)
+}
+
+pub proof fn correspondence_reverses<Label: Owned + Equal>(
+  from: [Node<Label>],
+  to: [Node<Label>],
+  partners: [Int],
+) {
+  require is_correspondence(from, to, partners), links_exist(from)
+
+  back = inverse(partners)
+  claim are_inverses(partners, back) and is_correspondence(to, from, back)
+
+  pigeonhole_in_range(partners, node => node, 0, partners.size)
+  prove are_inverses(partners, back)
+  prove every n in 0..to.size { is_partner(to[n], from[back[n]], back) } by {
+    node = from[back[n]]
+    moved = renumbered(node.links, partners)
+    allowed_order_reverses(to[n].links, moved, node.arrangement)
+    renumbering_keeps_order_allowed(moved, to[n].links, node.arrangement, back)
+    prove renumbered(moved, back) == node.links
+  }
+}
