@@ -11,7 +11,7 @@ import ./src/distances { is_center }
 import ./src/forms
 import ./src/groups { are_groups }
 import ./src/hanging
-import ./src/pairings { are_inverses, is_correspondence, pairs_roots }
+import ./src/pairings { are_equal, are_inverses, is_correspondence, pairs_roots }
 import ./src/shapes { links_in }
 import ./src/symmetry { groups_equal_branches }
 import ./src/trees
@@ -34,6 +34,18 @@ pub fn form<Label: Owned + Copy + Ordered + Key>(tree: Tree<Label>) -> Form<Labe
   forms.standardize(tree).form
 }
 
+// The main promise: equal trees always share a form, and no others do.
+pub proof fn form_is_canonical<Label: Owned + Copy + Ordered + Key>(
+  a: Tree<Label>,
+  b: Tree<Label>,
+) {
+  claim if form(a) returns form_a and form(b) returns form_b {
+    (form_a == form_b) == are_equal(a, b)
+  }
+
+  forms.forms_are_exact(a, b, forms.standardize(a), forms.standardize(b))
+}
+
 // Returns the tree's form, and where each node went in it.
 pub fn standardize<Label: Owned + Copy + Ordered + Key>(tree: Tree<Label>) -> Standardized<Label> {
   claim is_correspondence(tree.nodes, result.form.nodes, result.positions)
@@ -51,6 +63,7 @@ pub fn correspondence<Label: Owned + Copy + Ordered + Key>(
   to: Tree<Label>,
 ) -> List<Int>? {
   claim if form(from) returns a and form(to) returns b { (result is not none) == (a == b) }
+  claim (result is not none) == are_equal(from, to)
   claim if result is some(partners) {
     is_correspondence(from.nodes, to.nodes, partners) and pairs_roots(from.root, to.root, partners)
   }

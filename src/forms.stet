@@ -1,10 +1,17 @@
 // Rearranges and renumbers a tree into its standard form.
 
+part proofs/forms
+
 import ./pairings {
-  are_inverses, correspondences_meet, is_correspondence, is_partner, pairs_roots,
-  renumbering_keeps_order_allowed,
+  Pairing, are_equal, turns_into, are_inverses, correspondences_meet, is_correspondence, is_partner,
+  pairs_roots, renumbered, renumbering_keeps_order_allowed,
 }
-import ./ranking { Ranking }
+import ./proofs/layouts { is_layout, sketch_tells_child, sketch_tells_link }
+import ./proofs/matching { is_ranking_of, partners_rank_alike }
+import ./proofs/walks { agree, has_walked, is_breadth_first, unplaced }
+import ./ranking { Ranking, parent_rank }
+import ./ranks { Ranked, ranks_follow_sketches }
+import ./shapes { Shape, tops_are_valid }
 import ./trees { Node, Tree }
 
 // A tree in its standard arrangement, to compare with `==` or use as a key. It holds the whole tree
@@ -27,10 +34,15 @@ pub fn standardize<Label: Owned + Copy + Ordered>(tree: Tree<Label>) -> Standard
   claim are_inverses(result.positions, result.originals)
   claim result.form.has_root == (tree.root is not none)
   claim if tree.root is some(root) { result.positions[root] == 0 }
+  claim is_form_of(result.form, tree)
 
   ranking = Ranking.of(tree)
   links = List.filled_by(tree.nodes.size, node => ranking.arranged_links(tree, node))
-  (positions, originals) = number_breadth_first(links, ranking.arranged_tops())
+  tops = ranking.arranged_tops()
+  spec ranked = ranking.model(tree)
+  spec layout = Shape { ..ranked.shape, links, top: tops[0], twin: tops[tops.size - 1] }
+  proof layouts.standard_links_lay_out(layout, ranked)
+  (positions, originals) = number_breadth_first(links, tops, proof_only(layout))
   nodes = originals.map(node => Node<Label> {
     label: tree.nodes[node].label,
     arrangement: tree.nodes[node].arrangement,
@@ -48,7 +60,14 @@ pub fn standardize<Label: Owned + Copy + Ordered>(tree: Tree<Label>) -> Standard
     )
   }
 
-  Standardized { form: Form { nodes, has_root: tree.root is not none }, positions, originals }
+  form = Form { nodes, has_root: tree.root is not none }
+  proof layouts.levels_keep_layout(layout, ranked, positions)
+  proof reading_gives_form(
+    Reading { ranked, layout: Shape { ..layout, levels: positions }, order: originals },
+    tree,
+    form,
+  )
+  Standardized { form, positions, originals }
 }
 
 // Pairs each node of one tree with the node of the other that has the same place in their form.
@@ -60,6 +79,7 @@ pub fn correspondence<Label: Owned + Copy + Ordered>(
     (result is not none) == (a.form == b.form)
   }
 
+  claim (result is not none) == are_equal(from, to)
   claim if result is some(partners) {
     is_correspondence(from.nodes, to.nodes, partners) and pairs_roots(from.root, to.root, partners)
   }
@@ -67,6 +87,7 @@ pub fn correspondence<Label: Owned + Copy + Ordered>(
   if from.nodes.size != to.nodes.size { return none }
   source = standardize(from)
   target = standardize(to)
+  proof forms_are_exact(from, to, source, target)
   if source.form != target.form { return none }
   partners = source.positions.map(position => target.originals[position])
   proof correspondences_meet(
@@ -85,45 +106,52 @@ pub fn Form.tree<Label: Owned + Copy>(self) -> Tree<Label> {
   }
 }
 
-const unnumbered = -1
+const unnumbered = unplaced
 
 // Returns each node's new number, and the node that has each new number.
-fn number_breadth_first(links: [List<Int>], tops: [Int]) -> (List<Int>, List<Int>) {
+fn number_breadth_first(
+  links: [List<Int>],
+  tops: [Int],
+  layout: ProofOnly<Shape>,
+) -> (List<Int>, List<Int>) {
+  proved require layout.is_valid() and layout.links == links and layout.tops() == tops
   claim result.0.size == links.size and are_inverses(result.0, result.1)
   claim if tops.size > 0 { result.0[tops[0]] == 0 }
+  claim Shape { ..layout, levels: result.0 }.is_valid()
+  claim is_breadth_first(Shape { ..layout, levels: result.0 }, result.1)
 
   var positions = List.filled(links.size, unnumbered), originals = List<Int>()
+  proof tops_are_valid(layout)
+  proof unfold with_new(positions, originals, tops) 3
   number_new(tops, edit positions, edit originals)
+  proof walks.walk_starts(layout, originals, positions)
   for visited in 0..links.size {
+    invariant has_walked(layout, originals, positions, visited, 0) and visited <= originals.size
+
     node = originals.get(visited) else panic("a tree is connected")
+    proof walks.walk_agrees(layout, originals, positions, visited, 0)
+    proof new_numbers_follow_links(layout, positions, originals, visited, links[node].size)
     number_new(links[node], edit positions, edit originals)
+    proof walks.walk_moves_on(layout, originals, positions, visited)
   }
 
-  proof pigeonhole_in_range(originals, node => node, 0, links.size)
+  proof walks.walk_ends(layout, originals, positions)
   (positions, originals)
 }
 
 fn number_new(nodes: [Int], edit positions: [Int], edit originals: List<Int>) {
   proved require agree(positions, originals)
   claim agree(positions, originals) and (old originals).is_prefix_of(originals)
+  claim (positions[..], originals[..]) == with_new(old positions, old originals, nodes)
   claim if (old originals).is_empty() and nodes.size > 0 {
     originals.size > 0 and originals[0] == nodes[0]
   }
 
-  for node in nodes {
+  for at, node in nodes {
+    invariant (positions[..], originals[..]) == with_new(old positions, old originals, nodes[..at])
+
     if positions[node] != unnumbered { continue }
     positions[node] = originals.size
     originals.push(node)
   }
-}
-
-// The two lists undo each other, for the nodes that have a number so far.
-spec fn agree(positions: [Int], originals: [Int]) -> Bool {
-  (every p in 0..originals.size {
-    0 <= originals[p] < positions.size and positions[originals[p]] == p
-  })
-    and every n in 0..positions.size {
-      positions[n] == unnumbered
-        or (0 <= positions[n] < originals.size and originals[positions[n]] == n)
-    }
 }

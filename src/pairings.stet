@@ -1,7 +1,7 @@
 // Says what it means for the nodes of two trees to correspond. Only proofs use this.
 
 import ./arrangements { Arrangement, is_allowed_order }
-import ./trees { Node, links_exist }
+import ./trees { Node, Tree, links_exist }
 
 // Each list undoes the other, so they pair the numbers below their size one to one.
 pub spec fn are_inverses(forward: [Int], back: [Int]) -> Bool {
@@ -45,6 +45,22 @@ pub spec fn is_correspondence<Label: Owned + Equal>(
     and every n in 0..partners.size {
       0 <= partners[n] < to.size and is_partner(from[n], to[partners[n]], partners)
     }
+}
+
+pub spec data Pairing { partners: List<Int> }
+
+// Renumbering the nodes, and rearranging each one's links as it allows, turns one tree into the
+// other.
+pub spec fn are_equal<Label: Owned + Equal>(from: Tree<Label>, to: Tree<Label>) -> Bool {
+  any pairing: Pairing { turns_into(from, to, pairing.partners) }
+}
+
+pub spec fn turns_into<Label: Owned + Equal>(
+  from: Tree<Label>,
+  to: Tree<Label>,
+  partners: [Int],
+) -> Bool {
+  is_correspondence(from.nodes, to.nodes, partners) and pairs_roots(from.root, to.root, partners)
 }
 
 pub proof fn renumbering_keeps_order_allowed(

@@ -125,7 +125,16 @@ pub fn Ranking.link_rank(self, node: Int, link: Int) -> Int {
 }
 
 // Returns the root or the centers, in their standard order.
-pub fn Ranking.arranged_tops(self) -> List<Int> { @hanging.tops.sorted_by(top => @ranks[top]) }
+pub fn Ranking.arranged_tops(self) -> List<Int> {
+  proved require @hanging.is_valid() and @ranks.size == @hanging.shape.size()
+  claim result == @hanging.tops or (@hanging.tops is [left, right] and result == [right, left])
+  claim @ranks.get(result[0]) is some(first)
+    and @ranks.get(result[result.size - 1]) is some(last)
+    and first <= last
+
+  proof shapes.tops_are_valid(@hanging.shape)
+  @hanging.tops.sorted_by(top => @ranks[top])
+}
 
 fn Ranking.sorted_outlines<Label: Owned + Ordered>(
   self,

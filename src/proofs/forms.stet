@@ -1,0 +1,291 @@
+// Shows that equal trees get the same form. Their ranks mean the same, so the walks that number
+// them come to the same rank at each place.
+
+part of forms
+
+// What a form was read from: a ranked tree, its layout, and the order of a walk down that.
+spec data Reading<Label: Owned> { ranked: Ranked<Label>, layout: Shape, order: List<Int> }
+
+spec fn Reading.is_valid<Label: Owned + Ordered>(self) -> Bool {
+  is_layout(@layout, @ranked)
+    and is_breadth_first(@layout, @order)
+    and @ranked.rank(@layout.top) <= @ranked.rank(@layout.twin)
+}
+
+spec fn Reading.node(self, place: Int) -> Int { @order.get(place) else -1 }
+
+spec fn Reading.rank(self, place: Int) -> Int { @ranked.rank(@node(place)) }
+
+// The place of the parent of the node at `place`, and which of the parent's links leads there.
+spec fn Reading.source(self, place: Int) -> (Int, Int) {
+  (@layout.level(@layout.parent(@node(place))), @layout.slot(@node(place)))
+}
+
+spec fn Reading.links(self, place: Int) -> [Int] {
+  renumbered(@layout.links_of(@node(place)), @layout.levels)
+}
+
+spec fn Reading.gives<Label: Owned + Ordered>(self, tree: Tree<Label>, form: Form<Label>) -> Bool {
+  @is_valid()
+    and is_ranking_of(@ranked, tree)
+    and form.has_root == (tree.root is not none)
+    and form.nodes.size == @order.size
+    and every place, node in form.nodes {
+      node.label == tree.nodes[@node(place)].label
+        and node.arrangement == tree.nodes[@node(place)].arrangement
+        and node.links == @links(place)
+    }
+}
+
+pub spec fn is_form_of<Label: Owned + Ordered>(form: Form<Label>, tree: Tree<Label>) -> Bool {
+  opaque
+
+  any reading: Reading<Label> { reading.gives(tree, form) }
+}
+
+proof fn reading_gives_form<Label: Owned + Ordered>(
+  reading: Reading<Label>,
+  tree: Tree<Label>,
+  form: Form<Label>,
+) {
+  require reading.gives(tree, form)
+  claim is_form_of(form, tree)
+
+  unfold is_form_of(form, tree)
+}
+
+// A rank stands for the same sketch in both trees.
+spec fn mean_the_same<Label: Owned + Ordered>(a: Ranked<Label>, b: Ranked<Label>) -> Bool {
+  opaque
+
+  every m in 0..a.nodes.size {
+    every n in 0..b.nodes.size { a.rank(m) != b.rank(n) or a.sketch(m) == b.sketch(n) }
+  }
+}
+
+spec fn start_alike<Label: Owned + Ordered>(a: Reading<Label>, b: Reading<Label>) -> Bool {
+  a.is_valid()
+    and b.is_valid()
+    and a.order.size == b.order.size
+    and mean_the_same(a.ranked, b.ranked)
+    and mean_the_same(b.ranked, a.ranked)
+    and a.layout.top_count() == b.layout.top_count()
+    and a.ranked.rank(a.layout.top) == b.ranked.rank(b.layout.top)
+    and a.ranked.rank(a.layout.twin) == b.ranked.rank(b.layout.twin)
+}
+
+proof fn ranks_mean_the_same<Label: Owned + Ordered>(
+  from: Tree<Label>,
+  to: Tree<Label>,
+  a: Ranked<Label>,
+  b: Ranked<Label>,
+  partners: [Int],
+) {
+  require is_ranking_of(a, from), is_ranking_of(b, to)
+  require is_correspondence(from.nodes, to.nodes, partners),
+    pairs_roots(from.root, to.root, partners)
+  claim mean_the_same(a, b) and mean_the_same(b, a)
+
+  prove every m in 0..a.nodes.size {
+    every n in 0..b.nodes.size { a.rank(m) != b.rank(n) or a.sketch(m) == b.sketch(n) }
+  } by {
+    partners_rank_alike(from, to, a, b, partners, m)
+    ranks_follow_sketches(b, partners[m], n)
+  }
+
+  unfold mean_the_same(a, b)
+  unfold mean_the_same(b, a)
+}
+
+proof fn equal_trees_start_alike<Label: Owned + Ordered>(
+  from: Tree<Label>,
+  to: Tree<Label>,
+  a: Reading<Label>,
+  b: Reading<Label>,
+  partners: [Int],
+) {
+  require a.is_valid(), b.is_valid(), is_ranking_of(a.ranked, from), is_ranking_of(b.ranked, to)
+  require is_correspondence(from.nodes, to.nodes, partners),
+    pairs_roots(from.root, to.root, partners)
+  claim start_alike(a, b)
+
+  ranks_mean_the_same(from, to, a.ranked, b.ranked, partners)
+  tops_are_valid(a.layout)
+  tops_are_valid(b.layout)
+  partners_rank_alike(from, to, a.ranked, b.ranked, partners, a.layout.top)
+  partners_rank_alike(from, to, a.ranked, b.ranked, partners, a.layout.twin)
+}
+
+spec fn agree_at<Label: Owned>(a: Reading<Label>, b: Reading<Label>, place: Int) -> Bool {
+  a.rank(place) == b.rank(place)
+    and (place < a.layout.top_count() or a.source(place) == b.source(place))
+}
+
+// The child at `place` of `a` has one like it in `b`, which can only be later if `b` has an earlier
+// link's child at that place.
+proof fn child_is_no_earlier<Label: Owned + Ordered>(
+  a: Reading<Label>,
+  b: Reading<Label>,
+  place: Int,
+) {
+  require start_alike(a, b), a.layout.top_count() <= place < a.order.size
+  require every earlier in 0..place { agree_at(a, b, earlier) }
+
+  (above, slot) = (a.source(place).0, a.source(place).1)
+  claim agree_at(a, b, place)
+    or b.source(place).0 < above
+    or (b.source(place).0 == above and b.source(place).1 < slot)
+
+  child = a.node(place)
+  sketch_tells_child(a.layout, a.ranked, child)
+  prove agree_at(a, b, above)
+  unfold mean_the_same(a.ranked, b.ranked)
+  prove a.ranked.sketch(a.node(above)) == b.ranked.sketch(b.node(above))
+  sketch_tells_link(b.layout, b.ranked, b.node(above), slot)
+  like = b.layout.links_of(b.node(above))[slot]
+  its_place = b.layout.level(like)
+  prove b.source(its_place) == a.source(place) and its_place >= a.layout.top_count()
+  if its_place < place {
+    prove agree_at(a, b, its_place)
+    sketch_tells_child(a.layout, a.ranked, a.node(its_place))
+  } else {
+    sketch_tells_child(b.layout, b.ranked, b.node(place))
+    walks.turns_decide_order(b.layout, b.order, like, b.node(place))
+  }
+}
+
+proof fn walks_agree<Label: Owned + Ordered>(a: Reading<Label>, b: Reading<Label>, count: Int) {
+  require start_alike(a, b), 0 <= count <= a.order.size
+  decreases count
+  claim every place in 0..count { agree_at(a, b, place) }
+
+  if count == 0 { return }
+  walks_agree(a, b, count - 1)
+  if count > a.layout.top_count() {
+    child_is_no_earlier(a, b, count - 1)
+    child_is_no_earlier(b, a, count - 1)
+  }
+}
+
+proof fn places_read_alike<Label: Owned + Ordered>(
+  a: Reading<Label>,
+  b: Reading<Label>,
+  place: Int,
+) {
+  require start_alike(a, b), 0 <= place < a.order.size
+
+  (m, n) = (a.node(place), b.node(place))
+  claim a.ranked.sketch(m) == b.ranked.sketch(n) and a.links(place) == b.links(place)
+
+  walks_agree(a, b, a.order.size)
+  prove agree_at(a, b, place)
+  prove a.ranked.sketch(m) == b.ranked.sketch(n) by { unfold mean_the_same(a.ranked, b.ranked) }
+  layouts.links_are_standard(a.layout, a.ranked, m)
+  layouts.links_are_standard(b.layout, b.ranked, n)
+  prove every slot in 0..a.links(place).size { a.links(place)[slot] == b.links(place)[slot] } by {
+    sketch_tells_link(a.layout, a.ranked, m, slot)
+    sketch_tells_link(b.layout, b.ranked, n, slot)
+    if a.ranked.sketch(m).link_ranks[slot] == parent_rank {
+      tops_are_valid(a.layout)
+      tops_are_valid(b.layout)
+    } else {
+      below = a.links(place)[slot]
+      prove agree_at(a, b, below)
+      sketch_tells_child(b.layout, b.ranked, b.node(below))
+    }
+  }
+}
+
+pub proof fn partners_share_form<Label: Owned + Ordered>(
+  from: Tree<Label>,
+  to: Tree<Label>,
+  from_form: Form<Label>,
+  to_form: Form<Label>,
+  partners: [Int],
+) {
+  require is_form_of(from_form, from), is_form_of(to_form, to)
+  require is_correspondence(from.nodes, to.nodes, partners),
+    pairs_roots(from.root, to.root, partners)
+  claim from_form == to_form
+
+  unfold is_form_of(from_form, from)
+  unfold is_form_of(to_form, to)
+  prove every a: Reading<Label> {
+    every b: Reading<Label> {
+      if a.gives(from, from_form) and b.gives(to, to_form) { from_form == to_form }
+    }
+  } by {
+    equal_trees_start_alike(from, to, a, b, partners)
+    prove every place in 0..a.order.size { from_form.nodes[place] == to_form.nodes[place] } by {
+      places_read_alike(a, b, place)
+    }
+  }
+}
+
+pub spec fn is_standardized<Label: Owned + Ordered>(
+  standard: Standardized<Label>,
+  tree: Tree<Label>,
+) -> Bool {
+  is_form_of(standard.form, tree)
+    and is_correspondence(tree.nodes, standard.form.nodes, standard.positions)
+    and are_inverses(standard.positions, standard.originals)
+    and pairs_roots(tree.root, if standard.form.has_root { 0 } else { none }, standard.positions)
+}
+
+pub proof fn forms_are_exact<Label: Owned + Ordered>(
+  from: Tree<Label>,
+  to: Tree<Label>,
+  source: Standardized<Label>,
+  target: Standardized<Label>,
+) {
+  require is_standardized(source, from), is_standardized(target, to)
+  claim (source.form == target.form) == are_equal(from, to)
+
+  if source.form == target.form {
+    pairing = Pairing { partners: renumbered(source.positions, target.originals) }
+    correspondences_meet(
+      from.nodes, to.nodes, source.form.nodes, source.positions, target.positions, target.originals,
+      pairing.partners,
+    )
+    prove turns_into(from, to, pairing.partners)
+  } else {
+    prove every pairing: Pairing { not turns_into(from, to, pairing.partners) } by {
+      partners_share_form(from, to, source.form, target.form, pairing.partners)
+    }
+  }
+}
+
+// What `number_new` leaves in its two lists.
+spec fn with_new(positions: [Int], originals: [Int], nodes: [Int]) -> ([Int], [Int]) {
+  node = nodes.last() else return (positions, originals)
+  (places, order) = with_new(positions, originals, nodes[..nodes.size - 1])
+  if places.get(node) != unplaced { return (places, order) }
+  (places.with_item_at(node, order.size), order + [node])
+}
+
+proof fn new_numbers_follow_links(
+  layout: Shape,
+  positions: [Int],
+  originals: [Int],
+  visited: Int,
+  count: Int,
+) {
+  require layout.is_valid(),
+    has_walked(layout, originals, positions, visited, 0),
+    0 <= visited < originals.size
+
+  links = layout.links_of(originals[visited])
+
+  require 0 <= count <= links.size
+  decreases count
+
+  after = with_new(positions, originals, links[..count])
+  claim has_walked(layout, after.1, after.0, visited, count) and originals.is_prefix_of(after.1)
+
+  if count > 0 {
+    new_numbers_follow_links(layout, positions, originals, visited, count - 1)
+    (earlier_places, earlier_order) = with_new(positions, originals, links[..count - 1])
+    walks.walk_follows_link(layout, earlier_order, earlier_places, visited, count - 1)
+    prove links[..count][..count - 1] == links[..count - 1]
+  }
+}
