@@ -3,7 +3,7 @@
 part proofs/arrangements
 
 import ./pairings
-import ./rotations { least_rotation, least_turned, turned }
+import ./rotations { LeastRotation, least_rotation, least_turned, reads_alike, turned }
 
 // A list's order is fixed. A bag may be put in any order. A ring may be rotated, but not flipped.
 pub type Arrangement = list | bag | ring
@@ -59,13 +59,45 @@ pub fn arranged(links: [Int], arrangement: Arrangement, rank_of: pure fn(Int) ->
 // class exactly when an allowed rearrangement moves one to the other, and leaves the ranks as they
 // were.
 pub fn link_classes(ranks: [Int], arrangement: Arrangement) -> List<Int> {
+  claim result.size == ranks.size
+    and every slot, class in result { class == class_of(ranks, arrangement, slot) }
+  claim every a in 0..ranks.size {
+    every b in 0..ranks.size {
+      (result[a] == result[b]) == can_move(ranks, arrangement, a, b)
+    }
+  } by {
+    classes_are_exact(ranks, arrangement, a, b)
+  }
+
   if ranks.is_empty() { return [] }
   match arrangement {
     :list => List.filled_by(ranks.size, slot => slot)
     :bag => copy ranks
     :ring => {
-      period = least_rotation(ranks).period
+      LeastRotation { start, period } = least_rotation(ranks)
+      prove every slot in 0..ranks.size { first_alike(ranks, slot) == slot % period } by {
+        rotations.period_finds_first_alike(ranks, start, period, slot)
+      }
+
       List.filled_by(ranks.size, slot => slot % period)
     }
+  }
+}
+
+pub spec fn can_move(ranks: [Int], arrangement: Arrangement, from: Int, to: Int) -> Bool {
+  0 <= from < ranks.size and 0 <= to < ranks.size and match arrangement {
+    :list => from == to
+    :bag => ranks[from] == ranks[to]
+    :ring => reads_alike(ranks, from, to)
+  }
+}
+
+pub spec fn class_of(ranks: [Int], arrangement: Arrangement, slot: Int) -> Int {
+  opaque
+
+  match arrangement {
+    :list => slot
+    :bag => ranks.get(slot) else 0
+    :ring => first_alike(ranks, slot)
   }
 }

@@ -71,6 +71,9 @@ pub spec fn least_turned(ring: [Int]) -> [Int] {
   turned(ring, least_among(ring, ring.size))
 }
 
+// The ring reads the same all the way around from either start.
+pub spec fn reads_alike(ring: [Int], a: Int, b: Int) -> Bool { agree(ring, a, b, ring.size) }
+
 pub spec fn is_least(ring: [Int], start: Int) -> Bool {
   every other in 0..ring.size { not precedes(ring, other, start) }
 }

@@ -68,3 +68,26 @@ pub proof fn standard_order_is_exact(a: [Int], b: [Int], arrangement: Arrangemen
     }
   }
 }
+
+spec fn first_alike(ring: [Int], slot: Int) -> Int {
+  claim if 0 <= slot < ring.size {
+    0 <= result <= slot
+      and reads_alike(ring, result, slot)
+      and every earlier in 0..result { not reads_alike(ring, earlier, slot) }
+  }
+
+  range_list(0, slot).find_where(earlier => reads_alike(ring, earlier, slot)) else slot
+}
+
+pub proof fn classes_are_exact(ranks: [Int], arrangement: Arrangement, a: Int, b: Int) {
+  require 0 <= a < ranks.size, 0 <= b < ranks.size
+  claim (class_of(ranks, arrangement, a) == class_of(ranks, arrangement, b))
+    == can_move(ranks, arrangement, a, b)
+
+  unfold class_of(ranks, arrangement, a)
+  unfold class_of(ranks, arrangement, b)
+  if arrangement is :ring and reads_alike(ranks, a, b) {
+    prove reads_alike(ranks, first_alike(ranks, a), b)
+      and reads_alike(ranks, first_alike(ranks, b), a)
+  }
+}

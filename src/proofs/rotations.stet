@@ -146,3 +146,39 @@ pub proof fn turning_keeps_least(ring: [Int], turn: Int) {
   prove turned(other, least) == turned(ring, start)
   unfold least_turned(other)
 }
+
+proof fn repeats_from_any_start(ring: [Int], start: Int, a: Int, b: Int) {
+  require 0 <= start < ring.size, 0 <= a < b < ring.size
+  claim reads_alike(ring, a, b) == repeats_after(ring, start, b - a)
+
+  later = wrapped(ring, start + b - a)
+  if reads_alike(ring, a, b) {
+    repeats_everywhere(ring, a, b, start)
+  } else if repeats_after(ring, start, b - a) {
+    if start < later {
+      repeats_everywhere(ring, start, later, a)
+    } else {
+      repeats_everywhere(ring, later, start, b)
+    }
+  }
+}
+
+// Of the starts that read like this one, the first is its remainder by the period.
+pub proof fn period_finds_first_alike(ring: [Int], start: Int, period: Int, slot: Int) {
+  require 0 <= start < ring.size, 1 <= period <= ring.size, repeats_after(ring, start, period)
+  require every turn in 1..period { not repeats_after(ring, start, turn) }
+  require 0 <= slot < ring.size
+  decreases slot
+  claim reads_alike(ring, slot % period, slot)
+    and every earlier in 0..slot % period { not reads_alike(ring, earlier, slot) }
+
+  if slot < period {
+    prove every earlier in 0..slot { not reads_alike(ring, earlier, slot) } by {
+      repeats_from_any_start(ring, start, earlier, slot)
+    }
+  } else {
+    period_finds_first_alike(ring, start, period, slot - period)
+    prove (slot - period) % period == slot % period
+    repeats_from_any_start(ring, start, slot - period, slot)
+  }
+}
