@@ -1,11 +1,13 @@
 // Groups the nodes of one tree that are alike.
 
-part proofs/branches
+part proofs/branches, proofs/positions
 
-import ./arrangements { is_allowed_order, link_classes }
+import ./arrangements { class_of, is_allowed_order, link_classes }
 import ./groups { are_groups, follow_classes, group_of, nodes_by_class }
 import ./hanging { is_hung_by_rule }
 import ./pairings
+import ./proofs/layouts { are_standard, is_layout, sketch_tells_child }
+import ./proofs/walks { is_breadth_first }
 import ./ranking { Ranking, parent_rank }
 import ./ranks { Ranked, height_is_valid, ranks_follow_sketches }
 import ./shapes { Shape, link_is_valid }
@@ -20,26 +22,62 @@ pub fn interchangeable_branches<Label: Owned + Ordered>(tree: Tree<Label>) -> Li
   groups
 }
 
-// Two nodes are symmetric when their parents are, and their links from those are in the same class.
 pub fn symmetric_positions<Label: Owned + Ordered>(tree: Tree<Label>) -> List<List<Int>> {
+  claim are_groups(result, tree.nodes.size)
+
   ranking = Ranking.of(tree)
+  nodes_by_class(position_numbers(tree, ranking))
+}
+
+// Gives each node the number of its group. Two nodes are symmetric when their parents are, and
+// their links from those are in the same class.
+fn position_numbers<Label: Owned + Ordered>(tree: Tree<Label>, ranking: Ranking) -> List<Int> {
+  spec ranked = ranking.model(tree)
+  proved require ranking.hanging.fits(tree) and ranked.is_valid()
+  claim result.size == tree.nodes.size
+  claim any layout: Shape { is_numbered(layout, ranked, result) }
 
   // A group's number is the position of its key, which is the parents' group and the links' class.
   var groups = Map<(Int?, Int), ()>(), numbers = List.filled(tree.nodes.size, 0)
-  for top in ranking.hanging.tops {
+  spec var laid = ranked.shape.links
+  proof shapes.tops_are_valid(ranked.shape)
+  for at, top in ranking.hanging.tops {
+    invariant numbers.size == tree.nodes.size
+    invariant every earlier in ranking.hanging.tops[..at] {
+      so_far(groups, numbers, laid).has_key(earlier, none, ranked.rank(earlier))
+    }
+
     numbers[top] = groups.position_or_insert((none, ranking.ranks[top]), ())
   }
 
-  for node in ranking.hanging.top_down {
+  proof unfold so_far(groups, numbers, laid).is_done(ranked, 0)
+  for done, node in ranking.hanging.top_down {
+    invariant laid.size == tree.nodes.size and numbers.size == tree.nodes.size
+    invariant so_far(groups, numbers, laid).is_done(ranked, done)
+
     links = ranking.arranged_links(tree, node)
     ranks = links.map(link => ranking.link_rank(node, link))
+    prove are_standard(links, ranked, node)
+    prove ranks == ranked.link_ranks(node, links)
+    proof numbering_takes_links(ranked, so_far(groups, numbers, laid), node, links)
+    spec laid = laid.with_item_at(node, links)
     for slot, class in link_classes(ranks, tree.nodes[node].arrangement) {
+      invariant numbers.size == tree.nodes.size
+      invariant so_far(groups, numbers, laid).is_done(ranked, done)
+      invariant so_far(groups, numbers, laid).has_children(ranked, node, slot)
+
+      proof standard_link_is_valid(ranked, node, links, slot)
       if ranking.hanging.parents[node] == links[slot] { continue }
+      spec before = so_far(groups, numbers, laid)
       numbers[links[slot]] = groups.position_or_insert((numbers[node], class), ())
+      proof numbering_takes_child(ranked, before, so_far(groups, numbers, laid), node, slot)
     }
+
+    proof numbering_moves_on(ranked, ranking.hanging.top_down, so_far(groups, numbers, laid), done)
   }
 
-  nodes_by_class(numbers)
+  proof numbering_ends(ranked, ranking.hanging.top_down, so_far(groups, numbers, laid))
+  numbers
 }
 
 // The claims above are written in terms of these definitions.
