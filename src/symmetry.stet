@@ -1,15 +1,19 @@
 // Groups the nodes of one tree that are alike.
 
-part proofs/branches, proofs/positions
+part proofs/branches, proofs/positions, proofs/symmetries
 
-import ./arrangements { class_of, is_allowed_order, link_classes }
+import ./arrangements {
+  Arrangement, can_move, class_of, classes_are_exact, is_allowed_order, link_classes,
+}
 import ./groups { are_groups, follow_classes, group_of, nodes_by_class }
 import ./hanging { is_hung_by_rule }
-import ./pairings
+import ./pairings { Pairing, renumbered, turns_into }
 import ./proofs/layouts { are_standard, is_layout, sketch_tells_child }
+import ./proofs/matching { is_ranking_of, partners_rank_alike }
 import ./proofs/walks { is_breadth_first }
 import ./ranking { Ranking, parent_rank }
 import ./ranks { Ranked, height_is_valid, ranks_follow_sketches }
+import ./rotations
 import ./shapes { Shape, link_is_valid }
 import ./trees { Node, Tree }
 
@@ -24,9 +28,23 @@ pub fn interchangeable_branches<Label: Owned + Ordered>(tree: Tree<Label>) -> Li
 
 pub fn symmetric_positions<Label: Owned + Ordered>(tree: Tree<Label>) -> List<List<Int>> {
   claim are_groups(result, tree.nodes.size)
+  claim every a in 0..tree.nodes.size {
+    every b in 0..tree.nodes.size {
+      if are_symmetric(tree, a, b) { group_of(result, a) == group_of(result, b) }
+    }
+  }
 
   ranking = Ranking.of(tree)
-  nodes_by_class(position_numbers(tree, ranking))
+  numbers = position_numbers(tree, ranking)
+  prove every a in 0..numbers.size {
+    every b in 0..numbers.size {
+      if are_symmetric(tree, a, b) { numbers[a] == numbers[b] }
+    }
+  } by {
+    symmetric_nodes_share_numbers(tree, ranking.model(tree), numbers, a, b)
+  }
+
+  nodes_by_class(numbers)
 }
 
 // Gives each node the number of its group. Two nodes are symmetric when their parents are, and
@@ -81,6 +99,15 @@ fn position_numbers<Label: Owned + Ordered>(tree: Tree<Label>, ranking: Ranking)
 }
 
 // The claims above are written in terms of these definitions.
+
+// Some rearrangement leaves the tree looking the same, and puts `a` in the place of `b`.
+pub spec fn are_symmetric<Label: Owned + Equal>(tree: Tree<Label>, a: Int, b: Int) -> Bool {
+  opaque
+
+  any pairing: Pairing {
+    turns_into(tree, tree, pairing.partners) and pairing.partners.get(a) == b
+  }
+}
 
 // Seen from the root or else the centers, the groups are those of equal branches.
 pub spec fn groups_equal_branches<Label: Owned + Equal>(

@@ -182,3 +182,14 @@ pub proof fn period_finds_first_alike(ring: [Int], start: Int, period: Int, slot
     repeats_from_any_start(ring, start, slot - period, slot)
   }
 }
+
+// If a turn leaves a ring the same, it reads alike from two starts that are that far apart.
+pub proof fn same_turn_reads_alike(ring: [Int], turn: Int, from: Int, to: Int) {
+  require 0 <= turn <= ring.size,
+    ring == turned(ring, turn),
+    0 <= to < ring.size,
+    from == wrapped(ring, turn + to)
+  claim reads_alike(ring, from, to)
+
+  turning_shifts_starts(ring, turn, to)
+}
