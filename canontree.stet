@@ -13,7 +13,7 @@ import ./src/groups { are_groups }
 import ./src/hanging
 import ./src/pairings { are_equal, are_inverses, is_correspondence, pairs_roots }
 import ./src/shapes { links_in }
-import ./src/symmetry { groups_equal_branches }
+import ./src/symmetry { groups_equal_branches, groups_symmetric_nodes }
 import ./src/trees
 
 pub type Arrangement = arrangements.Arrangement
@@ -75,6 +75,8 @@ pub fn correspondence<Label: Owned + Copy + Ordered + Key>(
 // the same. Each node is in one group, which may hold just that node. A group is in ascending
 // order, and the groups are in order of their first nodes.
 pub fn symmetric_positions<Label: Owned + Ordered + Key>(tree: Tree<Label>) -> List<List<Int>> {
+  claim are_groups(result, tree.nodes.size) and groups_symmetric_nodes(tree, result)
+
   symmetry.symmetric_positions(tree)
 }
 

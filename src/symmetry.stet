@@ -1,6 +1,6 @@
 // Groups the nodes of one tree that are alike.
 
-part proofs/branches, proofs/positions, proofs/symmetries
+part proofs/branches, proofs/positions, proofs/symmetries, proofs/moves
 
 import ./arrangements {
   Arrangement, can_move, class_of, classes_are_exact, is_allowed_order, link_classes,
@@ -27,21 +27,14 @@ pub fn interchangeable_branches<Label: Owned + Ordered>(tree: Tree<Label>) -> Li
 }
 
 pub fn symmetric_positions<Label: Owned + Ordered>(tree: Tree<Label>) -> List<List<Int>> {
-  claim are_groups(result, tree.nodes.size)
-  claim every a in 0..tree.nodes.size {
-    every b in 0..tree.nodes.size {
-      if are_symmetric(tree, a, b) { group_of(result, a) == group_of(result, b) }
-    }
-  }
+  claim are_groups(result, tree.nodes.size) and groups_symmetric_nodes(tree, result)
 
   ranking = Ranking.of(tree)
   numbers = position_numbers(tree, ranking)
   prove every a in 0..numbers.size {
-    every b in 0..numbers.size {
-      if are_symmetric(tree, a, b) { numbers[a] == numbers[b] }
-    }
+    every b in 0..numbers.size { (numbers[a] == numbers[b]) == are_symmetric(tree, a, b) }
   } by {
-    symmetric_nodes_share_numbers(tree, ranking.model(tree), numbers, a, b)
+    numbers_are_exact(tree, ranking.model(tree), numbers, a, b)
   }
 
   nodes_by_class(numbers)
@@ -100,8 +93,19 @@ fn position_numbers<Label: Owned + Ordered>(tree: Tree<Label>, ranking: Ranking)
 
 // The claims above are written in terms of these definitions.
 
+pub spec fn groups_symmetric_nodes<Label: Owned + Equal>(
+  tree: Tree<Label>,
+  groups: [List<Int>],
+) -> Bool {
+  every a in 0..tree.nodes.size {
+    every b in 0..tree.nodes.size {
+      (group_of(groups, a) == group_of(groups, b)) == are_symmetric(tree, a, b)
+    }
+  }
+}
+
 // Some rearrangement leaves the tree looking the same, and puts `a` in the place of `b`.
-pub spec fn are_symmetric<Label: Owned + Equal>(tree: Tree<Label>, a: Int, b: Int) -> Bool {
+spec fn are_symmetric<Label: Owned + Equal>(tree: Tree<Label>, a: Int, b: Int) -> Bool {
   opaque
 
   any pairing: Pairing {

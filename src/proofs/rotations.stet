@@ -193,3 +193,10 @@ pub proof fn same_turn_reads_alike(ring: [Int], turn: Int, from: Int, to: Int) {
 
   turning_shifts_starts(ring, turn, to)
 }
+
+pub proof fn alike_starts_match(ring: [Int], a: Int, b: Int, k: Int) {
+  require reads_alike(ring, a, b), 0 <= a < ring.size, 0 <= b < ring.size, 0 <= k < ring.size
+  claim ring[wrapped(ring, a + k)] == ring[wrapped(ring, b + k)]
+
+  prove item(ring, a, k) == item(ring, b, k)
+}
