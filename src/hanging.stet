@@ -4,10 +4,9 @@
 part proofs/hanging
 
 import ./distances { is_center, is_path_up }
+import ./proofs/rehanging { rehung, rehung_is_valid, twin_keeps_valid, with_twin }
 import ./proofs/walks { has_walked, is_breadth_first, unplaced }
-import ./shapes {
-  Shape, link_is_valid, links_are_valid, no_parent, parent_is_valid, tops_are_valid,
-}
+import ./shapes { Shape, no_parent, parent_is_valid, tops_are_valid }
 import ./trees { Tree }
 
 // `tops` has the root, the one center, or two centers. Two centers hang side by side, each as the

@@ -1,9 +1,10 @@
 // Labeled trees, with or without a root. Nodes are kept in a flat list and refer to each other by
 // number, so nothing that works on a tree has to recurse.
 
-part proofs/trees
+part proofs/trees, proofs/accepting
 
 import ./arrangements { Arrangement }
+import ./proofs/rehanging
 import ./shapes {
   Shape, is_tree, links_in, no_parent, tops_are_valid, parent_is_valid, links_are_valid,
   link_is_valid,
@@ -84,6 +85,7 @@ pub fn Tree.add(
 
 // Makes a tree from nodes that each list their children.
 pub fn Tree.rooted(take nodes: List<Node<Label>>, root: Int) -> Tree<Label> fails NotATree {
+  claim succeeds == is_tree(nodes, root)
   claim if succeeds { identical(result.nodes, nodes) and result.root == root }
 
   check_links(nodes, root)
@@ -92,6 +94,7 @@ pub fn Tree.rooted(take nodes: List<Node<Label>>, root: Int) -> Tree<Label> fail
 
 // Makes a tree with no root, from nodes that each list all of their neighbors.
 pub fn Tree.unrooted(take nodes: List<Node<Label>>) -> Tree<Label> fails NotATree {
+  claim succeeds == is_tree(nodes, none)
   claim if succeeds { identical(result.nodes, nodes) and result.root is none }
 
   check_links(nodes, none)
@@ -108,14 +111,25 @@ pub fn Tree.from_edges<Label: Owned + Copy>(
     result.root is none and has_edges(result.nodes, labels, edges)
   }
 
+  claim if succeeds { edges_exist(edges, labels.size) }
+  claim if fails and edges_exist(edges, labels.size) {
+    every linked: List<Node<Label>> {
+      not (has_edges(linked, labels, edges) and is_tree(linked, none))
+    }
+  }
+
   var nodes = labels.map(((label, arrangement)) => Node<Label> { label, arrangement })
   for at, (from, to) in edges {
-    invariant has_edges(nodes, labels, edges[..at])
+    invariant has_edges(nodes, labels, edges[..at]) and edges_exist(edges[..at], labels.size)
 
     check_exists(from, nodes.size)
     check_exists(to, nodes.size)
     nodes[from].links.push(to)
     nodes[to].links.push(from)
+  }
+
+  prove every linked: List<Node<Label>> {
+    if has_edges(linked, labels, edges) { identical(linked, nodes) }
   }
 
   Tree.unrooted(nodes)
@@ -159,8 +173,9 @@ pub fn Tree.without_root<Label: Owned + Copy>(self) -> Tree<Label> {
 // Fails unless exactly one path leads to each node, from the root or else from node 0.
 fn check_links<Label: Owned>(nodes: [Node<Label>], root: Int?) fails NotATree {
   claim if succeeds { links_exist(nodes) and 0 <= (root else 0) < nodes.size }
-  claim if succeeds { is_tree(nodes, root) }
+  claim succeeds == is_tree(nodes, root)
 
+  proof tree_is_in_range(nodes, root)
   if nodes.is_empty() { fail :empty }
   start = root else 0
   check_exists(start, nodes.size)
@@ -181,6 +196,10 @@ fn check_links<Label: Owned>(nodes: [Node<Label>], root: Int?) fails NotATree {
     invariant shape.top == start and shape.twin == start and has_hung(shape, is_reached)
     invariant are_waiting(shape, is_reached, waiting)
     invariant none_is_lost(shape, is_reached, waiting, none)
+    invariant is_orderly(shape, is_reached, waiting, none, 0)
+
+    proof tree_has_goal(nodes, root, shape)
+    proof tree_links_back(shape, is_reached, node)
 
     links = nodes[node].links
     var way_back: Int? = none
@@ -196,6 +215,10 @@ fn check_links<Label: Owned>(nodes: [Node<Label>], root: Int?) fails NotATree {
       invariant are_waiting(shape, is_reached, waiting)
       invariant none_is_lost(shape, is_reached, waiting, node)
       invariant is_checked(shape, is_reached, node, slot)
+      invariant is_orderly(shape, is_reached, waiting, node, slot)
+
+      proof tree_has_goal(nodes, root, shape)
+      proof tree_links_once(shape, is_reached, waiting, node, slot)
 
       if way_back == slot {
         proof unfold is_checked(shape, is_reached, node, slot)
@@ -211,6 +234,8 @@ fn check_links<Label: Owned>(nodes: [Node<Label>], root: Int?) fails NotATree {
     }
   }
 
+  proof tree_has_goal(nodes, root, shape)
+  proof tree_is_all_reached(shape, is_reached)
   if is_reached.find(false) is some(node) { fail :unreachable(node) }
   proof checked_shape_is_valid(shape, is_reached)
   proof shape_shows_tree(shape, nodes, root)
@@ -239,6 +264,10 @@ spec fn has_edges<Label: Owned>(
   nodes.size == labels.size and every n in 0..nodes.size {
     is_node(nodes[n], labels[n].0, labels[n].1, neighbors(edges, n))
   }
+}
+
+spec fn edges_exist(edges: [(Int, Int)], node_count: Int) -> Bool {
+  every (from, to) in edges { 0 <= from < node_count and 0 <= to < node_count }
 }
 
 // The far end of each edge that touches a node, in the order of the edges.
