@@ -29,6 +29,8 @@ pub type Standardized<Label> = forms.Standardized<Label>
 // Here and below, a label has to be a Key so that it can't hold a float. A NaN doesn't equal itself
 // and has no place in an order.
 pub fn form<Label: Owned + Copy + Ordered + Key>(tree: Tree<Label>) -> Form<Label> {
+  claim never panics
+  claim terminates
   claim result == standardize(tree).form
 
   forms.standardize(tree).form
@@ -48,6 +50,8 @@ pub proof fn form_is_canonical<Label: Owned + Copy + Ordered + Key>(
 
 // Returns the tree's form, and where each node went in it.
 pub fn standardize<Label: Owned + Copy + Ordered + Key>(tree: Tree<Label>) -> Standardized<Label> {
+  claim never panics
+  claim terminates
   claim is_correspondence(tree.nodes, result.form.nodes, result.positions)
   claim pairs_roots(tree.root, if result.form.has_root { 0 } else { none }, result.positions)
   claim are_inverses(result.positions, result.originals)
@@ -62,6 +66,8 @@ pub fn correspondence<Label: Owned + Copy + Ordered + Key>(
   from: Tree<Label>,
   to: Tree<Label>,
 ) -> List<Int>? {
+  claim never panics
+  claim terminates
   claim if form(from) returns a and form(to) returns b { (result is not none) == (a == b) }
   claim (result is not none) == are_equal(from, to)
   claim if result is some(partners) {
@@ -75,6 +81,8 @@ pub fn correspondence<Label: Owned + Copy + Ordered + Key>(
 // the same. Each node is in one group, which may hold just that node. A group is in ascending
 // order, and the groups are in order of their first nodes.
 pub fn symmetric_positions<Label: Owned + Ordered + Key>(tree: Tree<Label>) -> List<List<Int>> {
+  claim never panics
+  claim terminates
   claim are_groups(result, tree.nodes.size) and groups_symmetric_nodes(tree, result)
 
   symmetry.symmetric_positions(tree)
@@ -86,6 +94,8 @@ pub fn symmetric_positions<Label: Owned + Ordered + Key>(tree: Tree<Label>) -> L
 pub fn interchangeable_branches<Label: Owned + Ordered + Key>(
   tree: Tree<Label>,
 ) -> List<List<Int>> {
+  claim never panics
+  claim terminates
   claim are_groups(result, tree.nodes.size) and groups_equal_branches(tree, result)
 
   symmetry.interchangeable_branches(tree)
@@ -94,6 +104,8 @@ pub fn interchangeable_branches<Label: Owned + Ordered + Key>(
 // Returns the one or two nodes whose farthest node is nearest, in ascending order. A root makes no
 // difference to that.
 pub fn centers<Label: Owned + Copy>(tree: Tree<Label>) -> List<Int> {
+  claim never panics
+  claim terminates
   claim result.size == 1 or (result.size == 2 and result[0] < result[1])
   claim every center in result { 0 <= center < tree.nodes.size }
   claim if tree.without_root() returns unrooted {

@@ -30,6 +30,7 @@ pub data Standardized<Label: Owned> {
 }
 
 pub fn standardize<Label: Owned + Copy + Ordered>(tree: Tree<Label>) -> Standardized<Label> {
+  claim never panics
   claim is_correspondence(tree.nodes, result.form.nodes, result.positions)
   claim are_inverses(result.positions, result.originals)
   claim result.form.has_root == (tree.root is not none)
@@ -43,6 +44,13 @@ pub fn standardize<Label: Owned + Copy + Ordered>(tree: Tree<Label>) -> Standard
   spec layout = Shape { ..ranked.shape, links, top: tops[0], twin: tops[tops.size - 1] }
   proof layouts.standard_links_lay_out(layout, ranked)
   (positions, originals) = number_breadth_first(links, tops, proof_only(layout))
+  prove every node in originals { 0 <= node < links.size }
+  prove every n in 0..links.size {
+    every link in links[n] { 0 <= link < positions.size }
+  } by {
+    shapes.link_is_valid(layout, n, link)
+  }
+
   nodes = originals.map(node => Node<Label> {
     label: tree.nodes[node].label,
     arrangement: tree.nodes[node].arrangement,
@@ -75,6 +83,7 @@ pub fn correspondence<Label: Owned + Copy + Ordered>(
   from: Tree<Label>,
   to: Tree<Label>,
 ) -> List<Int>? {
+  claim never panics
   claim if standardize(from) returns a and standardize(to) returns b {
     (result is not none) == (a.form == b.form)
   }
@@ -89,6 +98,7 @@ pub fn correspondence<Label: Owned + Copy + Ordered>(
   target = standardize(to)
   proof forms_are_exact(from, to, source, target)
   if source.form != target.form { return none }
+  prove every position in source.positions { 0 <= position < target.originals.size }
   partners = source.positions.map(position => target.originals[position])
   proof correspondences_meet(
     from.nodes, to.nodes, source.form.nodes, source.positions, target.positions, target.originals,
@@ -128,6 +138,7 @@ fn number_breadth_first(
   for visited in 0..links.size {
     invariant has_walked(layout, originals, positions, visited, 0) and visited <= originals.size
 
+    proof walks.walk_goes_on(layout, originals, positions, visited)
     node = originals.get(visited) else panic("a tree is connected")
     proof walks.walk_agrees(layout, originals, positions, visited, 0)
     proof new_numbers_follow_links(layout, positions, originals, visited, links[node].size)

@@ -56,6 +56,7 @@ pub fn centers<Label: Owned>(tree: Tree<Label>) -> List<Int> {
   hanging = hang_from(tree, [first.deepest()])
   var path = List<Int>(), next: Int? = hanging.deepest()
   while next is some(node) {
+    decreases if next is some(n) { hanging.shape.level(n) + 1 } else { 0 }
     invariant is_path_up(hanging.shape, path)
     invariant if next is some(n) { hanging.shape.has(n) }
     invariant (path.first() else next) == hanging.deepest()
@@ -96,6 +97,7 @@ fn hang_from<Label: Owned>(tree: Tree<Label>, take tops: List<Int>) -> Hanging {
     invariant places.size == tree.nodes.size and visited <= top_down.size
     invariant has_hung(tree, tops, parents, top_down, places, visited, 0)
 
+    proof hanging_goes_on(tree, tops, parents, top_down, places, visited)
     node = top_down[visited]
     for slot, link in tree.nodes[node].links {
       invariant places.size == tree.nodes.size

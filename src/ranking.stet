@@ -39,6 +39,7 @@ type Outline<Label> { label: read Label, arrangement: Int, link_ranks: List<Int>
 Outline is Ordered
 
 pub fn Ranking.of<Label: Owned + Ordered>(tree: Tree<Label>) -> Ranking {
+  claim never panics
   claim if tree.root is some(root) { result.hanging.tops == [root] }
   claim result.hanging.fits(tree) and is_hung_by_rule(result.hanging.shape)
   claim result.model(tree).is_valid()
@@ -53,6 +54,7 @@ pub fn Ranking.of<Label: Owned + Ordered>(tree: Tree<Label>) -> Ranking {
 
   var lowest_first = List.filled_by(tree.nodes.size, node => node)
   lowest_first.sort_by_int(node => heights[node])
+  prove every node in lowest_first { 0 <= node < heights.size }
   layers = lowest_first.chunks_by(node => heights[node])
   proof layers_are_sorted(layers, lowest_first, heights)
 
@@ -85,6 +87,7 @@ pub fn Ranking.of<Label: Owned + Ordered>(tree: Tree<Label>) -> Ranking {
       }
 
       spec top = rank
+      proof top_rank_is_bounded(before, ranking.ranks, rank)
       if at == 0 or outline != outlines[at - 1].0 { rank += 1 }
       proof if at > 0 {
         outlines_order_sketches(

@@ -92,6 +92,30 @@ proof fn hanging_starts<Label: Owned>(tree: Tree<Label>, tops: [Int], parents: [
   unfold has_hung(tree, tops, parents, tops, places, 0, 0)
 }
 
+proof fn hanging_goes_on<Label: Owned>(
+  tree: Tree<Label>,
+  tops: [Int],
+  parents: [Int?],
+  order: [Int],
+  places: [Int],
+  visited: Int,
+) {
+  require are_tops(tree, tops),
+    has_hung(tree, tops, parents, order, places, visited, 0),
+    0 <= visited < tree.nodes.size
+  claim visited < order.size and 0 <= order[visited] < tree.nodes.size
+
+  tree_hangs(tree, tops)
+  unfold has_hung(tree, tops, parents, order, places, visited, 0)
+  prove every shape: Shape {
+    if hangs_from(shape, tree, tops) {
+      visited < order.size and 0 <= order[visited] < tree.nodes.size
+    }
+  } by {
+    walks.walk_goes_on(shape, order, places, visited)
+  }
+}
+
 proof fn hanging_follows_link<Label: Owned>(
   tree: Tree<Label>,
   tops: [Int],

@@ -114,6 +114,18 @@ proof fn next_rank_keeps_order<Label: Owned + Ordered>(
   unfold ranked.is_ordered_by(next, rank)
 }
 
+proof fn top_rank_is_bounded<Label: Owned + Ordered>(
+  ranked: Ranked<Label>,
+  ranks: [Int],
+  top: Int,
+) {
+  require ranked.is_ordered_by(ranks, top)
+  claim top <= ranks.size
+
+  unfold ranked.is_ordered_by(ranks, top)
+  pigeonhole(range_list(1, top + 1), rank => rank, ranks)
+}
+
 spec fn outlines_sketch<Label: Owned + Ordered>(
   outline: Outline<Label>,
   sketch: Sketch<Label>,

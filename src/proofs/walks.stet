@@ -157,6 +157,44 @@ pub proof fn walk_moves_on(shape: Shape, order: [Int], places: [Int], visited: I
   unfold has_walked(shape, order, places, visited + 1, 0)
 }
 
+proof fn stopped_walk_has_placed(
+  shape: Shape,
+  order: [Int],
+  places: [Int],
+  visited: Int,
+  node: Int,
+) {
+  require shape.is_valid(),
+    has_walked(shape, order, places, visited, 0),
+    visited >= order.size,
+    shape.has(node)
+  decreases shape.level(node)
+  claim place(places, node) != unplaced
+
+  unfold has_walked(shape, order, places, visited, 0)
+  parent_is_valid(shape, node)
+  if shape.is_child(node) {
+    stopped_walk_has_placed(shape, order, places, visited, shape.parent(node))
+  }
+}
+
+// A walk doesn't run out of nodes before it has visited them all.
+pub proof fn walk_goes_on(shape: Shape, order: [Int], places: [Int], visited: Int) {
+  require shape.is_valid(),
+    has_walked(shape, order, places, visited, 0),
+    0 <= visited < shape.size()
+  claim visited < order.size and shape.has(order[visited])
+
+  walk_agrees(shape, order, places, visited, 0)
+  if visited >= order.size {
+    prove every n in 0..places.size { places[n] != unplaced } by {
+      stopped_walk_has_placed(shape, order, places, visited, n)
+    }
+
+    pigeonhole_in_range(places, at => at, 0, order.size)
+  }
+}
+
 pub proof fn walk_ends(shape: Shape, order: [Int], places: [Int]) {
   require shape.is_valid(),
     has_walked(shape, order, places, shape.size(), 0),
