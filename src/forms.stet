@@ -11,7 +11,7 @@ import ./proofs/matching { is_ranking_of, partners_rank_alike }
 import ./proofs/walks { agree, has_walked, is_breadth_first, unplaced }
 import ./ranking { Ranking, parent_rank }
 import ./ranks { Ranked, ranks_follow_sketches }
-import ./shapes { Shape, tops_are_valid }
+import ./shapes { Shape, is_tree, tops_are_valid }
 import ./trees { Node, Tree }
 
 // A tree in its standard arrangement, to compare with `==` or use as a key. It holds the whole tree
@@ -20,6 +20,7 @@ import ./trees { Node, Tree }
 // The nodes are numbered breadth first. Node 0 is the root or a center, and node 1 is the other
 // center if there are two.
 pub type Form<Label: Owned> { pub readonly nodes: List<Node<Label>>, pub readonly has_root: Bool }
+  claim is_tree(@nodes, if @has_root { 0 } else { none })
 
 // A tree's form, and where its nodes went. Node `n` of the tree is node `positions[n]` of the form,
 // and node `p` of the form is node `originals[p]` of the tree.
@@ -68,6 +69,7 @@ pub fn standardize<Label: Owned + Copy + Ordered>(tree: Tree<Label>) -> Standard
     )
   }
 
+  proof form_is_tree(tree, nodes, positions)
   form = Form { nodes, has_root: tree.root is not none }
   proof layouts.levels_keep_layout(layout, ranked, positions)
   proof reading_gives_form(
@@ -109,6 +111,8 @@ pub fn correspondence<Label: Owned + Copy + Ordered>(
 
 // Returns the standard arrangement as a tree of its own.
 pub fn Form.tree<Label: Owned + Copy>(self) -> Tree<Label> {
+  claim never panics
+  claim terminates
   claim identical(result.nodes, @nodes) and result.root == if @has_root { 0 } else { none }
 
   (if @has_root { Tree.rooted(@nodes, 0) } else { Tree.unrooted(@nodes) }) catch _ {

@@ -65,6 +65,7 @@ pub fn Tree.add(
   arrangement: Arrangement,
 ) -> ignorable Int {
   require 0 <= parent < @nodes.size
+  claim never panics
   claim result == old @nodes.size and @nodes.size == result + 1 and @root == old @root
   claim is_node(@nodes[result], label, arrangement, if @root is none { [parent] } else { [] })
   claim every n, node in old @nodes {
@@ -85,6 +86,8 @@ pub fn Tree.add(
 
 // Makes a tree from nodes that each list their children.
 pub fn Tree.rooted(take nodes: List<Node<Label>>, root: Int) -> Tree<Label> fails NotATree {
+  claim never panics
+  claim terminates
   claim succeeds == is_tree(nodes, root)
   claim if succeeds { identical(result.nodes, nodes) and result.root == root }
 
@@ -94,6 +97,8 @@ pub fn Tree.rooted(take nodes: List<Node<Label>>, root: Int) -> Tree<Label> fail
 
 // Makes a tree with no root, from nodes that each list all of their neighbors.
 pub fn Tree.unrooted(take nodes: List<Node<Label>>) -> Tree<Label> fails NotATree {
+  claim never panics
+  claim terminates
   claim succeeds == is_tree(nodes, none)
   claim if succeeds { identical(result.nodes, nodes) and result.root is none }
 
@@ -107,6 +112,8 @@ pub fn Tree.from_edges<Label: Owned + Copy>(
   labels: [(Label, Arrangement)],
   edges: [(Int, Int)],
 ) -> Tree<Label> fails NotATree {
+  claim never panics
+  claim terminates
   claim if succeeds {
     result.root is none and has_edges(result.nodes, labels, edges)
   }
@@ -137,6 +144,8 @@ pub fn Tree.from_edges<Label: Owned + Copy>(
 
 // Forgets the root, and keeps the nodes' numbers. A node's parent becomes its first neighbor.
 pub fn Tree.without_root<Label: Owned + Copy>(self) -> Tree<Label> {
+  claim never panics
+  claim terminates
   claim result.root is none and result.nodes.size == @nodes.size
   claim every n, node in @nodes {
     identical(result.nodes[n].label, node.label) and result.nodes[n].arrangement == node.arrangement
@@ -192,6 +201,7 @@ fn check_links<Label: Owned>(nodes: [Node<Label>], root: Int?) fails NotATree {
   is_reached[start] = true
   spec var shape = unhung(nodes, root)
   while waiting.pop() is some((node, came_from)) {
+    decreases is_reached.count_of(false) + waiting.size
     invariant shape.links == links_in(nodes) and shape.has_root == (root is not none)
     invariant shape.top == start and shape.twin == start and has_hung(shape, is_reached)
     invariant are_waiting(shape, is_reached, waiting)
@@ -201,6 +211,7 @@ fn check_links<Label: Owned>(nodes: [Node<Label>], root: Int?) fails NotATree {
     proof tree_has_goal(nodes, root, shape)
     proof tree_links_back(shape, is_reached, node)
 
+    spec work_left = is_reached.count_of(false) + waiting.size
     links = nodes[node].links
     var way_back: Int? = none
     if root is none and came_from is some(previous) {
@@ -215,6 +226,7 @@ fn check_links<Label: Owned>(nodes: [Node<Label>], root: Int?) fails NotATree {
       invariant are_waiting(shape, is_reached, waiting)
       invariant none_is_lost(shape, is_reached, waiting, node)
       invariant is_checked(shape, is_reached, node, slot)
+      invariant is_reached.count_of(false) + waiting.size == work_left
       invariant is_orderly(shape, is_reached, waiting, node, slot)
 
       proof tree_has_goal(nodes, root, shape)

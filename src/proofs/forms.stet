@@ -255,6 +255,88 @@ pub proof fn forms_are_exact<Label: Owned + Ordered>(
   }
 }
 
+proof fn form_is_tree<Label: Owned + Equal>(
+  tree: Tree<Label>,
+  nodes: [Node<Label>],
+  positions: [Int],
+) {
+  root = tree.root.map(_ => 0)
+
+  require is_correspondence(tree.nodes, nodes, positions), pairs_roots(tree.root, root, positions)
+
+  claim is_tree(nodes, root)
+
+  originals = pairings.inverse(positions)
+  pairings.correspondence_reverses(tree.nodes, nodes, positions)
+  unfold is_tree(tree.nodes, tree.root)
+  prove every shape: Shape {
+    if shape.shows_tree(tree.nodes, tree.root) { is_tree(nodes, root) }
+  } by {
+    tops_are_valid(shape)
+    moved = Shape {
+      links: shapes.links_in(nodes),
+      has_root: shape.has_root,
+      top: positions[shape.top],
+      twin: positions[shape.top],
+      parents: originals.map(node => positions.get(shape.parent(node)) else shapes.no_parent),
+      levels: originals.map(node => shape.level(node)),
+    }
+
+    prove every n in 0..positions.size {
+      is_permutation(moved.links_of(positions[n]), renumbered(shape.links_of(n), positions))
+    } by {
+      pairings.allowed_order_keeps_items(
+        nodes[positions[n]].links,
+        renumbered(tree.nodes[n].links, positions),
+        tree.nodes[n].arrangement,
+      )
+    }
+
+    renumbering_keeps_valid(shape, moved, positions, originals)
+    prove moved.shows_tree(nodes, root)
+    unfold is_tree(nodes, root)
+  }
+}
+
+proof fn renumbering_keeps_valid(shape: Shape, moved: Shape, positions: [Int], originals: [Int]) {
+  require shape.is_valid(),
+    are_inverses(positions, originals),
+    positions.size == shape.size(),
+    moved.size() == shape.size()
+  require moved.has_root == shape.has_root,
+    positions.get(shape.top) == moved.top,
+    positions.get(shape.twin) == moved.twin
+  require moved.parents
+    == originals.map(node => positions.get(shape.parent(node)) else shapes.no_parent)
+  require moved.levels == originals.map(node => shape.level(node))
+  require every n in 0..positions.size {
+    is_permutation(moved.links_of(positions[n]), renumbered(shape.links_of(n), positions))
+  }
+
+  claim moved.is_valid()
+
+  tops_are_valid(shape)
+  laid = Shape {
+    ..moved,
+    links: originals.map(node => renumbered(shape.links_of(node), positions)),
+  }
+
+  prove every n in 0..laid.size() { laid.has_valid_parent(n) } by {
+    shapes.parent_is_valid(shape, originals[n])
+  }
+
+  prove every n in 0..laid.size() { laid.has_valid_links(n, laid.links_of(n).size) } by {
+    shapes.links_are_valid(shape, originals[n])
+  }
+
+  unfold laid.is_valid()
+  prove every n in 0..laid.size() { is_permutation(moved.links_of(n), laid.links_of(n)) } by {
+    prove positions[originals[n]] == n
+  }
+
+  layouts.reordering_keeps_valid(laid, moved)
+}
+
 // What `number_new` leaves in its two lists.
 spec fn with_new(positions: [Int], originals: [Int], nodes: [Int]) -> ([Int], [Int]) {
   node = nodes.last() else return (positions, originals)

@@ -64,7 +64,7 @@ pub proof fn standard_links_lay_out<Label: Owned + Ordered>(layout: Shape, ranke
   unfold has_standard_links(layout, ranked)
 }
 
-proof fn reordering_keeps_valid(shape: Shape, layout: Shape) {
+pub proof fn reordering_keeps_valid(shape: Shape, layout: Shape) {
   require shape.is_valid(), has_same_parents(layout, shape), layout.levels == shape.levels
   require every n in 0..shape.size() { is_permutation(layout.links_of(n), shape.links_of(n)) }
   claim layout.is_valid()
