@@ -38,17 +38,12 @@ pub fn arranged(links: [Int], arrangement: Arrangement, rank_of: pure fn(Int) ->
   if links.size < 2 { return ordered }
   match arrangement {
     :list => {}
-    :bag => {
-      ordered.sort_by_int(link => rank_of(link))
-      proof permutation_map(ordered, links, rank_of)
-      proof sorted_is_standard(ordered.map(rank_of), links.map(rank_of))
-    }
+    :bag => ordered.sort_by_int(link => rank_of(link))
     :ring => {
       ranks = links.map(link => rank_of(link))
       start = least_rotation(ranks).start
       ordered.rotate_left(start)
       proof least_is_standard(ranks, start)
-      prove ordered.map(rank_of) == turned(ranks, start)
     }
   }
 

@@ -3,8 +3,8 @@
 
 part proofs/distances, proofs/centers
 
-import ./proofs/walks { is_breadth_first, keeps_turns }
-import ./shapes { Shape, link_is_valid, parent_is_valid, tops_are_valid }
+import ./proofs/walks { is_breadth_first }
+import ./shapes { Shape }
 
 // No other node reaches the whole tree in fewer steps.
 pub spec fn is_center(links: [List<Int>], node: Int) -> Bool {

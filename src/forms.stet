@@ -3,8 +3,8 @@
 part proofs/forms
 
 import ./pairings {
-  Pairing, are_equal, turns_into, are_inverses, correspondences_meet, is_correspondence, is_partner,
-  pairs_roots, renumbered, renumbering_keeps_order_allowed,
+  Pairing, are_equal, are_inverses, correspondences_meet, is_correspondence, is_partner,
+  pairs_roots, renumbered, renumbering_keeps_order_allowed, turns_into,
 }
 import ./proofs/layouts { is_layout, sketch_tells_child, sketch_tells_link }
 import ./proofs/matching { is_ranking_of, partners_rank_alike }
@@ -100,7 +100,6 @@ pub fn correspondence<Label: Owned + Copy + Ordered>(
   target = standardize(to)
   proof forms_are_exact(from, to, source, target)
   if source.form != target.form { return none }
-  prove every position in source.positions { 0 <= position < target.originals.size }
   partners = source.positions.map(position => target.originals[position])
   proof correspondences_meet(
     from.nodes, to.nodes, source.form.nodes, source.positions, target.positions, target.originals,

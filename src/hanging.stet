@@ -4,9 +4,9 @@
 part proofs/hanging
 
 import ./distances { is_center, is_path_up }
-import ./proofs/rehanging { rehung, rehung_is_valid, twin_keeps_valid, with_twin }
+import ./proofs/rehanging { rehung, rehung_is_valid, twin_keeps_valid }
 import ./proofs/walks { has_walked, is_breadth_first, unplaced }
-import ./shapes { Shape, no_parent, parent_is_valid, tops_are_valid }
+import ./shapes { Shape, no_parent, parent_is_valid }
 import ./trees { Tree }
 
 // `tops` has the root, the one center, or two centers. Two centers hang side by side, each as the
@@ -73,7 +73,6 @@ pub fn centers<Label: Owned>(tree: Tree<Label>) -> List<Int> {
 
   proof parent_is_valid(hanging.shape, path[(path.size - 1) / 2])
   proof parent_is_valid(hanging.shape, path[path.size - 1])
-  proof distances.walk_can_measure(first.shape, first.top_down)
   proof distances.walk_can_measure(hanging.shape, hanging.top_down)
   proof distances.centers_are_in_middle(
     first.shape, first.top_down, hanging.shape, hanging.top_down, path,

@@ -71,8 +71,6 @@ pub proof fn renumbering_keeps_order_allowed(
 ) {
   require is_allowed_order(order, links, arrangement)
   claim is_allowed_order(renumbered(order, partners), renumbered(links, partners), arrangement)
-
-  mapping_keeps_order_allowed(order, links, arrangement, link => partners.get(link) else -1)
 }
 
 pub proof fn mapping_keeps_order_allowed(
@@ -222,6 +220,5 @@ pub proof fn correspondence_reverses<Label: Owned + Equal>(
     moved = renumbered(node.links, partners)
     allowed_order_reverses(to[n].links, moved, node.arrangement)
     renumbering_keeps_order_allowed(moved, to[n].links, node.arrangement, back)
-    prove renumbered(moved, back) == node.links
   }
 }

@@ -7,10 +7,7 @@ part proofs/ranking
 
 import ./arrangements { arranged, is_allowed_order }
 import ./hanging { Hanging, hang, is_hung_by_rule }
-import ./proofs/walks { is_breadth_first }
-import ./ranks {
-  Ranked, Sketch, are_heights, height_is_valid, rests_on_child, sketches_are_ordered,
-}
+import ./ranks { Ranked, Sketch, are_heights, sketches_are_ordered }
 import ./shapes
 import ./trees { Tree }
 
@@ -135,7 +132,6 @@ pub fn Ranking.arranged_tops(self) -> List<Int> {
     and @ranks.get(result[result.size - 1]) is some(last)
     and first <= last
 
-  proof shapes.tops_are_valid(@hanging.shape)
   @hanging.tops.sorted_by(top => @ranks[top])
 }
 
@@ -185,10 +181,8 @@ fn heights_of(hanging: Hanging) -> List<Int> {
     invariant has_heights_from(shape, heights, at + hanging.tops.size)
 
     parent = hanging.parents[node] else panic("only a root has no parent")
-    proof raising_keeps_heights(shape, hanging.top_down, heights, node)
     heights[parent] = max(heights[parent], heights[node] + 1)
   }
 
-  proof unfold are_heights(shape, heights)
   heights
 }

@@ -2,7 +2,7 @@
 
 import ./arrangements { Arrangement, standard_order }
 import ./ranking { parent_rank }
-import ./shapes { Shape, link_is_valid, links_in, parent_is_valid }
+import ./shapes { Shape, links_in }
 import ./trees { Node }
 
 pub spec data Ranked<Label: Owned> {
@@ -109,11 +109,6 @@ pub proof fn sketches_are_ordered<Label: Owned + Ordered>(
   claim not (a.precedes(b) and b.precedes(a)) and (a.precedes(b) or b.precedes(a)) == (a != b)
   claim if a.precedes(c) { a.precedes(b) or b.precedes(c) }
   claim if a.height < b.height { a.precedes(b) }
-
-  unfold a.precedes(b)
-  unfold b.precedes(a)
-  unfold a.precedes(c)
-  unfold b.precedes(c)
 }
 
 pub proof fn height_is_valid(shape: Shape, heights: [Int], node: Int) {
@@ -124,9 +119,6 @@ pub proof fn height_is_valid(shape: Shape, heights: [Int], node: Int) {
   }
 
   claim heights[node] == 0 or rests_on_child(shape, heights, node)
-
-  unfold are_heights(shape, heights)
-  parent_is_valid(shape, node)
 }
 
 pub proof fn ranks_follow_sketches<Label: Owned + Ordered>(ranked: Ranked<Label>, a: Int, b: Int) {
@@ -135,11 +127,6 @@ pub proof fn ranks_follow_sketches<Label: Owned + Ordered>(ranked: Ranked<Label>
   claim (ranked.rank(a) < ranked.rank(b)) == ranked.sketch(a).precedes(ranked.sketch(b))
   claim (ranked.rank(a) == ranked.rank(b)) == (ranked.sketch(a) == ranked.sketch(b))
   claim if ranked.height(a) < ranked.height(b) { ranked.rank(a) < ranked.rank(b) }
-
-  if ranked.ranks.first_where(top => ranked.is_ordered_by(ranked.ranks, top)) is some(top) {
-    unfold ranked.is_ordered_by(ranked.ranks, top)
-    sketches_are_ordered(ranked.sketch(a), ranked.sketch(b), ranked.sketch(b))
-  }
 }
 
 pub proof fn ranks_have_no_gap<Label: Owned + Ordered>(
@@ -149,8 +136,4 @@ pub proof fn ranks_have_no_gap<Label: Owned + Ordered>(
 ) {
   require ranked.is_valid(), ranked.has(node), 1 <= rank <= ranked.rank(node)
   claim ranked.ranks.has(rank)
-
-  if ranked.ranks.first_where(top => ranked.is_ordered_by(ranked.ranks, top)) is some(top) {
-    unfold ranked.is_ordered_by(ranked.ranks, top)
-  }
 }

@@ -117,22 +117,16 @@ pub spec fn Shape.describes<Label: Owned>(self, tree: Tree<Label>) -> Bool {
 pub proof fn tops_are_valid(shape: Shape) {
   require shape.is_valid()
   claim shape.has_valid_tops()
-
-  unfold shape.is_valid()
 }
 
 pub proof fn parent_is_valid(shape: Shape, node: Int) {
   require shape.is_valid(), shape.has(node)
   claim shape.has_valid_tops() and shape.has_valid_parent(node)
-
-  unfold shape.is_valid()
 }
 
 pub proof fn links_are_valid(shape: Shape, node: Int) {
   require shape.is_valid(), shape.has(node)
   claim shape.has_valid_links(node, shape.links_of(node).size)
-
-  unfold shape.is_valid()
 }
 
 // A link leads either up or down, and never both.
@@ -140,10 +134,6 @@ pub proof fn link_is_valid(shape: Shape, node: Int, link: Int) {
   require shape.is_valid(), shape.has(node), shape.links_of(node).has(link)
   claim shape.has(link) and shape.may_link(node, link)
   claim (shape.parent(node) == link) != (shape.is_child(link) and shape.parent(link) == node)
-
-  links_are_valid(shape, node)
-  parent_is_valid(shape, node)
-  parent_is_valid(shape, link)
 }
 
 pub proof fn slot_has_child(shape: Shape, child: Int) {
@@ -151,18 +141,4 @@ pub proof fn slot_has_child(shape: Shape, child: Int) {
 
   links = shape.links_of(shape.parent(child))
   claim shape.slot(child) < links.size and links[shape.slot(child)] == child
-
-  parent_is_valid(shape, child)
-  unfold shape.slot(child)
-}
-
-pub proof fn slot_is_own(shape: Shape, node: Int, slot: Int) {
-  require shape.is_valid(), shape.has(node), 0 <= slot < shape.links_of(node).size
-
-  link = shape.links_of(node)[slot]
-  claim shape.parent(node) == link or shape.slot(link) == slot
-
-  link_is_valid(shape, node, link)
-  links_are_valid(shape, node)
-  if shape.parent(node) != link { slot_has_child(shape, link) }
 }

@@ -5,10 +5,7 @@ part proofs/trees, proofs/accepting
 
 import ./arrangements { Arrangement }
 import ./proofs/rehanging
-import ./shapes {
-  Shape, is_tree, links_in, no_parent, tops_are_valid, parent_is_valid, links_are_valid,
-  link_is_valid,
-}
+import ./shapes { Shape, is_tree, links_in, no_parent }
 
 // In a tree with a root, a node's links are its children. In a tree with none, they're all of its
 // neighbors, so each link is listed at both of its ends.
@@ -133,10 +130,6 @@ pub fn Tree.from_edges<Label: Owned + Copy>(
     check_exists(to, nodes.size)
     nodes[from].links.push(to)
     nodes[to].links.push(from)
-  }
-
-  prove every linked: List<Node<Label>> {
-    if has_edges(linked, labels, edges) { identical(linked, nodes) }
   }
 
   Tree.unrooted(nodes)

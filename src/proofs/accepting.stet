@@ -39,18 +39,6 @@ spec fn has_goal(shape: Shape) -> Bool {
 
 proof fn tree_is_in_range<Label: Owned>(nodes: [Node<Label>], root: Int?) {
   claim if is_tree(nodes, root) { links_exist(nodes) and 0 <= (root else 0) < nodes.size }
-
-  unfold is_tree(nodes, root)
-  prove every shape: Shape {
-    if shape.shows_tree(nodes, root) { links_exist(nodes) and 0 <= (root else 0) < nodes.size }
-  } by {
-    tops_are_valid(shape)
-    prove every n in 0..nodes.size {
-      every link in nodes[n].links { 0 <= link < nodes.size }
-    } by {
-      link_is_valid(shape, n, link)
-    }
-  }
 }
 
 proof fn tree_has_goal<Label: Owned>(nodes: [Node<Label>], root: Int?, shape: Shape) {
@@ -59,14 +47,10 @@ proof fn tree_has_goal<Label: Owned>(nodes: [Node<Label>], root: Int?, shape: Sh
     shape.top == (root else 0)
   claim if is_tree(nodes, root) { has_goal(shape) }
 
-  unfold is_tree(nodes, root)
-  unfold has_goal(shape)
   prove every first: Shape {
     if first.shows_tree(nodes, root) { has_goal(shape) }
   } by {
-    tops_are_valid(first)
     if root is none { rehanging.rehung_is_valid(first, 0) }
-    prove is_goal(if root is none { rehanging.rehung(first, 0) } else { first }, shape)
   }
 }
 
@@ -75,10 +59,8 @@ proof fn search_finds_parent(goal: Shape, shape: Shape, is_reached: [Bool], node
   decreases shape.level(node)
   claim shape.parent(node) == goal.parent(node)
 
-  tops_are_valid(goal)
   if not shape.is_top(node) {
     search_finds_parent(goal, shape, is_reached, shape.parent(node))
-    link_is_valid(goal, shape.parent(node), node)
   }
 }
 
@@ -86,16 +68,6 @@ proof fn tree_links_back(shape: Shape, is_reached: [Bool], node: Int) {
   require has_hung(shape, is_reached), is_reached.get(node) == true
   claim if has_goal(shape) {
     shape.has_root or shape.is_top(node) or shape.links_of(node).has(shape.parent(node))
-  }
-
-  unfold has_goal(shape)
-  prove every goal: Shape {
-    if is_goal(goal, shape) {
-      shape.has_root or shape.is_top(node) or shape.links_of(node).has(shape.parent(node))
-    }
-  } by {
-    search_finds_parent(goal, shape, is_reached, node)
-    parent_is_valid(goal, node)
   }
 }
 
@@ -119,15 +91,10 @@ proof fn tree_links_once(
   require 0 <= slot < shape.links_of(node).size
   claim if has_goal(shape) { is_new_or_back(shape, is_reached, node, slot) }
 
-  link = shape.links_of(node)[slot]
-  unfold has_goal(shape)
   prove every goal: Shape {
     if is_goal(goal, shape) { is_new_or_back(shape, is_reached, node, slot) }
   } by {
     search_finds_parent(goal, shape, is_reached, node)
-    links_are_valid(goal, node)
-    link_is_valid(goal, node, link)
-    if is_reached[link] { search_finds_parent(goal, shape, is_reached, link) }
   }
 }
 
@@ -140,18 +107,13 @@ proof fn search_reaches(goal: Shape, shape: Shape, is_reached: [Bool], node: Int
   claim is_reached[node]
 
   parent = goal.parent(node)
-  parent_is_valid(goal, node)
-  if not goal.is_top(node) {
-    search_reaches(goal, shape, is_reached, parent)
-    unfold is_checked(shape, is_reached, parent, shape.links_of(parent).size)
-  }
+  if not goal.is_top(node) { search_reaches(goal, shape, is_reached, parent) }
 }
 
 proof fn tree_is_all_reached(shape: Shape, is_reached: [Bool]) {
   require has_hung(shape, is_reached), none_is_lost(shape, is_reached, [], none)
   claim if has_goal(shape) { not is_reached.has(false) }
 
-  unfold has_goal(shape)
   prove every goal: Shape {
     every node in 0..is_reached.size {
       if is_goal(goal, shape) { is_reached[node] }

@@ -16,32 +16,17 @@ spec fn ascending(ranks: [Int]) -> [Int] {
 proof fn sorted_is_standard(order: [Int], ranks: [Int]) {
   require is_permutation(order, ranks), is_ascending(order)
   claim order == standard_order(ranks, :bag)
-
-  unfold standard_order(ranks, :bag)
-  permutation_transitive(order, ranks, ascending(ranks))
-  permutation_sorted(order, ascending(ranks), (a, b) => a < b)
 }
 
 proof fn least_is_standard(ranks: [Int], start: Int) {
   require 0 <= start < ranks.size, rotations.is_least(ranks, start)
   claim turned(ranks, start) == standard_order(ranks, :ring)
 
-  unfold standard_order(ranks, :ring)
   rotations.least_starts_read_alike(ranks, start)
-}
-
-pub proof fn standard_order_is_allowed(ranks: [Int], arrangement: Arrangement) {
-  claim is_allowed_order(standard_order(ranks, arrangement), ranks, arrangement)
-
-  unfold standard_order(ranks, arrangement)
-  if arrangement is :ring { rotations.least_is_a_turn(ranks) }
 }
 
 proof fn simple_orders_are_standard(ranks: [Int], arrangement: Arrangement) {
   claim if arrangement is :list or ranks.size < 2 { standard_order(ranks, arrangement) == ranks }
-
-  standard_order_is_allowed(ranks, arrangement)
-  if arrangement is :bag and ranks.size < 2 { sorted_is_standard(ranks, ranks) }
 }
 
 // Two lists have the same standard order exactly when one is an allowed order of the other.
@@ -49,17 +34,12 @@ pub proof fn standard_order_is_exact(a: [Int], b: [Int], arrangement: Arrangemen
   claim (standard_order(a, arrangement) == standard_order(b, arrangement))
     == is_allowed_order(a, b, arrangement)
 
-  standard_order_is_allowed(a, arrangement)
-  standard_order_is_allowed(b, arrangement)
   standard = standard_order(a, arrangement)
   if standard == standard_order(b, arrangement) {
     pairings.allowed_order_reverses(standard, a, arrangement)
     pairings.allowed_orders_chain(a, standard, b, arrangement)
   } else if is_allowed_order(a, b, arrangement) {
-    unfold standard_order(a, arrangement)
-    unfold standard_order(b, arrangement)
     if arrangement is :bag {
-      permutation_transitive(standard, a, b)
       sorted_is_standard(standard, b)
     } else if arrangement is :ring {
       prove every turn in 0..=b.size { a != b[turn..] + b[..turn] } by {
@@ -84,8 +64,6 @@ pub proof fn classes_are_exact(ranks: [Int], arrangement: Arrangement, a: Int, b
   claim (class_of(ranks, arrangement, a) == class_of(ranks, arrangement, b))
     == can_move(ranks, arrangement, a, b)
 
-  unfold class_of(ranks, arrangement, a)
-  unfold class_of(ranks, arrangement, b)
   if arrangement is :ring and reads_alike(ranks, a, b) {
     prove reads_alike(ranks, first_alike(ranks, a), b)
       and reads_alike(ranks, first_alike(ranks, b), a)

@@ -14,16 +14,12 @@ proof fn link_ranks_bound_height<Label: Owned + Ordered>(ranked: Ranked<Label>, 
   claim ranked.height(a) <= ranked.height(b)
 
   shape = ranked.shape
-  height_is_valid(shape, ranked.heights, a)
-  height_is_valid(shape, ranked.heights, b)
   prove every child in 0..shape.size() {
     if shape.is_child(child) and shape.parent(child) == a {
       ranked.height(child) < ranked.height(b)
     }
   } by {
     shapes.slot_has_child(shape, child)
-    link_is_valid(shape, a, child)
-    prove ranks_a[shape.slot(child)] == ranked.rank(child)
     prove ranks_b.has(ranked.rank(child))
     if ranks_b.find(ranked.rank(child)) is some(slot) {
       other = ranked.nodes[b].links[slot]
@@ -43,12 +39,8 @@ proof fn ranks_are_exact<Label: Owned + Ordered>(ranked: Ranked<Label>, a: Int, 
     == are_alike(ranked.nodes[a], ranked.nodes[b], ranks_a, ranks_b)
 
   arrangement = ranked.nodes[a].arrangement
-  ranks_follow_sketches(ranked, a, b)
-  unfold ranked.sketch(a)
-  unfold ranked.sketch(b)
   arrangements.standard_order_is_exact(ranks_a, ranks_b, arrangement)
   if is_allowed_order(ranks_a, ranks_b, arrangement) {
-    pairings.allowed_order_keeps_items(ranks_a, ranks_b, arrangement)
     link_ranks_bound_height(ranked, a, b)
     link_ranks_bound_height(ranked, b, a)
   }
@@ -88,7 +80,6 @@ proof fn groups_stand_for_ranks<Label: Owned + Ordered>(
       and its_ranks[slot] == rank_for(ranked.ranks, groups, its_groups[slot])
   } by {
     link_is_valid(ranked.shape, node, links[slot])
-    ranks_follow_sketches(ranked, node, links[slot])
   }
 }
 

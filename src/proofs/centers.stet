@@ -22,12 +22,7 @@ proof fn later_is_farther(shape: Shape, order: [Int], a: Int, b: Int) {
   decreases shape.level(b)
   claim distance(shape, a, shape.top) <= distance(shape, b, shape.top)
 
-  measured_is_valid(shape)
-  distance_steps_up(shape, a, shape.top)
-  distance_steps_up(shape, b, shape.top)
-  distance_steps_up(shape, b, a)
   if a != shape.top and a != b {
-    walks.turns_decide_order(shape, order, b, a)
     later_is_farther(shape, order, shape.parent(a), shape.parent(b))
   }
 }
@@ -42,7 +37,6 @@ proof fn last_is_farthest(walked: Shape, order: [Int], shape: Shape) {
   last = order[order.size - 1]
   claim is_farthest(shape, walked.top, last)
 
-  measured_is_valid(walked)
   prove every n in 0..shape.size() {
     distance(shape, n, walked.top) <= distance(shape, last, walked.top)
   } by {
@@ -53,15 +47,6 @@ proof fn last_is_farthest(walked: Shape, order: [Int], shape: Shape) {
     distance_counts_steps(walked, n, walked.top, steps)
     distance_counts_steps(shape, n, walked.top, steps)
   }
-
-  unfold is_farthest(shape, walked.top, last)
-}
-
-proof fn farthest_is_farther(shape: Shape, from: Int, far: Int, node: Int) {
-  require is_farthest(shape, from, far), shape.has(node)
-  claim distance(shape, node, from) <= distance(shape, far, from)
-
-  unfold is_farthest(shape, from, far)
 }
 
 proof fn path_is_straight(shape: Shape, path: [Int], at: Int) {
@@ -70,15 +55,11 @@ proof fn path_is_straight(shape: Shape, path: [Int], at: Int) {
   claim distance(shape, path[at], shape.top) == distance(shape, path[0], shape.top) - at
   claim distance(shape, path[0], path[at]) == at
 
-  measured_is_valid(shape)
-  tops_are_valid(shape)
   distance_is_mutual(shape, path[0], path[at])
   if at > 0 {
     path_is_straight(shape, path, at - 1)
-    distance_steps_up(shape, path[at - 1], shape.top)
     parent_is_one_step(shape, path[at - 1], path[0])
     four_points(shape, path[at], path[at], path[0], shape.top)
-    distance_is_mutual(shape, path[at], path[at])
   }
 }
 
@@ -98,13 +79,8 @@ proof fn second_walk_is_longest(shape: Shape, start: Int, a: Int, b: Int) {
 
   prove every n in 0..shape.size() { distance(shape, n, b) <= distance(shape, a, b) } by {
     four_points(shape, n, b, a, start)
-    farthest_is_farther(shape, start, a, n)
-    farthest_is_farther(shape, start, a, b)
-    farthest_is_farther(shape, a, b, n)
     distance_is_mutual(shape, a, b)
   }
-
-  unfold is_farthest(shape, b, a)
 }
 
 // `middle` is on the path from `a` to `b`, and this far from `b`.
@@ -121,8 +97,6 @@ proof fn middle_reaches_all(shape: Shape, a: Int, b: Int, middle: Int, from_b: I
 
   prove every n in 0..shape.size() { is_within(shape.links, middle, n, steps) } by {
     four_points(shape, middle, n, a, b)
-    farthest_is_farther(shape, a, b, n)
-    farthest_is_farther(shape, b, a, n)
     distance_is_mutual(shape, a, b)
     distance_counts_steps(shape, middle, n, steps)
   }
@@ -161,9 +135,7 @@ proof fn others_take_longer(
   four_points(shape, node, near, a, b)
   four_points(shape, node, far, a, b)
   four_points(shape, node, node, a, b)
-  distance_is_mutual(shape, node, near)
   distance_is_mutual(shape, node, far)
-  if near != far { parent_is_one_step(shape, near, node) }
 }
 
 proof fn middles_are_centers(shape: Shape, a: Int, b: Int, near: Int, far: Int, node: Int) {
@@ -172,7 +144,6 @@ proof fn middles_are_centers(shape: Shape, a: Int, b: Int, near: Int, far: Int, 
     distance(shape, a, b) < Int.max_value()
   claim is_center(shape.links, node) == (node == near or node == far)
 
-  unfold is_center(shape.links, node)
   length = distance(shape, a, b)
   if node == near or node == far {
     prove every other in 0..shape.size() {
@@ -211,9 +182,6 @@ pub proof fn centers_are_in_middle(
   far = path[path.size / 2]
   claim every n in 0..shape.size() { is_center(shape.links, n) == (n == near or n == far) }
 
-  measured_is_valid(first)
-  measured_is_valid(shape)
-  tops_are_valid(shape)
   last_is_farthest(first, first_order, shape)
   last_is_farthest(shape, order, shape)
   second_walk_is_longest(shape, first.top, shape.top, path[0])
@@ -222,8 +190,6 @@ pub proof fn centers_are_in_middle(
   path_is_straight(shape, path, path.size / 2)
   distance_is_mutual(shape, shape.top, path[0])
   distance_is_mutual(shape, near, path[0])
-  distance_is_mutual(shape, far, path[0])
-  prove are_middles(shape, shape.top, path[0], near, far)
   prove every n in 0..shape.size() { is_center(shape.links, n) == (n == near or n == far) } by {
     middles_are_centers(shape, shape.top, path[0], near, far, n)
   }

@@ -37,45 +37,6 @@ pub proof fn walk_can_measure(shape: Shape, order: [Int]) {
     shape.twin == shape.top,
     is_breadth_first(shape, order)
   claim can_measure(shape)
-
-  unfold can_measure(shape)
-}
-
-proof fn measured_is_valid(shape: Shape) {
-  require can_measure(shape)
-  claim shape.is_valid()
-    and not shape.has_root
-    and shape.twin == shape.top
-    and shape.has(shape.top)
-    and shape.level(shape.top) == 0
-
-  unfold can_measure(shape)
-  tops_are_valid(shape)
-}
-
-// Takes one step from `later` toward a node that's no later.
-proof fn distance_steps_up(shape: Shape, later: Int, other: Int) {
-  require can_measure(shape),
-    shape.has(later),
-    shape.has(other),
-    shape.level(other) <= shape.level(later)
-
-  parent = shape.parent(later)
-  claim if later == other {
-    distance(shape, later, other) == 0
-  } else {
-    shape.is_child(later)
-      and shape.has(parent)
-      and shape.level(parent) < shape.level(later)
-      and shape.level(other) < shape.level(later)
-      and distance(shape, later, other) == 1 + distance(shape, parent, other)
-      and distance(shape, other, later) == 1 + distance(shape, other, parent)
-  }
-
-  unfold can_measure(shape)
-  parent_is_valid(shape, later)
-  unfold distance(shape, later, other)
-  unfold distance(shape, other, later)
 }
 
 proof fn distance_is_mutual(shape: Shape, a: Int, b: Int) {
@@ -85,7 +46,6 @@ proof fn distance_is_mutual(shape: Shape, a: Int, b: Int) {
 
   later = if shape.level(a) >= shape.level(b) { a } else { b }
   other = if later == a { b } else { a }
-  distance_steps_up(shape, later, other)
   if a != b { distance_is_mutual(shape, shape.parent(later), other) }
 }
 
@@ -94,36 +54,11 @@ proof fn parent_is_one_step(shape: Shape, child: Int, from: Int) {
   decreases shape.level(from)
   claim (distance(shape, from, child) - distance(shape, from, shape.parent(child))).abs() == 1
 
-  measured_is_valid(shape)
-  parent_is_valid(shape, child)
-  parent = shape.parent(child)
-  if from == child {
-    distance_steps_up(shape, child, child)
-    distance_steps_up(shape, child, parent)
-    distance_steps_up(shape, parent, parent)
-  } else if shape.level(from) <= shape.level(child) {
-    distance_steps_up(shape, child, from)
-  } else {
-    distance_steps_up(shape, from, child)
-    distance_steps_up(shape, from, parent)
-    parent_is_one_step(shape, child, shape.parent(from))
-  }
+  if shape.level(from) > shape.level(child) { parent_is_one_step(shape, child, shape.parent(from)) }
 }
 
 spec fn lifted(shape: Shape, last: Int, node: Int) -> Int {
   if node == last { shape.parent(last) } else { node }
-}
-
-proof fn lifting_shortens(shape: Shape, last: Int, a: Int, b: Int) {
-  require can_measure(shape), shape.is_child(last), shape.has(a), shape.has(b)
-  require shape.level(a) <= shape.level(last), shape.level(b) <= shape.level(last)
-  claim distance(shape, a, b)
-    == distance(shape, lifted(shape, last, a), lifted(shape, last, b))
-      + if (a == last) != (b == last) { 1 } else { 0 }
-
-  distance_steps_up(shape, last, a)
-  distance_steps_up(shape, last, b)
-  unfold distance(shape, shape.parent(last), shape.parent(last))
 }
 
 // The four-point condition, which sets a tree's distances apart from those of other graphs. With
@@ -138,13 +73,11 @@ proof fn four_points(shape: Shape, w: Int, x: Int, y: Int, z: Int) {
 
   if w == y or w == z or x == y or x == z {
     distance_is_mutual(shape, w, x)
-    distance_is_mutual(shape, y, z)
     return
   }
 
+  // Moving the latest node up to its parent shortens all three sums by the same amount.
   last = later_of(shape, later_of(shape, w, x), later_of(shape, y, z))
-  distance_steps_up(shape, last, w)
-  distance_steps_up(shape, last, y)
   four_points(
     shape,
     lifted(shape, last, w),
@@ -152,12 +85,6 @@ proof fn four_points(shape: Shape, w: Int, x: Int, y: Int, z: Int) {
     lifted(shape, last, y),
     lifted(shape, last, z),
   )
-  lifting_shortens(shape, last, w, x)
-  lifting_shortens(shape, last, y, z)
-  lifting_shortens(shape, last, w, y)
-  lifting_shortens(shape, last, x, z)
-  lifting_shortens(shape, last, w, z)
-  lifting_shortens(shape, last, x, y)
 }
 
 spec fn later_of(shape: Shape, a: Int, b: Int) -> Int {
@@ -174,12 +101,8 @@ proof fn link_is_one_step(shape: Shape, node: Int, link: Int, to: Int) {
   require can_measure(shape), shape.has(node), shape.has(to), shape.links_of(node).has(link)
   claim shape.has(link) and (distance(shape, node, to) - distance(shape, link, to)).abs() == 1
 
-  measured_is_valid(shape)
-  tops_are_valid(shape)
-  link_is_valid(shape, node, link)
+  // One end of a link is the other's child.
   parent_is_one_step(shape, if shape.parent(node) == link { node } else { link }, to)
-  distance_is_mutual(shape, node, to)
-  distance_is_mutual(shape, link, to)
 }
 
 // The first step on the way from one node to another.
@@ -198,19 +121,8 @@ proof fn toward_is_nearer(shape: Shape, from: Int, to: Int) {
   step = toward(shape, from, to)
   claim shape.links_of(from).has(step) and distance(shape, step, to) < distance(shape, from, to)
 
-  measured_is_valid(shape)
-  parent_is_valid(shape, from)
-  parent_is_valid(shape, to)
-  if shape.level(to) <= shape.level(from) {
-    distance_steps_up(shape, from, to)
-  } else {
-    distance_steps_up(shape, to, from)
-    distance_steps_up(shape, to, to)
-    if shape.parent(to) != from {
-      toward_is_nearer(shape, from, shape.parent(to))
-      link_is_valid(shape, from, step)
-      parent_is_one_step(shape, to, step)
-    }
+  if shape.level(to) > shape.level(from) and shape.parent(to) != from {
+    toward_is_nearer(shape, from, shape.parent(to))
   }
 }
 
@@ -219,8 +131,6 @@ proof fn distance_counts_steps(shape: Shape, from: Int, to: Int, steps: Int) {
   decreases max(steps, 0)
   claim is_within(shape.links, from, to, steps) == (distance(shape, from, to) <= steps)
 
-  unfold is_within(shape.links, from, to, steps)
-  distance_is_mutual(shape, from, to)
   if steps > 0 and from != to {
     toward_is_nearer(shape, from, to)
     prove every link in shape.links_of(from) {

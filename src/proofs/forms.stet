@@ -50,8 +50,6 @@ proof fn reading_gives_form<Label: Owned + Ordered>(
 ) {
   require reading.gives(tree, form)
   claim is_form_of(form, tree)
-
-  unfold is_form_of(form, tree)
 }
 
 // A rank stands for the same sketch in both trees.
@@ -92,9 +90,6 @@ proof fn ranks_mean_the_same<Label: Owned + Ordered>(
     partners_rank_alike(from, to, a, b, partners, m)
     ranks_follow_sketches(b, partners[m], n)
   }
-
-  unfold mean_the_same(a, b)
-  unfold mean_the_same(b, a)
 }
 
 proof fn equal_trees_start_alike<Label: Owned + Ordered>(
@@ -110,8 +105,6 @@ proof fn equal_trees_start_alike<Label: Owned + Ordered>(
   claim start_alike(a, b)
 
   ranks_mean_the_same(from, to, a.ranked, b.ranked, partners)
-  tops_are_valid(a.layout)
-  tops_are_valid(b.layout)
   partners_rank_alike(from, to, a.ranked, b.ranked, partners, a.layout.top)
   partners_rank_alike(from, to, a.ranked, b.ranked, partners, a.layout.twin)
 }
@@ -121,8 +114,8 @@ spec fn agree_at<Label: Owned>(a: Reading<Label>, b: Reading<Label>, place: Int)
     and (place < a.layout.top_count() or a.source(place) == b.source(place))
 }
 
-// The child at `place` of `a` has one like it in `b`, which can only be later if `b` has an earlier
-// link's child at that place.
+// The link that leads to the child at `place` of `a` is in `b` too. So `b` has its child at that
+// place, unless it has an earlier link's child there.
 proof fn child_is_no_earlier<Label: Owned + Ordered>(
   a: Reading<Label>,
   b: Reading<Label>,
@@ -138,18 +131,14 @@ proof fn child_is_no_earlier<Label: Owned + Ordered>(
 
   child = a.node(place)
   sketch_tells_child(a.layout, a.ranked, child)
-  prove agree_at(a, b, above)
-  unfold mean_the_same(a.ranked, b.ranked)
   prove a.ranked.sketch(a.node(above)) == b.ranked.sketch(b.node(above))
   sketch_tells_link(b.layout, b.ranked, b.node(above), slot)
   like = b.layout.links_of(b.node(above))[slot]
   its_place = b.layout.level(like)
   prove b.source(its_place) == a.source(place) and its_place >= a.layout.top_count()
   if its_place < place {
-    prove agree_at(a, b, its_place)
     sketch_tells_child(a.layout, a.ranked, a.node(its_place))
   } else {
-    sketch_tells_child(b.layout, b.ranked, b.node(place))
     walks.turns_decide_order(b.layout, b.order, like, b.node(place))
   }
 }
@@ -162,6 +151,7 @@ proof fn walks_agree<Label: Owned + Ordered>(a: Reading<Label>, b: Reading<Label
   if count == 0 { return }
   walks_agree(a, b, count - 1)
   if count > a.layout.top_count() {
+    // Neither walk's child can come from an earlier link than the other's.
     child_is_no_earlier(a, b, count - 1)
     child_is_no_earlier(b, a, count - 1)
   }
@@ -178,19 +168,14 @@ proof fn places_read_alike<Label: Owned + Ordered>(
   claim a.ranked.sketch(m) == b.ranked.sketch(n) and a.links(place) == b.links(place)
 
   walks_agree(a, b, a.order.size)
-  prove agree_at(a, b, place)
-  prove a.ranked.sketch(m) == b.ranked.sketch(n) by { unfold mean_the_same(a.ranked, b.ranked) }
+  prove a.ranked.sketch(m) == b.ranked.sketch(n)
   layouts.links_are_standard(a.layout, a.ranked, m)
   layouts.links_are_standard(b.layout, b.ranked, n)
   prove every slot in 0..a.links(place).size { a.links(place)[slot] == b.links(place)[slot] } by {
     sketch_tells_link(a.layout, a.ranked, m, slot)
     sketch_tells_link(b.layout, b.ranked, n, slot)
-    if a.ranked.sketch(m).link_ranks[slot] == parent_rank {
-      tops_are_valid(a.layout)
-      tops_are_valid(b.layout)
-    } else {
+    if a.ranked.sketch(m).link_ranks[slot] != parent_rank {
       below = a.links(place)[slot]
-      prove agree_at(a, b, below)
       sketch_tells_child(b.layout, b.ranked, b.node(below))
     }
   }
@@ -208,8 +193,6 @@ pub proof fn partners_share_form<Label: Owned + Ordered>(
     pairs_roots(from.root, to.root, partners)
   claim from_form == to_form
 
-  unfold is_form_of(from_form, from)
-  unfold is_form_of(to_form, to)
   prove every a: Reading<Label> {
     every b: Reading<Label> {
       if a.gives(from, from_form) and b.gives(to, to_form) { from_form == to_form }
@@ -247,7 +230,6 @@ pub proof fn forms_are_exact<Label: Owned + Ordered>(
       from.nodes, to.nodes, source.form.nodes, source.positions, target.positions, target.originals,
       pairing.partners,
     )
-    prove turns_into(from, to, pairing.partners)
   } else {
     prove every pairing: Pairing { not turns_into(from, to, pairing.partners) } by {
       partners_share_form(from, to, source.form, target.form, pairing.partners)
@@ -268,11 +250,9 @@ proof fn form_is_tree<Label: Owned + Equal>(
 
   originals = pairings.inverse(positions)
   pairings.correspondence_reverses(tree.nodes, nodes, positions)
-  unfold is_tree(tree.nodes, tree.root)
   prove every shape: Shape {
     if shape.shows_tree(tree.nodes, tree.root) { is_tree(nodes, root) }
   } by {
-    tops_are_valid(shape)
     moved = Shape {
       links: shapes.links_in(nodes),
       has_root: shape.has_root,
@@ -282,19 +262,7 @@ proof fn form_is_tree<Label: Owned + Equal>(
       levels: originals.map(node => shape.level(node)),
     }
 
-    prove every n in 0..positions.size {
-      is_permutation(moved.links_of(positions[n]), renumbered(shape.links_of(n), positions))
-    } by {
-      pairings.allowed_order_keeps_items(
-        nodes[positions[n]].links,
-        renumbered(tree.nodes[n].links, positions),
-        tree.nodes[n].arrangement,
-      )
-    }
-
     renumbering_keeps_valid(shape, moved, positions, originals)
-    prove moved.shows_tree(nodes, root)
-    unfold is_tree(nodes, root)
   }
 }
 
@@ -315,7 +283,6 @@ proof fn renumbering_keeps_valid(shape: Shape, moved: Shape, positions: [Int], o
 
   claim moved.is_valid()
 
-  tops_are_valid(shape)
   laid = Shape {
     ..moved,
     links: originals.map(node => renumbered(shape.links_of(node), positions)),
@@ -327,11 +294,6 @@ proof fn renumbering_keeps_valid(shape: Shape, moved: Shape, positions: [Int], o
 
   prove every n in 0..laid.size() { laid.has_valid_links(n, laid.links_of(n).size) } by {
     shapes.links_are_valid(shape, originals[n])
-  }
-
-  unfold laid.is_valid()
-  prove every n in 0..laid.size() { is_permutation(moved.links_of(n), laid.links_of(n)) } by {
-    prove positions[originals[n]] == n
   }
 
   layouts.reordering_keeps_valid(laid, moved)
@@ -368,6 +330,5 @@ proof fn new_numbers_follow_links(
     new_numbers_follow_links(layout, positions, originals, visited, count - 1)
     (earlier_places, earlier_order) = with_new(positions, originals, links[..count - 1])
     walks.walk_follows_link(layout, earlier_order, earlier_places, visited, count - 1)
-    prove links[..count][..count - 1] == links[..count - 1]
   }
 }

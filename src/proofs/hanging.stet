@@ -25,7 +25,6 @@ proof fn tree_hangs<Label: Owned>(tree: Tree<Label>, tops: [Int]) {
   require are_tops(tree, tops)
   claim any shape: Shape { hangs_from(shape, tree, tops) }
 
-  unfold shapes.is_tree(tree.nodes, tree.root)
   prove every first: Shape {
     if first.shows_tree(tree.nodes, tree.root) {
       any shape: Shape { hangs_from(shape, tree, tops) }
@@ -33,14 +32,7 @@ proof fn tree_hangs<Label: Owned>(tree: Tree<Label>, tops: [Int]) {
   } by {
     if tree.root is none {
       rehung_is_valid(first, tops[0])
-      if tops.size == 2 {
-        twin_keeps_valid(rehung(first, tops[0]), tops[1])
-        prove hangs_from(with_twin(rehung(first, tops[0]), tops[1]), tree, tops)
-      } else {
-        prove hangs_from(rehung(first, tops[0]), tree, tops)
-      }
-    } else {
-      prove hangs_from(first, tree, tops)
+      if tops.size == 2 { twin_keeps_valid(rehung(first, tops[0]), tops[1]) }
     }
   }
 }
@@ -79,17 +71,6 @@ proof fn hanging_starts<Label: Owned>(tree: Tree<Label>, tops: [Int], parents: [
 
   places = first_places(tree.nodes.size, tops)
   claim has_hung(tree, tops, parents, tops, places, 0, 0)
-
-  prove every shape: Shape {
-    if hangs_from(shape, tree, tops) {
-      has_walked(shape, tops, places, 0, 0) and parents_agree(shape, parents, places)
-    }
-  } by {
-    tops_are_valid(shape)
-    walks.walk_starts(shape, tops, places)
-  }
-
-  unfold has_hung(tree, tops, parents, tops, places, 0, 0)
 }
 
 proof fn hanging_goes_on<Label: Owned>(
@@ -106,7 +87,6 @@ proof fn hanging_goes_on<Label: Owned>(
   claim visited < order.size and 0 <= order[visited] < tree.nodes.size
 
   tree_hangs(tree, tops)
-  unfold has_hung(tree, tops, parents, order, places, visited, 0)
   prove every shape: Shape {
     if hangs_from(shape, tree, tops) {
       visited < order.size and 0 <= order[visited] < tree.nodes.size
@@ -138,18 +118,14 @@ proof fn hanging_follows_link<Label: Owned>(
   next_places = if parents[node] == link { places } else { places.with_item_at(link, order.size) }
   claim has_hung(tree, tops, next_parents, next_order, next_places, visited, slot + 1)
 
-  unfold has_hung(tree, tops, parents, order, places, visited, slot)
   prove every shape: Shape {
     if hangs_from(shape, tree, tops) {
       has_walked(shape, next_order, next_places, visited, slot + 1)
         and parents_agree(shape, next_parents, next_places)
     }
   } by {
-    walks.walk_agrees(shape, order, places, visited, slot)
     walks.walk_follows_link(shape, order, places, visited, slot)
   }
-
-  unfold has_hung(tree, tops, next_parents, next_order, next_places, visited, slot + 1)
 }
 
 proof fn hanging_moves_on<Label: Owned>(
@@ -167,15 +143,6 @@ proof fn hanging_moves_on<Label: Owned>(
   require has_hung(tree, tops, parents, order, places, visited, count)
 
   claim has_hung(tree, tops, parents, order, places, visited + 1, 0)
-
-  unfold has_hung(tree, tops, parents, order, places, visited, count)
-  prove every shape: Shape {
-    if hangs_from(shape, tree, tops) { has_walked(shape, order, places, visited + 1, 0) }
-  } by {
-    walks.walk_moves_on(shape, order, places, visited)
-  }
-
-  unfold has_hung(tree, tops, parents, order, places, visited + 1, 0)
 }
 
 spec fn found_shape<Label: Owned>(
@@ -208,14 +175,10 @@ proof fn hanging_ends<Label: Owned>(
   claim is_hanging(found, tree, tops, parents, order)
 
   tree_hangs(tree, tops)
-  unfold has_hung(tree, tops, parents, order, places, tree.nodes.size, 0)
   prove every shape: Shape {
     if hangs_from(shape, tree, tops) { is_hanging(found, tree, tops, parents, order) }
   } by {
     walks.walk_ends(shape, order, places)
-    tops_are_valid(shape)
-    prove found.parents == shape.parents
-    prove found == Shape { ..shape, levels: places }
   }
 }
 

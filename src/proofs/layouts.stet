@@ -1,10 +1,9 @@
 // A layout is a ranked tree's shape, with each node's links in their standard order.
 
 import ../arrangements { is_allowed_order }
-import ../pairings
 import ../ranking { parent_rank }
-import ../ranks { Ranked, ranks_follow_sketches }
-import ../shapes { Shape, link_is_valid, links_are_valid, parent_is_valid, tops_are_valid }
+import ../ranks { Ranked }
+import ../shapes { Shape }
 
 pub spec fn is_layout<Label: Owned + Ordered>(layout: Shape, ranked: Ranked<Label>) -> Bool {
   ranked.is_valid()
@@ -40,8 +39,6 @@ pub proof fn links_are_standard<Label: Owned + Ordered>(
 ) {
   require is_layout(layout, ranked), ranked.has(node)
   claim are_standard(layout.links_of(node), ranked, node)
-
-  unfold has_standard_links(layout, ranked)
 }
 
 pub proof fn standard_links_lay_out<Label: Owned + Ordered>(layout: Shape, ranked: Ranked<Label>) {
@@ -52,41 +49,14 @@ pub proof fn standard_links_lay_out<Label: Owned + Ordered>(layout: Shape, ranke
   claim is_layout(layout, ranked)
 
   shape = ranked.shape
-  prove every n in 0..shape.size() { is_permutation(layout.links_of(n), shape.links_of(n)) } by {
-    pairings.allowed_order_keeps_items(
-      layout.links_of(n),
-      shape.links_of(n),
-      ranked.nodes[n].arrangement,
-    )
-  }
 
   reordering_keeps_valid(shape, layout)
-  unfold has_standard_links(layout, ranked)
 }
 
 pub proof fn reordering_keeps_valid(shape: Shape, layout: Shape) {
   require shape.is_valid(), has_same_parents(layout, shape), layout.levels == shape.levels
   require every n in 0..shape.size() { is_permutation(layout.links_of(n), shape.links_of(n)) }
   claim layout.is_valid()
-
-  tops_are_valid(shape)
-  prove every n in 0..shape.size() { layout.has_valid_parent(n) } by {
-    parent_is_valid(shape, n)
-    pairings.allowed_order_keeps_items(layout.links_of(n), shape.links_of(n), :bag)
-    pairings.allowed_order_keeps_items(
-      layout.links_of(shape.parent(n)),
-      shape.links_of(shape.parent(n)),
-      :bag,
-    )
-  }
-
-  prove every n in 0..shape.size() { layout.has_valid_links(n, layout.links_of(n).size) } by {
-    links_are_valid(shape, n)
-    pairings.allowed_order_keeps_items(layout.links_of(n), shape.links_of(n), :bag)
-    permutation_distinct(layout.links_of(n), shape.links_of(n), link => link)
-  }
-
-  unfold layout.is_valid()
 }
 
 pub proof fn levels_keep_layout<Label: Owned + Ordered>(
@@ -96,9 +66,6 @@ pub proof fn levels_keep_layout<Label: Owned + Ordered>(
 ) {
   require has_standard_links(layout, ranked)
   claim has_standard_links(Shape { ..layout, levels }, ranked)
-
-  unfold has_standard_links(layout, ranked)
-  unfold has_standard_links(Shape { ..layout, levels }, ranked)
 }
 
 // A node's sketch says what each of its links leads to: its parent, or a child of some rank.
@@ -128,10 +95,6 @@ pub proof fn sketch_tells_link<Label: Owned + Ordered>(
   }
 
   links_are_standard(layout, ranked, node)
-  link = layout.links_of(node)[slot]
-  link_is_valid(layout, node, link)
-  shapes.slot_is_own(layout, node, slot)
-  ranks_follow_sketches(ranked, link, link)
 }
 
 pub proof fn sketch_tells_child<Label: Owned + Ordered>(
@@ -149,9 +112,5 @@ pub proof fn sketch_tells_child<Label: Owned + Ordered>(
   claim ranked.has(parent)
     and ranked.sketch(parent).link_ranks.get(layout.slot(child)) == ranked.rank(child)
 
-  parent_is_valid(layout, child)
-  shapes.slot_has_child(layout, child)
-  link_is_valid(layout, parent, child)
   links_are_standard(layout, ranked, parent)
-  ranks_follow_sketches(ranked, child, child)
 }

@@ -6,7 +6,7 @@ import ../distances { is_center, is_within, reaches_all }
 import ../hanging { is_hung_by_rule }
 import ../pairings { are_inverses, inverse, is_correspondence, pairs_roots, renumbered }
 import ../ranks { Ranked, height_is_valid, ranks_follow_sketches, ranks_have_no_gap }
-import ../shapes { link_is_valid, links_in, parent_is_valid, tops_are_valid }
+import ../shapes { link_is_valid, links_in, parent_is_valid }
 import ../trees { Node, Tree, links_exist }
 
 // A correspondence and its inverse.
@@ -44,8 +44,6 @@ proof fn partners_are_alike<Label: Owned + Equal>(
 ) {
   require pair_up(a, b, there, back), 0 <= node < a.size
   claim pairings.is_partner(a[node], b[there[node]], there)
-
-  unfold corresponds(a, b, there)
 }
 
 proof fn partners_are_linked<Label: Owned + Equal>(
@@ -58,14 +56,6 @@ proof fn partners_are_linked<Label: Owned + Equal>(
 ) {
   require pair_up(a, b, there, back), 0 <= node < a.size, a[node].links.has(link)
   claim 0 <= link < a.size and b[there[node]].links.has(there[link])
-
-  partners_are_alike(a, b, there, back, node)
-  pairings.allowed_order_keeps_items(
-    b[there[node]].links,
-    renumbered(a[node].links, there),
-    a[node].arrangement,
-  )
-  prove renumbered(a[node].links, there).has(there[link])
 }
 
 proof fn partners_are_as_near<Label: Owned + Equal>(
@@ -84,8 +74,6 @@ proof fn partners_are_as_near<Label: Owned + Equal>(
   decreases max(steps, 0)
   claim is_within(links_in(b), there[from], there[to], steps)
 
-  unfold is_within(links_in(a), from, to, steps)
-  unfold is_within(links_in(b), there[from], there[to], steps)
   if steps > 0
       and from != to
       and a[from].links.first_where(link => is_within(links_in(a), link, to, steps - 1))
@@ -122,7 +110,6 @@ proof fn partners_are_centers<Label: Owned + Equal>(
   claim if is_center(links_in(a), node) { is_center(links_in(b), there[node]) }
 
   if not is_center(links_in(a), node) { return }
-  unfold is_center(links_in(a), node)
   prove every other in 0..b.size {
     every steps: Int {
       if reaches_all(links_in(b), other, steps) { reaches_all(links_in(b), there[node], steps) }
@@ -131,8 +118,6 @@ proof fn partners_are_centers<Label: Owned + Equal>(
     partners_reach_all(b, a, back, there, other, steps)
     partners_reach_all(a, b, there, back, node, steps)
   }
-
-  unfold is_center(links_in(b), there[node])
 }
 
 // Two ranked trees are paired up, and their tops are partners.
@@ -172,13 +157,10 @@ proof fn parents_are_partners<Label: Owned + Ordered>(
   parent = a.shape.parent(node)
   parent_is_valid(a.shape, node)
   if a.shape.is_top(node) {
-    tops_are_valid(b.shape)
-    prove b.shape.is_top(there[a.shape.top]) and b.shape.is_top(there[a.shape.twin])
     prove a.shape.is_top(back[b.shape.top]) and a.shape.is_top(back[b.shape.twin])
   } else {
     parents_are_partners(a, b, there, back, parent)
     partners_are_linked(a.nodes, b.nodes, there, back, parent, node)
-    link_is_valid(a.shape, parent, node)
     link_is_valid(b.shape, there[parent], there[node])
   }
 }
@@ -201,10 +183,8 @@ proof fn partner_is_as_high<Label: Owned + Ordered>(
       a.height(child) < b.height(there[node])
     }
   } by {
-    height_is_valid(a.shape, a.heights, child)
     partner_is_as_high(a, b, there, back, child)
     parents_are_partners(a, b, there, back, child)
-    height_is_valid(b.shape, b.heights, there[child])
   }
 }
 
@@ -239,11 +219,9 @@ proof fn sketches_agree<Label: Owned + Ordered>(
     b.link_rank(partner, moved[slot]) == a.link_rank(node, links[slot])
   } by {
     link_is_valid(a.shape, node, links[slot])
-    height_is_valid(a.shape, a.heights, links[slot])
     ranks_follow_sketches(a, links[slot], node)
   }
 
-  prove b.link_ranks(partner, moved) == a.link_ranks(node, links)
   pairings.mapping_keeps_order_allowed(
     b.nodes[partner].links,
     moved,
@@ -255,8 +233,6 @@ proof fn sketches_agree<Label: Owned + Ordered>(
     a.link_ranks(node, links),
     arrangement,
   )
-  unfold a.sketch(node)
-  unfold b.sketch(partner)
 }
 
 // If the partner's rank were greater, the node that has this rank in `b` would come before it. That
@@ -276,14 +252,12 @@ proof fn next_rank_agrees<Label: Owned + Ordered>(
 
   claim b.rank(there[node]) == rank
 
-  ranks_follow_sketches(a, node, node)
   if b.rank(there[node]) > rank {
     ranks_have_no_gap(b, there[node], rank)
     if b.ranks.find(rank) is some(other) {
+      // Both nodes have their partners' sketches, so the two trees put them in the same order.
       sketches_agree(a, b, there, back, node)
       sketches_agree(b, a, back, there, other)
-      ranks_follow_sketches(b, other, there[node])
-      ranks_follow_sketches(a, back[other], node)
     }
   }
 }
@@ -305,7 +279,6 @@ proof fn ranks_agree<Label: Owned + Ordered>(
   }
 
   prove every n in 0..there.size { a.rank(n) >= limit or b.rank(there[n]) == a.rank(n) } by {
-    ranks_follow_sketches(a, n, n)
     next_rank_agrees(a, b, there, back, n)
   }
 }
@@ -336,10 +309,6 @@ proof fn correspondence_matches<Label: Owned + Ordered>(
   claim are_matched(a, b, partners, back)
 
   pairings.correspondence_reverses(from.nodes, to.nodes, partners)
-  unfold corresponds(a.nodes, b.nodes, partners)
-  unfold corresponds(b.nodes, a.nodes, back)
-  tops_are_valid(a.shape)
-  tops_are_valid(b.shape)
   prove every n in 0..partners.size { b.shape.is_top(partners[n]) == a.shape.is_top(n) } by {
     partners_are_centers(a.nodes, b.nodes, partners, back, n)
     partners_are_centers(b.nodes, a.nodes, back, partners, partners[n])

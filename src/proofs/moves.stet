@@ -63,7 +63,6 @@ proof fn move_keeps_link_rank<Label: Owned + Ordered>(
   moved = move.slot(ranked, node, slot)
   claim 0 <= moved < ranks.size and ranks[moved] == ranks[slot]
 
-  unfold move.slot(ranked, node, slot)
   if node == move.hub and ranked.nodes[node].arrangement is :ring {
     rotations.alike_starts_match(ranks, move.from, move.to, around(slot - move.from, ranks.size))
   }
@@ -84,26 +83,13 @@ proof fn move_is_allowed_order<Label: Owned + Ordered>(
   arrangement = ranked.nodes[node].arrangement
   claim is_allowed_order(order, links, arrangement)
 
-  if node != move.hub or arrangement is :list {
-    prove every slot in 0..links.size { order[slot] == links[slot] } by {
-      unfold move.slot(ranked, node, slot)
-    }
-
-    prove order == links[0..] + links[..0]
-  } else if arrangement is :bag {
+  if node != move.hub or arrangement is :list { return }
+  if arrangement is :bag {
     swapped = links.with_item_at(move.from, links[move.to]).with_item_at(move.to, links[move.from])
-    prove every slot in 0..links.size { order[slot] == swapped[slot] } by {
-      unfold move.slot(ranked, node, slot)
-      unfold move.slot(ranked, node, move.from)
-      unfold move.slot(ranked, node, move.to)
-    }
 
     prove order == swapped
   } else {
     turn = around(move.from - move.to, links.size)
-    prove every slot in 0..links.size { order[slot] == links[around(slot + turn, links.size)] } by {
-      unfold move.slot(ranked, node, around(slot + turn, links.size))
-    }
 
     prove order == links[turn..] + links[..turn]
   }
@@ -127,11 +113,7 @@ proof fn image_is_alike<Label: Owned + Ordered>(
     == if layout.has(parent) { move.image(layout, ranked, parent) } else { parent }
   claim layout.is_top(node) or layout.slot(image) == move.slot(ranked, parent, layout.slot(node))
 
-  unfold move.image(layout, ranked, node)
-  if layout.is_top(node) {
-    shapes.tops_are_valid(layout)
-    unfold move.image(layout, ranked, parent)
-  } else {
+  if layout.is_child(node) {
     sketch_tells_child(layout, ranked, node)
     image_is_alike(layout, ranked, move, parent)
     move_keeps_link_rank(layout, ranked, move, parent, layout.slot(node))
@@ -160,15 +142,10 @@ proof fn images_differ<Label: Owned + Ordered>(
 
   image_is_alike(layout, ranked, move, a)
   image_is_alike(layout, ranked, move, b)
-  if layout.is_top(a) {
-    unfold move.image(layout, ranked, a)
-    unfold move.image(layout, ranked, b)
-  } else {
+  if layout.is_child(a) {
     sketch_tells_child(layout, ranked, a)
     sketch_tells_child(layout, ranked, b)
     images_differ(layout, ranked, move, layout.parent(a), layout.parent(b))
-    unfold move.slot(ranked, layout.parent(a), layout.slot(a))
-    unfold move.slot(ranked, layout.parent(b), layout.slot(b))
   }
 }
 
@@ -194,7 +171,6 @@ proof fn image_has_link<Label: Owned + Ordered>(
   move_keeps_link_rank(layout, ranked, move, node, slot)
   layouts.sketch_tells_link(layout, ranked, image, move.slot(ranked, node, slot))
   shapes.parent_is_valid(layout, link)
-  unfold move.image(layout, ranked, link)
 }
 
 proof fn image_is_partner<Label: Owned + Ordered>(
@@ -211,8 +187,6 @@ proof fn image_is_partner<Label: Owned + Ordered>(
   Node { links, arrangement, .. } = ranked.nodes[node]
   moved = renumbered(layout.links_of(node), partners)
   image_is_alike(layout, ranked, move, node)
-  layouts.links_are_standard(layout, ranked, node)
-  layouts.links_are_standard(layout, ranked, image)
   prove every slot in 0..moved.size {
     layout.links_of(image).get(move.slot(ranked, node, slot)) == moved[slot]
   } by {
@@ -228,12 +202,6 @@ proof fn image_is_partner<Label: Owned + Ordered>(
     arrangement,
   )
   pairings.allowed_order_reverses(layout.links_of(image), ranked.nodes[image].links, arrangement)
-  pairings.allowed_orders_chain(
-    ranked.nodes[image].links,
-    layout.links_of(image),
-    renumbered(links, partners),
-    arrangement,
-  )
 }
 
 proof fn move_is_symmetry<Label: Owned + Ordered>(
@@ -247,8 +215,6 @@ proof fn move_is_symmetry<Label: Owned + Ordered>(
   partners = move.partners(layout, ranked)
   claim turns_into(tree, tree, partners)
 
-  shapes.tops_are_valid(layout)
-  unfold move.image(layout, ranked, layout.top)
   prove every n in 0..partners.size {
     every m in 0..n { partners[m] != partners[n] }
   } by {
@@ -276,12 +242,7 @@ proof fn higher_nodes_stay<Label: Owned + Ordered>(
   decreases layout.level(node)
   claim move.image(layout, ranked, node) == node
 
-  unfold move.image(layout, ranked, node)
-  if layout.is_child(node) {
-    sketch_tells_child(layout, ranked, node)
-    higher_nodes_stay(layout, ranked, move, layout.parent(node))
-    unfold move.slot(ranked, layout.parent(node), layout.slot(node))
-  }
+  if layout.is_child(node) { higher_nodes_stay(layout, ranked, move, layout.parent(node)) }
 }
 
 // One move takes a top to the other top, or a child to a sibling, if they share a number.
@@ -318,31 +279,15 @@ proof fn neighbors_are_symmetric<Label: Owned + Ordered>(
       move.to,
     )
     higher_nodes_stay(layout, ranked, move, hub)
-    unfold move.slot(ranked, hub, move.from)
   }
 
-  prove move.image(layout, ranked, a) == b by { unfold move.image(layout, ranked, a) }
   move_is_symmetry(tree, layout, ranked, move)
-  symmetry_shows_symmetric(tree, Pairing { partners: move.partners(layout, ranked) }, a, b)
-}
-
-proof fn symmetry_shows_symmetric<Label: Owned + Equal>(
-  tree: Tree<Label>,
-  pairing: Pairing,
-  a: Int,
-  b: Int,
-) {
-  require turns_into(tree, tree, pairing.partners), pairing.partners.get(a) == b
-  claim are_symmetric(tree, a, b)
-
-  unfold are_symmetric(tree, a, b)
 }
 
 proof fn symmetry_leads_on<Label: Owned + Equal>(tree: Tree<Label>, first: [Int], a: Int, b: Int) {
   require turns_into(tree, tree, first), 0 <= a < first.size, are_symmetric(tree, first[a], b)
   claim are_symmetric(tree, a, b)
 
-  unfold are_symmetric(tree, first[a], b)
   prove every second: Pairing {
     if turns_into(tree, tree, second.partners) and second.partners.get(first[a]) == b {
       are_symmetric(tree, a, b)
@@ -354,7 +299,6 @@ proof fn symmetry_leads_on<Label: Owned + Equal>(tree: Tree<Label>, first: [Int]
     pairings.correspondences_meet(
       tree.nodes, tree.nodes, tree.nodes, first, back, second.partners, both,
     )
-    symmetry_shows_symmetric(tree, Pairing { partners: both }, a, b)
   }
 }
 
@@ -379,11 +323,8 @@ proof fn shared_number_is_symmetric<Label: Owned + Ordered>(
     return
   }
 
-  numbers_follow_parents(layout, ranked, numbers, a, b)
   shapes.parent_is_valid(layout, a)
-  shapes.parent_is_valid(layout, b)
   shared_number_is_symmetric(tree, layout, ranked, numbers, layout.parent(a), layout.parent(b))
-  unfold are_symmetric(tree, layout.parent(a), layout.parent(b))
   prove every first: Pairing {
     if turns_into(tree, tree, first.partners)
         and first.partners.get(layout.parent(a)) == layout.parent(b) {

@@ -65,10 +65,6 @@ proof fn standard_link_is_valid<Label: Owned + Ordered>(
       and shape.level(node) < shape.level(links[slot]))
 
   pairings.allowed_order_keeps_items(links, shape.links_of(node), ranked.nodes[node].arrangement)
-  shapes.links_are_valid(shape, node)
-  permutation_distinct(links, shape.links_of(node), link => link)
-  link_is_valid(shape, node, links[slot])
-  shapes.parent_is_valid(shape, links[slot])
 }
 
 proof fn numbering_takes_links<Label: Owned + Ordered>(
@@ -84,9 +80,6 @@ proof fn numbering_takes_links<Label: Owned + Ordered>(
 
   after = Numbering { ..before, links: before.links.with_item_at(node, links) }
   claim after.is_done(ranked, ranked.shape.level(node))
-
-  unfold before.is_done(ranked, ranked.shape.level(node))
-  unfold after.is_done(ranked, ranked.shape.level(node))
 }
 
 proof fn numbering_takes_child<Label: Owned + Ordered>(
@@ -117,7 +110,6 @@ proof fn numbering_takes_child<Label: Owned + Ordered>(
   claim after.is_done(ranked, shape.level(node)) and after.has_children(ranked, node, slot + 1)
 
   standard_link_is_valid(ranked, node, links, slot)
-  unfold before.is_done(ranked, shape.level(node))
   prove every n in 0..shape.size() {
     if shape.level(n) < shape.level(node) { after.has_children(ranked, n, after.links[n].size) }
   } by {
@@ -127,8 +119,6 @@ proof fn numbering_takes_child<Label: Owned + Ordered>(
       standard_link_is_valid(ranked, n, after.links[n], s)
     }
   }
-
-  unfold after.is_done(ranked, shape.level(node))
 }
 
 proof fn numbering_moves_on<Label: Owned + Ordered>(
@@ -148,9 +138,6 @@ proof fn numbering_moves_on<Label: Owned + Ordered>(
     numbering.has_children(ranked, order[done], links.size)
 
   claim numbering.is_done(ranked, done + 1)
-
-  unfold numbering.is_done(ranked, done)
-  unfold numbering.is_done(ranked, done + 1)
 }
 
 // Tops share a number if they have the same rank. Children do if their parents do, and their links
@@ -214,13 +201,6 @@ proof fn child_has_key<Label: Owned + Ordered>(
         class_at(ranked, parent, layout.slot(node)),
       )
   }
-
-  unfold numbering.is_done(ranked, order.size)
-  if layout.is_child(node) {
-    sketch_tells_child(layout, ranked, node)
-    link_is_valid(layout, parent, node)
-    prove numbering.has_children(ranked, parent, numbering.links[parent].size)
-  }
 }
 
 proof fn numbering_ends<Label: Owned + Ordered>(
@@ -236,14 +216,6 @@ proof fn numbering_ends<Label: Owned + Ordered>(
   (layout, numbers) = (Shape { ..ranked.shape, links: numbering.links }, numbering.numbers)
   claim is_numbered(layout, ranked, numbers)
 
-  prove numbers.size == order.size and numbering.links.size == order.size by {
-    unfold numbering.is_done(ranked, order.size)
-  }
-
-  prove every n in 0..order.size { are_standard(layout.links_of(n), ranked, n) } by {
-    unfold numbering.is_done(ranked, order.size)
-  }
-
   layouts.standard_links_lay_out(layout, ranked)
   prove every a in 0..numbers.size {
     every b in 0..numbers.size {
@@ -253,6 +225,4 @@ proof fn numbering_ends<Label: Owned + Ordered>(
     child_has_key(layout, ranked, order, numbering, a)
     child_has_key(layout, ranked, order, numbering, b)
   }
-
-  unfold follow_parents(layout, ranked, numbers)
 }

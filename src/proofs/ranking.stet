@@ -98,20 +98,7 @@ proof fn next_rank_keeps_order<Label: Owned + Ordered>(
       not ranked.sketch(node).precedes(ranked.sketch(n))
         and ranked.sketch(n).precedes(ranked.sketch(node)) == (ranks[n] < rank)
     }
-  } by {
-    sketches_are_ordered(ranked.sketch(n), ranked.sketch(node), ranked.sketch(last))
-    sketches_are_ordered(ranked.sketch(n), ranked.sketch(last), ranked.sketch(node))
-    sketches_are_ordered(ranked.sketch(last), ranked.sketch(n), ranked.sketch(node))
-    sketches_are_ordered(ranked.sketch(last), ranked.sketch(node), ranked.sketch(node))
   }
-
-  sketches_are_ordered(ranked.sketch(node), ranked.sketch(node), ranked.sketch(node))
-  prove ranks[node] == 0 or ranks[node] == rank
-  prove every k in 1..=rank { next.has(k) } by {
-    if k < rank { prove ranks.has(k) } else { prove next[node] == k }
-  }
-
-  unfold ranked.is_ordered_by(next, rank)
 }
 
 proof fn top_rank_is_bounded<Label: Owned + Ordered>(
@@ -122,7 +109,6 @@ proof fn top_rank_is_bounded<Label: Owned + Ordered>(
   require ranked.is_ordered_by(ranks, top)
   claim top <= ranks.size
 
-  unfold ranked.is_ordered_by(ranks, top)
   pigeonhole(range_list(1, top + 1), rank => rank, ranks)
 }
 
@@ -149,34 +135,6 @@ proof fn outlines_order_sketches<Label: Owned + Ordered>(
     outlines_sketch(b, sketch_b),
     sketch_a.height == sketch_b.height
   claim (a < b) == sketch_a.precedes(sketch_b) and (a == b) == (sketch_a == sketch_b)
-
-  unfold sketch_a.precedes(sketch_b)
-}
-
-// A sketch only depends on the ranks of lower nodes.
-proof fn lower_ranks_decide_sketch<Label: Owned + Ordered>(
-  before: Ranked<Label>,
-  after: Ranked<Label>,
-  node: Int,
-) {
-  require before.is_well_formed(),
-    after == Ranked { ..before, ranks: after.ranks },
-    before.has(node)
-  require every n in 0..before.nodes.size {
-    before.height(n) >= before.height(node) or after.rank(n) == before.rank(n)
-  }
-
-  claim after.sketch(node) == before.sketch(node)
-
-  links = before.nodes[node].links
-  prove every link in links { after.link_rank(node, link) == before.link_rank(node, link) } by {
-    shapes.link_is_valid(before.shape, node, link)
-    height_is_valid(before.shape, before.heights, link)
-  }
-
-  prove after.link_ranks(node, links) == before.link_ranks(node, links)
-  unfold after.sketch(node)
-  unfold before.sketch(node)
 }
 
 proof fn layer_keeps_order<Label: Owned + Ordered>(
@@ -197,12 +155,7 @@ proof fn layer_keeps_order<Label: Owned + Ordered>(
 
   prove every n in 0..before.nodes.size {
     if after.rank(n) != 0 { after.sketch(n) == before.sketch(n) }
-  } by {
-    lower_ranks_decide_sketch(before, after, n)
   }
-
-  unfold before.is_ordered_by(after.ranks, top)
-  unfold after.is_ordered_by(after.ranks, top)
 }
 
 proof fn next_layer_is_ranked(
@@ -238,19 +191,4 @@ spec fn has_heights_from(shape: shapes.Shape, heights: [Int], level: Int) -> Boo
           and heights[n] == heights[child] + 1
       })
   }
-}
-
-proof fn raising_keeps_heights(shape: shapes.Shape, order: [Int], heights: [Int], node: Int) {
-  require shape.is_valid(), is_breadth_first(shape, order), shape.is_child(node)
-  require has_heights_from(shape, heights, shape.level(node) + 1)
-
-  parent = shape.parent(node)
-  claim shape.has(parent)
-    and has_heights_from(
-      shape,
-      heights.with_item_at(parent, max(heights[parent], heights[node] + 1)),
-      shape.level(node),
-    )
-
-  shapes.parent_is_valid(shape, node)
 }

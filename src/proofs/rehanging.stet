@@ -1,8 +1,6 @@
 // Shows that a tree with no root can be hung from any node, or from any two neighbors.
 
-import ../shapes {
-  Shape, link_is_valid, links_are_valid, no_parent, parent_is_valid, tops_are_valid,
-}
+import ../shapes { Shape, no_parent }
 
 // Hangs a shape from one of its top's neighbors.
 spec fn stepped(shape: Shape, node: Int) -> Shape {
@@ -30,15 +28,7 @@ proof fn step_keeps_valid(shape: Shape, node: Int) {
   next = stepped(shape, node)
   claim next.is_valid()
 
-  tops_are_valid(shape)
-  link_is_valid(shape, shape.top, node)
-  parent_is_valid(shape, node)
-  prove every n in 0..shape.size() { next.has_valid_parent(n) } by { parent_is_valid(shape, n) }
-  prove every n in 0..shape.size() { next.has_valid_links(n, next.links_of(n).size) } by {
-    links_are_valid(shape, n)
-  }
-
-  unfold next.is_valid()
+  prove every n in 0..shape.size() { next.has_valid_links(n, next.links_of(n).size) }
 }
 
 // Hangs a shape from any node, by a step for each of the node's ancestors.
@@ -61,7 +51,6 @@ pub proof fn rehung_is_valid(shape: Shape, node: Int) {
     and next.top == node
     and next.twin == node
 
-  parent_is_valid(shape, node)
   if not shape.is_top(node) {
     rehung_is_valid(shape, shape.parent(node))
     step_keeps_valid(rehung(shape, shape.parent(node)), node)
@@ -84,13 +73,4 @@ pub proof fn twin_keeps_valid(shape: Shape, twin: Int) {
     and next.tops() == [shape.top, twin]
     and next.links == shape.links
     and not next.has_root
-
-  tops_are_valid(shape)
-  link_is_valid(shape, shape.top, twin)
-  prove every n in 0..shape.size() { next.has_valid_parent(n) } by { parent_is_valid(shape, n) }
-  prove every n in 0..shape.size() { next.has_valid_links(n, next.links_of(n).size) } by {
-    links_are_valid(shape, n)
-  }
-
-  unfold next.is_valid()
 }

@@ -30,7 +30,6 @@ proof fn run_loses(ring: [Int], winner: Int, loser: Int, matched: Int) {
 
   prove every start in loser..min(loser + matched + 1, ring.size) { not is_least(ring, start) } by {
     shift = start - loser
-    shift_reads_on(ring, winner, shift, matched - shift)
 
     // It loses to the start that's as far into the winner's run.
     prove wins_at(ring, wrapped(ring, winner + shift), start, matched - shift)
@@ -75,16 +74,7 @@ proof fn unbeaten_starts_agree(ring: [Int], a: Int, b: Int, count: Int) {
   decreases count
   claim agree(ring, a, b, count)
 
-  if count > 0 {
-    unbeaten_starts_agree(ring, a, b, count - 1)
-    prove not wins_at(ring, a, b, count - 1) and not wins_at(ring, b, a, count - 1)
-  }
-}
-
-proof fn turned_reads_from(ring: [Int], start: Int) {
-  require 0 <= start <= ring.size
-  claim turned(ring, start).size == ring.size
-    and every k in 0..ring.size { turned(ring, start)[k] == item(ring, start, k) }
+  if count > 0 { unbeaten_starts_agree(ring, a, b, count - 1) }
 }
 
 pub proof fn least_starts_read_alike(ring: [Int], start: Int) {
@@ -94,38 +84,12 @@ pub proof fn least_starts_read_alike(ring: [Int], start: Int) {
   least = least_among(ring, ring.size)
   least_among_is_least(ring, ring.size)
   unbeaten_starts_agree(ring, start, least, ring.size)
-  turned_reads_from(ring, start)
-  turned_reads_from(ring, least)
-  unfold least_turned(ring)
-}
-
-pub proof fn least_is_a_turn(ring: [Int]) {
-  claim any turn in 0..=ring.size { least_turned(ring) == ring[turn..] + ring[..turn] }
-
-  unfold least_turned(ring)
-  turn = least_among(ring, ring.size)
-  prove least_turned(ring) == ring[turn..] + ring[..turn]
-}
-
-proof fn turning_shifts_starts(ring: [Int], turn: Int, start: Int) {
-  require 0 <= turn <= ring.size, 0 <= start < ring.size
-  claim every k in 0..ring.size {
-    item(turned(ring, turn), start, k) == item(ring, wrapped(ring, turn + start), k)
-  }
 }
 
 proof fn turning_keeps_wins(ring: [Int], turn: Int, a: Int, b: Int) {
   require 0 <= turn <= ring.size, 0 <= a < ring.size, 0 <= b < ring.size
   require precedes(ring, wrapped(ring, turn + a), wrapped(ring, turn + b))
   claim precedes(turned(ring, turn), a, b)
-
-  turning_shifts_starts(ring, turn, a)
-  turning_shifts_starts(ring, turn, b)
-  prove every k in 0..ring.size {
-    if wins_at(ring, wrapped(ring, turn + a), wrapped(ring, turn + b), k) {
-      wins_at(turned(ring, turn), a, b, k)
-    }
-  }
 }
 
 pub proof fn turning_keeps_least(ring: [Int], turn: Int) {
@@ -143,8 +107,6 @@ pub proof fn turning_keeps_least(ring: [Int], turn: Int) {
   }
 
   least_starts_read_alike(ring, start)
-  prove turned(other, least) == turned(ring, start)
-  unfold least_turned(other)
 }
 
 proof fn repeats_from_any_start(ring: [Int], start: Int, a: Int, b: Int) {
@@ -155,11 +117,7 @@ proof fn repeats_from_any_start(ring: [Int], start: Int, a: Int, b: Int) {
   if reads_alike(ring, a, b) {
     repeats_everywhere(ring, a, b, start)
   } else if repeats_after(ring, start, b - a) {
-    if start < later {
-      repeats_everywhere(ring, start, later, a)
-    } else {
-      repeats_everywhere(ring, later, start, b)
-    }
+    if start < later { repeats_everywhere(ring, start, later, a) }
   }
 }
 
@@ -178,25 +136,11 @@ pub proof fn period_finds_first_alike(ring: [Int], start: Int, period: Int, slot
     }
   } else {
     period_finds_first_alike(ring, start, period, slot - period)
-    prove (slot - period) % period == slot % period
     repeats_from_any_start(ring, start, slot - period, slot)
   }
-}
-
-// If a turn leaves a ring the same, it reads alike from two starts that are that far apart.
-pub proof fn same_turn_reads_alike(ring: [Int], turn: Int, from: Int, to: Int) {
-  require 0 <= turn <= ring.size,
-    ring == turned(ring, turn),
-    0 <= to < ring.size,
-    from == wrapped(ring, turn + to)
-  claim reads_alike(ring, from, to)
-
-  turning_shifts_starts(ring, turn, to)
 }
 
 pub proof fn alike_starts_match(ring: [Int], a: Int, b: Int, k: Int) {
   require reads_alike(ring, a, b), 0 <= a < ring.size, 0 <= b < ring.size, 0 <= k < ring.size
   claim ring[wrapped(ring, a + k)] == ring[wrapped(ring, b + k)]
-
-  prove item(ring, a, k) == item(ring, b, k)
 }

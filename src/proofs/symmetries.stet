@@ -18,16 +18,6 @@ proof fn order_moves_link(
 
   ranks = links.map(rank_of)
   claim can_move(ranks, arrangement, from, to)
-
-  if arrangement is :ring {
-    prove every turn in 0..=links.size {
-      if order == links[turn..] + links[..turn] { can_move(ranks, :ring, from, to) }
-    } by {
-      prove order[if from >= turn { from - turn } else { from - turn + links.size }] == links[from]
-      prove ranks == rotations.turned(ranks, turn)
-      rotations.same_turn_reads_alike(ranks, turn, from, to)
-    }
-  }
 }
 
 // A symmetry takes a node's links, in their standard order, to an allowed order of its partner's.
@@ -51,16 +41,9 @@ proof fn symmetry_moves_links<Label: Owned + Ordered>(
   arrangement = tree.nodes[node].arrangement
   own = renumbered(tree.nodes[node].links, partners)
   layouts.links_are_standard(layout, ranked, node)
-  layouts.links_are_standard(layout, ranked, partner)
   pairings.renumbering_keeps_order_allowed(links, tree.nodes[node].links, arrangement, partners)
   pairings.allowed_order_reverses(moved, own, arrangement)
   pairings.allowed_orders_chain(tree.nodes[partner].links, own, moved, arrangement)
-  pairings.allowed_orders_chain(
-    layout.links_of(partner),
-    tree.nodes[partner].links,
-    moved,
-    arrangement,
-  )
   partners_rank_alike(tree, tree, ranked, ranked, partners, node)
   prove every slot in 0..links.size {
     ranked.link_rank(partner, moved[slot]) == ranked.link_rank(node, links[slot])
@@ -122,8 +105,6 @@ proof fn numbers_follow_parents<Label: Owned + Ordered>(
 ) {
   require is_numbered(layout, ranked, numbers), layout.has(a), layout.has(b)
   claim (numbers[a] == numbers[b]) == should_share(layout, ranked, numbers, a, b)
-
-  unfold follow_parents(layout, ranked, numbers)
 }
 
 proof fn symmetry_keeps_number<Label: Owned + Ordered>(
@@ -161,7 +142,6 @@ proof fn symmetric_nodes_share_numbers<Label: Owned + Ordered>(
   require any layout: Shape { is_numbered(layout, ranked, numbers) }
   claim if are_symmetric(tree, a, b) { numbers[a] == numbers[b] }
 
-  unfold are_symmetric(tree, a, b)
   prove every layout: Shape {
     every pairing: Pairing {
       if is_numbered(layout, ranked, numbers)

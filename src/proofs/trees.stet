@@ -5,8 +5,6 @@ part of trees
 proof fn shape_shows_tree<Label: Owned>(shape: Shape, nodes: [Node<Label>], root: Int?) {
   require shape.shows_tree(nodes, root)
   claim is_tree(nodes, root)
-
-  unfold is_tree(nodes, root)
 }
 
 // Returns the shape of nodes that have no parents yet.
@@ -26,7 +24,6 @@ proof fn lone_root_is_tree<Label: Owned>(nodes: [Node<Label>]) {
   claim is_tree(nodes, 0)
 
   unfold unhung(nodes, 0).is_valid()
-  shape_shows_tree(unhung(nodes, 0), nodes, 0)
 }
 
 proof fn leaf_keeps_valid(shape: Shape, grown: Shape, parent: Int) {
@@ -40,16 +37,7 @@ proof fn leaf_keeps_valid(shape: Shape, grown: Shape, parent: Int) {
   require every n in 0..shape.size() { n == parent or grown.links_of(n) == shape.links_of(n) }
   claim grown.is_valid()
 
-  tops_are_valid(shape)
-  prove every n in 0..grown.size() { grown.has_valid_parent(n) } by {
-    if shape.has(n) { parent_is_valid(shape, n) }
-  }
-
-  prove every n in 0..grown.size() { grown.has_valid_links(n, grown.links_of(n).size) } by {
-    if shape.has(n) { links_are_valid(shape, n) }
-  }
-
-  unfold grown.is_valid()
+  prove every n in 0..grown.size() { grown.has_valid_links(n, grown.links_of(n).size) }
 }
 
 proof fn leaf_keeps_tree<Label: Owned>(
@@ -64,7 +52,6 @@ proof fn leaf_keeps_tree<Label: Owned>(
   require every n in 0..nodes.size { n == parent or grown[n].links == nodes[n].links }
   claim is_tree(grown, root)
 
-  unfold is_tree(nodes, root)
   prove every shape: Shape {
     if shape.shows_tree(nodes, root) { is_tree(grown, root) }
   } by {
@@ -76,7 +63,6 @@ proof fn leaf_keeps_tree<Label: Owned>(
     }
 
     leaf_keeps_valid(shape, larger, parent)
-    shape_shows_tree(larger, grown, root)
   }
 }
 
@@ -139,33 +125,6 @@ spec fn with_child(shape: Shape, parent: Int, child: Int) -> Shape {
   }
 }
 
-proof fn reaching_keeps_checked(
-  shape: Shape,
-  is_reached: [Bool],
-  parent: Int,
-  child: Int,
-  node: Int,
-  count: Int,
-) {
-  require shape.has_valid_tops(), is_reached.size == shape.size()
-  require shape.has(child), not is_reached[child], shape.has(node), is_reached[node]
-  require is_checked(shape, is_reached, node, count)
-  claim is_checked(
-    with_child(shape, parent, child),
-    is_reached.with_item_at(child, true),
-    node,
-    count,
-  )
-
-  unfold is_checked(shape, is_reached, node, count)
-  unfold is_checked(
-    with_child(shape, parent, child),
-    is_reached.with_item_at(child, true),
-    node,
-    count,
-  )
-}
-
 proof fn reaching_checks_link(shape: Shape, is_reached: [Bool], node: Int, slot: Int) {
   require has_hung(shape, is_reached),
     shape.has(node),
@@ -185,12 +144,7 @@ proof fn reaching_checks_link(shape: Shape, is_reached: [Bool], node: Int, slot:
     if is_reached[n] and is_checked(shape, is_reached, n, shape.links_of(n).size) {
       is_checked(next, reached, n, next.links_of(n).size)
     }
-  } by {
-    reaching_keeps_checked(shape, is_reached, node, child, n, shape.links_of(n).size)
   }
-
-  unfold is_checked(shape, is_reached, node, slot)
-  unfold is_checked(next, reached, node, slot + 1)
 }
 
 proof fn checked_shape_is_valid(shape: Shape, is_reached: [Bool]) {
@@ -199,15 +153,6 @@ proof fn checked_shape_is_valid(shape: Shape, is_reached: [Bool]) {
     not is_reached.has(false)
 
   claim shape.is_valid()
-
-  prove every n in 0..shape.size() {
-    shape.has_valid_parent(n) and shape.has_valid_links(n, shape.links_of(n).size)
-  } by {
-    prove is_reached[n]
-    unfold is_checked(shape, is_reached, n, shape.links_of(n).size)
-  }
-
-  unfold shape.is_valid()
 }
 
 // With a root, no two links lead to the same node, and none leads to the root.
@@ -215,19 +160,6 @@ proof fn has_one_parent<Label: Owned>(nodes: [Node<Label>], root: Int) {
   require is_tree(nodes, root)
   claim every n in 0..nodes.size {
     every slot, child in nodes[n].links { child != root and is_only_link(nodes, n, slot) }
-  }
-
-  unfold is_tree(nodes, root)
-  prove every shape: Shape {
-    if shape.shows_tree(nodes, root) {
-      every n in 0..nodes.size {
-        every slot, child in nodes[n].links { child != root and is_only_link(nodes, n, slot) }
-      }
-    }
-  } by {
-    prove every n in 0..shape.size() { shape.has_valid_links(n, shape.links_of(n).size) } by {
-      links_are_valid(shape, n)
-    }
   }
 }
 
@@ -269,19 +201,15 @@ proof fn links_back_keep_tree<Label: Owned>(
   require 0 <= root < nodes.size, linked[root].links == nodes[root].links
   claim is_tree(linked, none)
 
-  unfold is_tree(nodes, root)
   prove every shape: Shape {
     if shape.shows_tree(nodes, root) { is_tree(linked, none) }
   } by {
     unrooted = Shape { ..shape, links: links_in(linked), has_root: false }
     prove every n in 0..shape.size() {
       n == root or unrooted.links_of(n) == [shape.parent(n)] + shape.links_of(n)
-    } by {
-      parent_is_valid(shape, n)
     }
 
     links_back_keep_valid(shape, unrooted)
-    shape_shows_tree(unrooted, linked, none)
   }
 }
 
@@ -294,14 +222,4 @@ proof fn links_back_keep_valid(shape: Shape, unrooted: Shape) {
   }
 
   claim unrooted.is_valid()
-
-  tops_are_valid(shape)
-  prove every n in 0..shape.size() { unrooted.has_valid_parent(n) } by { parent_is_valid(shape, n) }
-  prove every n in 0..shape.size() { unrooted.has_valid_links(n, unrooted.links_of(n).size) } by {
-    parent_is_valid(shape, n)
-    links_are_valid(shape, n)
-    if n != shape.top { parent_is_valid(shape, shape.parent(n)) }
-  }
-
-  unfold unrooted.is_valid()
 }

@@ -2,7 +2,7 @@
 // and `places` has each node's index there.
 
 import ../pairings { are_inverses }
-import ../shapes { Shape, link_is_valid, links_are_valid, parent_is_valid, tops_are_valid }
+import ../shapes { Shape, links_are_valid }
 
 pub const unplaced = -1
 
@@ -73,16 +73,11 @@ pub spec fn has_walked(shape: Shape, order: [Int], places: [Int], visited: Int, 
 pub proof fn walk_starts(shape: Shape, order: [Int], places: [Int]) {
   require shape.is_valid(), places.size == shape.size(), agree(places, order), order == shape.tops()
   claim has_walked(shape, order, places, 0, 0)
-
-  unfold keeps_turns(shape, places)
-  unfold has_walked(shape, order, places, 0, 0)
 }
 
 pub proof fn walk_agrees(shape: Shape, order: [Int], places: [Int], visited: Int, slot: Int) {
   require has_walked(shape, order, places, visited, slot)
   claim places.size == shape.size() and agree(places, order)
-
-  unfold has_walked(shape, order, places, visited, slot)
 }
 
 // A link leads to a node that has a place exactly when it leads up.
@@ -112,27 +107,8 @@ pub proof fn walk_follows_link(shape: Shape, order: [Int], places: [Int], visite
         )
     }
 
-  unfold has_walked(shape, order, places, visited, slot)
-  link_is_valid(shape, node, link)
-  parent_is_valid(shape, node)
-  shapes.slot_is_own(shape, node, slot)
   prove every n in 0..shape.size() {
     if shape.is_child(n) and shape.parent(n) == node and shape.slot(n) == slot { n == link }
-  } by {
-    shapes.slot_has_child(shape, n)
-  }
-
-  if shape.parent(node) == link {
-    unfold has_walked(shape, order, places, visited, slot + 1)
-  } else {
-    next = places.with_item_at(link, order.size)
-    prove places[link] == unplaced
-    prove keeps_turns(shape, next) by {
-      unfold keeps_turns(shape, places)
-      unfold keeps_turns(shape, next)
-    }
-
-    unfold has_walked(shape, order + [link], next, visited, slot + 1)
   }
 }
 
@@ -144,17 +120,6 @@ pub proof fn walk_moves_on(shape: Shape, order: [Int], places: [Int], visited: I
   require has_walked(shape, order, places, visited, count)
 
   claim has_walked(shape, order, places, visited + 1, 0)
-
-  unfold has_walked(shape, order, places, visited, count)
-  prove every n in 0..shape.size() {
-    if shape.is_child(n) {
-      is_before(shape, places, n, visited, count) == is_before(shape, places, n, visited + 1, 0)
-    }
-  } by {
-    shapes.slot_has_child(shape, n)
-  }
-
-  unfold has_walked(shape, order, places, visited + 1, 0)
 }
 
 proof fn stopped_walk_has_placed(
@@ -171,8 +136,6 @@ proof fn stopped_walk_has_placed(
   decreases shape.level(node)
   claim place(places, node) != unplaced
 
-  unfold has_walked(shape, order, places, visited, 0)
-  parent_is_valid(shape, node)
   if shape.is_child(node) {
     stopped_walk_has_placed(shape, order, places, visited, shape.parent(node))
   }
@@ -185,7 +148,6 @@ pub proof fn walk_goes_on(shape: Shape, order: [Int], places: [Int], visited: In
     0 <= visited < shape.size()
   claim visited < order.size and shape.has(order[visited])
 
-  walk_agrees(shape, order, places, visited, 0)
   if visited >= order.size {
     prove every n in 0..places.size { places[n] != unplaced } by {
       stopped_walk_has_placed(shape, order, places, visited, n)
@@ -203,21 +165,12 @@ pub proof fn walk_ends(shape: Shape, order: [Int], places: [Int]) {
   walked = Shape { ..shape, levels: places }
   claim walked.is_valid() and is_breadth_first(walked, order)
 
-  unfold has_walked(shape, order, places, shape.size(), 0)
   pigeonhole_in_range(order, node => node, 0, shape.size())
   prove are_inverses(places, order)
-  prove keeps_turns(walked, places) by {
-    unfold keeps_turns(shape, places)
-    unfold keeps_turns(walked, places)
-  }
 
-  tops_are_valid(shape)
-  prove every n in 0..shape.size() { walked.has_valid_parent(n) } by { parent_is_valid(shape, n) }
   prove every n in 0..shape.size() { walked.has_valid_links(n, walked.links_of(n).size) } by {
     links_are_valid(shape, n)
   }
-
-  unfold walked.is_valid()
 }
 
 pub proof fn turns_decide_order(shape: Shape, order: [Int], a: Int, b: Int) {
@@ -227,8 +180,4 @@ pub proof fn turns_decide_order(shape: Shape, order: [Int], a: Int, b: Int) {
   claim if above_a < above_b or (above_a == above_b and shape.slot(a) < shape.slot(b)) {
     shape.level(a) < shape.level(b)
   }
-
-  parent_is_valid(shape, a)
-  parent_is_valid(shape, b)
-  unfold keeps_turns(shape, shape.levels)
 }
