@@ -12,6 +12,7 @@
 4. Two nodes are grouped as symmetric exactly when a rearrangement puts one in the other's place and leaves the tree looking the same.
 5. Two branches are grouped as interchangeable exactly when they're equal.
 6. Links that don't make a tree are refused, and no tree is refused for being deep or wide.
+7. The calls that make a tree keep the labels, arrangements and order of links that they're given.
 
 ## Other rules
 - A tree with a root never equals a tree without one.

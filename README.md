@@ -68,17 +68,35 @@ Each node is in exactly one group, which may hold just that node. The two kinds 
 Each call takes O(n log n) steps for n nodes, and none recurses, so a tree can be as deep or wide as memory allows. The form of a million nodes with Int labels took 0.1 to 1.2 seconds, depending on the tree's shape.
 
 ## What's proved
-These are proved for Int labels, and for calls that return.
-- A form is its own tree, renumbered one to one and rearranged only as each node allows. No node, label, link or repeated child is lost or changed, and the root becomes node 0.
-- Two trees have a correspondence exactly when they have the same form.
-- Every correspondence is one to one, pairs root with root, and preserves labels, arrangements and links, in an order that each node allows. So trees that differ never share a form.
-- The search for where to cut a ring finds its least rotation, and the smallest turn that leaves it the same. What's done with those is only tested, apart from the rules above.
-- A tree has at least one node, and its root and links name nodes that exist.
+Two trees are *equal* if renumbering the nodes, and rearranging each one's links as it allows, turns one into the other. The root, labels and arrangements have to match too.
 
-That a form reaches every node is checked on every call.
+**Forms and correspondences**
+- Two trees get the same form exactly when they're equal, with or without a root.
+- A form is its own tree, renumbered one to one and rearranged only as each node allows. No node, label, link or repeated child is lost or changed, and the root becomes node 0. `form.tree()` has those same nodes.
+- Two trees have a correspondence exactly when they're equal. Every correspondence is one to one, pairs root with root, and preserves labels, arrangements and links, in an order that each node allows.
+
+**Groups and centers**
+- Two nodes are grouped as symmetric exactly when some correspondence of the tree with itself pairs them.
+- Two nodes are grouped as interchangeable exactly when their branches are equal. That is, they have the same label and arrangement, and their children are interchangeable in an order that it allows. With no root, the link toward the center keeps its place in that order too.
+- Each node is in exactly one group, and a group is in ascending order.
+- `centers` returns just the nodes whose farthest node is nearest, in ascending order.
+
+**Making a tree**
+- Every Tree is connected and has no cycle. `rooted`, `unrooted` and `from_edges` succeed exactly when they're given such links, however deep or wide.
+- Those calls, `new`, `add` and `without_root` keep the labels, arrangements and links that they're given, in the order that's described above.
+
+The calls that ask about a tree always finish and never panic, and so do `rooted`, `unrooted`, `from_edges`, `without_root` and `form.tree()`. `add` checks as it runs that the parent exists, and panics only if it doesn't.
+
+**Where the proofs stop.** They're for Int labels. The code is the same for other labels, and relies on their `<` and `==` agreeing. The proofs suppose that memory doesn't run out, and that Stet's library, such as its sorts, works as it claims. They say nothing about speed.
+
+The claims are in canontree.stet and src/trees.stet. Their terms are defined in src/pairings.stet (equal trees), src/shapes.stet (a tree), src/distances.stet (a center), src/groups.stet and src/symmetry.stet. src/proofs/ has the lemmas.
 
 ## What's only tested
-- Equal trees always get the same form. This is compared with a slow model that tries every rearrangement, on all trees of up to four nodes with two labels or five with one, and on random ones. It's also checked against the known numbers of trees of up to ten nodes, and by rearranging large trees.
-- Symmetric positions, interchangeable branches and centers are compared with slow models.
-- The calls that make a tree keep what they're given, and refuse links that aren't a tree. `rooted` and `unrooted` are tried on every directed graph of four nodes.
-- Calls finish without a panic. test/large.stet runs them on deep, wide and bushy trees of 300,000 nodes.
+- Texts, tuples and records as labels give the answers that Ints do.
+- Swapping two interchangeable branches doesn't change the form.
+- Groups are in order of their first nodes.
+- A tree's correspondence with itself pairs each node with itself.
+- Which `NotATree` a refusal gives, and which nodes it names.
+- Size. test/large.stet runs the calls on deep, wide and bushy trees of 300,000 nodes, where recursion or quadratic work would fail. The O(n log n) bound itself isn't checked.
+
+The tests also check the proved rules, in case a definition is wrong. They compare forms and groups with slow models, on all small trees, on random ones and on wide ones that nearly repeat. They count the forms of up to ten nodes against the known numbers of trees, and try `rooted` and `unrooted` on every directed graph of four nodes.
