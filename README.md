@@ -99,4 +99,4 @@ The claims are in canontree.stet and src/trees.stet. Their terms are defined in 
 - Which `NotATree` a refusal gives, and which nodes it names.
 - Size. test/large.stet runs the calls on deep, wide and bushy trees of 300,000 nodes, where recursion or quadratic work would fail. The O(n log n) bound itself isn't checked.
 
-The tests also check the proved rules, in case a definition is wrong. They compare forms and groups with slow models, on all small trees, on random ones and on wide ones that nearly repeat. They count the forms of up to ten nodes against the known numbers of trees, and try `rooted` and `unrooted` on every directed graph of four nodes.
+The tests also check the proved rules, in case a definition is wrong. They compare the answers with slow models, on small trees, random ones, and wide ones that nearly repeat. They count the forms of up to ten nodes against the known numbers of trees, and try `rooted` and `unrooted` on every directed graph of four nodes.
