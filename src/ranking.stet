@@ -110,7 +110,9 @@ pub fn Ranking.of<Label: Owned + Ordered>(tree: Tree<Label>) -> Ranking {
 }
 
 // Returns a node's links in their standard order.
-pub fn Ranking.arranged_links<Label: Owned>(self, tree: Tree<Label>, node: Int) -> List<Int> {
+//
+// This and `arranged_tops` aren't `pub`, or every importer would prove their conditions again.
+internal fn Ranking.arranged_links<Label: Owned>(self, tree: Tree<Label>, node: Int) -> List<Int> {
   proved require @covers(tree) and 0 <= node < tree.nodes.size
   claim is_allowed_order(result, tree.nodes[node].links, tree.nodes[node].arrangement)
   claim @model(tree).link_ranks(node, result) == @model(tree).sketch(node).link_ranks by {
@@ -125,7 +127,7 @@ pub fn Ranking.link_rank(self, node: Int, link: Int) -> Int {
 }
 
 // Returns the root or the centers, in their standard order.
-pub fn Ranking.arranged_tops(self) -> List<Int> {
+internal fn Ranking.arranged_tops(self) -> List<Int> {
   proved require @hanging.is_valid() and @ranks.size == @hanging.shape.size()
   claim result == @hanging.tops or (@hanging.tops is [left, right] and result == [right, left])
   claim @ranks.get(result[0]) is some(first)
