@@ -1,6 +1,6 @@
 #!/bin/sh
-# Adds the package to a new program, and proves there that its calls never panic. A program proves
-# the package's claims again for its own labels, without the proofs that are saved in proofs/, so
+# For each kind of label, adds the package to a new program that relies on the claims of every call.
+# A program proves those again for its own label, without the proofs that are saved in proofs/, so
 # `stet prove` can pass here and still fail for a user. Run this from the package's folder.
 set -eu
 
@@ -12,19 +12,39 @@ stet new "$work/importer" tool empty > /dev/null
 cd "$work/importer"
 stet add "$package" trees/canontree > /dev/null
 
-cat > src/main.stet << END
+status=0
+for label in Int Text '(Text, Int)' Screw; do
+  cat > src/main.stet << END
 import trees/canontree { Tree }
 
-fn are_same(a: Tree<Text>, b: Tree<Text>) -> Bool {
-  claim never panics
+pub data Screw { thread: Text, length: Int }
 
-  canontree.form(a) == canontree.form(b)
+Screw is Ordered
+
+type Label = $label
+
+fn ask_everything(a: Tree<Label>, b: Tree<Label>) -> Bool {
+  claim never panics
+  claim terminates
+  claim result
+
+  var grown = canontree.form(a).tree().without_root()
+  grown.add(0, b.nodes[0].label, :bag)
+  (canontree.form(a) == canontree.form(b)) == (canontree.correspondence(a, b) is not none)
+    and canontree.standardize(grown).positions.size == a.nodes.size + 1
+    and canontree.symmetric_positions(a).size > 0
+    and canontree.interchangeable_branches(a).size > 0
+    and canontree.centers(a).size <= 2
 }
 
 fn main() {
-  tree = Tree<Text>.new("wheel", :ring)
-  Console.print("{are_same(tree, tree)}")
+  a = Tree<Label>.from_edges([], [])
+  Console.print("{ask_everything(a, Tree.new(a.nodes[0].label, :ring))}")
 }
 END
 
-stet prove --thorough --fresh
+  echo "Labels of type $label:"
+  stet prove --thorough --fresh || status=1
+done
+
+exit $status
