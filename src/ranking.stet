@@ -157,6 +157,9 @@ fn Ranking.sorted_outlines<Label: Owned + Ordered>(
   var outlines = layer.map(node => (@outline(tree, node), node))
   proof outlines_can_be_sorted(outlines)
   outlines.sort()
+
+  // Without this step the claim takes a long search, which fails in a program that imports us.
+  proof sorted_outlines_ascend(outlines)
   outlines
 }
 

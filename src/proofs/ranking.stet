@@ -125,6 +125,11 @@ proof fn outlines_can_be_sorted<Label: Owned + Ordered>(outlines: [(Outline<Labe
   claim is_strict_weak_order(outlines, (a, b) => a < b)
 }
 
+proof fn sorted_outlines_ascend<Label: Owned + Ordered>(outlines: [(Outline<Label>, Int)]) {
+  require outlines.sorted((a, b) => a < b)
+  claim every at in 1..outlines.size { not outlines[at].0 < outlines[at - 1].0 }
+}
+
 proof fn outlines_order_sketches<Label: Owned + Ordered>(
   a: Outline<Label>,
   b: Outline<Label>,
