@@ -2,6 +2,7 @@
 
 ## Open questions about the spec
 - **What do a list and a ring mean in a tree with no root?** There a node has neighbors and no children. We apply its arrangement to all of its neighbors: a list fixes each one's place, and a ring fixes their cyclic order.
+- **Should forgetting the root keep equal trees equal?** Today it doesn't always. `without_root` puts a ring's parent before its first child, so a wheel on a cart with the spokes `a b` then differs from one with `b a`, though they were equal with roots. That follows from the reading above. The alternatives are to refuse a tree that has such a ring, or to let a ring have an axle, which is a link that doesn't turn with the others.
 - **Is a node's arrangement part of what it is?** We say yes, since no rearrangement changes it. So an empty list differs from an empty bag, even under the same label.
 - **Are "interchangeable branches" the same as "symmetric positions"?** We offer both. Branches are interchangeable if they're equal, wherever they hang. Positions are symmetric if rearranging the whole tree can put one in the other's place.
 

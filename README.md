@@ -49,9 +49,11 @@ A node has a label, an arrangement and links, and its number is its index in `tr
 | `Tree.rooted(nodes, root)` | A tree from `Node { label, arrangement, links }` values whose links are their children. |
 | `Tree.unrooted(nodes)` | A tree with no root, from nodes whose links are all of their neighbors. |
 | `Tree.from_edges(labels, edges)` | A tree with no root, from `(label, arrangement)` pairs and `(node, node)` pairs. A node's neighbors are in the order of its edges. |
-| `tree.without_root()` | The same tree with no root. A node's parent becomes its first neighbor. |
+| `tree.without_root()` | The same nodes with no root. A node's parent becomes its first neighbor. |
 
 `rooted`, `unrooted` and `from_edges` fail with `NotATree` if there are no nodes, or if the links don't make one tree. In a tree with no root, a node's arrangement applies to all of its neighbors.
+
+**`without_root` can make equal trees differ.** It puts a ring's parent between the last child and the first, and from then on the parent turns with them. So a cart whose wheel has the spokes `a b` equals one whose wheel has `b a`, but only while they have roots. If a ring should spin freely on its parent, keep the root.
 
 ## Asking about it
 | Call | What it returns |
@@ -94,6 +96,7 @@ The claims are in canontree.stet and src/trees.stet. Their terms are defined in 
 ## What's only tested
 - Texts, tuples and records as labels give the answers that Ints do.
 - Swapping two interchangeable branches doesn't change the form.
+- Equal trees stay equal after `without_root`, if no ring below the root has two or more children.
 - Groups are in order of their first nodes.
 - A tree's correspondence with itself pairs each node with itself.
 - Which `NotATree` a refusal gives, and which nodes it names.

@@ -136,6 +136,9 @@ pub fn Tree.from_edges<Label: Owned + Copy>(
 }
 
 // Forgets the root, and keeps the nodes' numbers. A node's parent becomes its first neighbor.
+//
+// Careful: that puts the parent between a ring's last child and its first. So two equal trees can
+// differ afterward, if a ring below the root was listed from different children.
 pub fn Tree.without_root<Label: Owned + Copy>(self) -> Tree<Label> {
   claim never panics
   claim terminates

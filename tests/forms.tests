@@ -1,7 +1,7 @@
 import canontree { Form, Node, Tree, form, standardize }
 import random
 
-import ./samples { any_tree, disguised, from_parents, parse, patterned_tree }
+import ./samples { any_tree, disguised, from_parents, parse, patterned_tree, random_tree }
 
 fn are_equal(a: Str, b: Str) -> Bool { form(parse(a)) == form(parse(b)) }
 
@@ -45,6 +45,21 @@ test "two centers can come in either order" {
 test "with no root, a ring or a list orders all of a node's neighbors" {
   expect are_equal_unrooted(`a[r(bc)]`, `r(cab)`) and not are_equal_unrooted(`a[r(bc)]`, `r(bac)`)
   expect are_equal_unrooted(`a[r[bc]]`, `r[abc]`) and not are_equal_unrooted(`a[r[bc]]`, `r[bca]`)
+}
+
+test "forgetting the root fixes where a parent sits in a ring, so equal trees can come to differ" {
+  expect are_equal(`r{s(ab)}`, `r{s(ba)}`) and not are_equal_unrooted(`r{s(ab)}`, `r{s(ba)}`)
+}
+
+test "equal trees stay equal without their roots, if no ring hangs below the root" (seed: u64) {
+  var rng = random.new(seed)
+  var nodes = copy random_tree(edit rng, rng.between(1, 60)).nodes
+  for edit node in nodes[1..] {
+    if node.arrangement is :ring and node.links.size > 1 { node.arrangement = :bag }
+  }
+
+  tree = Tree.rooted(nodes, 0)
+  expect form(disguised(edit rng, tree).without_root()) == form(tree.without_root())
 }
 
 test "forms work as a Map's keys" {
