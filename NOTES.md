@@ -18,6 +18,5 @@
 ## Other rules
 - A tree with a root never equals a tree without one.
 - A form's nodes are numbered breadth first, from the root or from the one or two centers.
-- A tree's correspondence with itself pairs each node with itself.
 - A group's nodes are in ascending order, and groups are in order of their first nodes.
 - `centers` ignores a tree's root.

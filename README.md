@@ -76,6 +76,7 @@ Two trees are *equal* if renumbering the nodes, and rearranging each one's links
 - Two trees get the same form exactly when they're equal, with or without a root.
 - A form is its own tree, renumbered one to one and rearranged only as each node allows. No node, label, link or repeated child is lost or changed, and the root becomes node 0. `form.tree()` has those same nodes.
 - Two trees have a correspondence exactly when they're equal. Every correspondence is one to one, pairs root with root, and preserves labels, arrangements and links, in an order that each node allows.
+- A tree's correspondence with itself pairs each node with itself.
 
 **Groups and centers**
 - Two nodes are grouped as symmetric exactly when some correspondence of the tree with itself pairs them.
@@ -98,7 +99,6 @@ The claims are in canontree.stet and src/trees.stet. Their terms are defined in 
 - Swapping two interchangeable branches doesn't change the form.
 - Equal trees stay equal after `without_root`, if no ring below the root has two or more children.
 - Groups are in order of their first nodes.
-- A tree's correspondence with itself pairs each node with itself.
 - Which `NotATree` a refusal gives, and which nodes it names.
 - Size. test/large.stet runs the calls on deep, wide and bushy trees of 300,000 nodes, where recursion or quadratic work would fail. The O(n log n) bound itself isn't checked.
 

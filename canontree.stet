@@ -61,7 +61,8 @@ pub fn standardize<Label: Owned + Copy + Ordered + Key>(tree: Tree<Label>) -> St
 
 // Returns each node's partner in `to`, or none if the trees aren't equal. Partners have the same
 // label and arrangement, and their links are partners too, in an order that the arrangement allows.
-// A symmetric tree has several such pairings, and this returns one.
+// A symmetric tree has several such pairings, and this returns one. Given the same tree twice, it
+// pairs each node with itself.
 pub fn correspondence<Label: Owned + Copy + Ordered + Key>(
   from: Tree<Label>,
   to: Tree<Label>,
@@ -72,6 +73,10 @@ pub fn correspondence<Label: Owned + Copy + Ordered + Key>(
   claim (result is not none) == are_equal(from, to)
   claim if result is some(partners) {
     is_correspondence(from.nodes, to.nodes, partners) and pairs_roots(from.root, to.root, partners)
+  }
+
+  claim if identical(from, to) and result is some(partners) {
+    every n, partner in partners { partner == n }
   }
 
   forms.correspondence(from, to)

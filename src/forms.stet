@@ -95,6 +95,10 @@ pub fn correspondence<Label: Owned + Copy + Ordered>(
     is_correspondence(from.nodes, to.nodes, partners) and pairs_roots(from.root, to.root, partners)
   }
 
+  claim if identical(from, to) and result is some(partners) {
+    every n, partner in partners { partner == n }
+  }
+
   if from.nodes.size != to.nodes.size { return none }
   source = standardize(from)
   target = standardize(to)
