@@ -148,11 +148,28 @@ fn try_calls(shape: Shape, tree: Tree<Int>) {
   Console.print("{shape}, {if has_root { "rooted" } else { "unrooted" }}: {times.join(", ")}")
 }
 
+// Builds a tree that has a root again, from its edges. `grow` numbers a parent before its children,
+// so each node's parent comes first among its edges.
+fn try_building(shape: Shape, tree: Tree<Int>) {
+  labels = tree.nodes.map(node => (node.label, node.arrangement))
+  var edges = List<(Int, Int)>()
+  for parent, node in tree.nodes {
+    for child in node.links { edges.push((child, parent)) }
+  }
+
+  start = Clock.monotonic()
+  built = Tree<Int>.from_edges(labels, edges)
+  elapsed = Clock.monotonic() - start
+  if built != tree.without_root() { fail WrongAnswer { call: "from_edges" } }
+  Console.print("{shape}: from_edges {elapsed.ms()} ms")
+}
+
 fn main() {
   size = if Env.args() is [count] { count.to_int() else fail NotASize {} } else { default_size }
   if size < 4 { fail NotASize {} }
   for shape in Shape.all {
     tree = grow(shape, size)
+    try_building(shape, tree)
     try_calls(shape, tree)
     try_calls(shape, tree.without_root())
   }
