@@ -100,6 +100,6 @@ The claims are in canontree.stet and src/trees.stet. Their terms are defined in 
 - Equal trees stay equal after `without_root`, if no ring below the root has two or more children.
 - Groups are in order of their first nodes.
 - A refusal's `NotATree` is true of the links, and names the nodes at fault.
-- Size. test/large.stet runs the calls on deep, wide and bushy trees of 300,000 nodes, where recursion or quadratic work would fail. The O(n log n) bound itself isn't checked.
+- Size. test/large.stet runs the calls on deep, wide and bushy trees of 300,000 nodes, where recursion would overflow the stack, and fails if one takes over ten seconds. The O(n log n) bound itself isn't checked.
 
 The tests also check the proved rules, in case a definition is wrong. They compare the answers with slow models, on small trees, random ones, and wide ones that nearly repeat. They count the forms of up to ten nodes against the known numbers of trees, and try `rooted` and `unrooted` on every directed graph of four nodes.

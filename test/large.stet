@@ -1,15 +1,19 @@
 // Runs each call on deep, wide and bushy trees, and prints how long it took. Recursion would
-// overflow the stack here, and quadratic work wouldn't finish. An argument sets the number of
-// nodes.
+// overflow the stack here, and quadratic work would exceed the time limit. An argument sets the
+// number of nodes.
 
 import canontree { Arrangement, Node, Tree }
 import random
 
 const default_size = 300_000
 
+// For one call at the default size. The slowest takes under a second, so a slow machine has room.
+const time_limit = 10s
+
 type Shape = path | star | nearly_even_ring | binary | scattered
 
 data WrongAnswer { call: Text }
+data TooSlow { call: Text, elapsed: Duration }
 data NotASize {}
 
 fn grow(shape: Shape, size: Int) -> Tree<Int> {
@@ -109,10 +113,12 @@ fn expected_branches(tree: Tree<Int>) -> List<List<Int>> {
   numbers.group_by(node => classes[node]).values()
 }
 
-fn timed(call: Str, is_right: fn() -> Bool) -> Text {
+fn timed<E>(call: Str, size: Int, is_right: fn() -> Bool fails E) -> Text {
   start = Clock.monotonic()
   if not is_right() { fail WrongAnswer { call } }
-  "{call} {(Clock.monotonic() - start).ms()} ms"
+  elapsed = Clock.monotonic() - start
+  if elapsed > time_limit * size.ceil_div(default_size) { fail TooSlow { call, elapsed } }
+  "{call} {elapsed.ms()} ms"
 }
 
 fn try_calls(shape: Shape, tree: Tree<Int>) {
@@ -122,8 +128,8 @@ fn try_calls(shape: Shape, tree: Tree<Int>) {
   branches = expected_branches(tree)
   centers = peel(tree).last()?.sorted()
   times = [
-    timed("form", () => canontree.form(tree).nodes.size == size),
-    timed("correspondence", () => {
+    timed("form", size, () => canontree.form(tree).nodes.size == size),
+    timed("correspondence", size, () => {
       partners = canontree.correspondence(tree, other) else return false
       for number, node in tree.nodes {
         partner = other.nodes[partners[number]]
@@ -133,7 +139,7 @@ fn try_calls(shape: Shape, tree: Tree<Int>) {
 
       true
     }),
-    timed("symmetric_positions", () => {
+    timed("symmetric_positions", size, () => {
       groups = canontree.symmetric_positions(tree)
       if expected_symmetric_groups(shape, size, has_root) is some(count) and groups.size != count {
         return false
@@ -141,8 +147,12 @@ fn try_calls(shape: Shape, tree: Tree<Int>) {
 
       groups.sum(group => group.size) == size
     }),
-    timed("interchangeable_branches", () => canontree.interchangeable_branches(tree) == branches),
-    timed("centers", () => centers == canontree.centers(tree)),
+    timed(
+      "interchangeable_branches",
+      size,
+      () => canontree.interchangeable_branches(tree) == branches,
+    ),
+    timed("centers", size, () => centers == canontree.centers(tree)),
   ]
 
   Console.print("{shape}, {if has_root { "rooted" } else { "unrooted" }}: {times.join(", ")}")
@@ -157,11 +167,9 @@ fn try_building(shape: Shape, tree: Tree<Int>) {
     for child in node.links { edges.push((child, parent)) }
   }
 
-  start = Clock.monotonic()
-  built = Tree<Int>.from_edges(labels, edges)
-  elapsed = Clock.monotonic() - start
-  if built != tree.without_root() { fail WrongAnswer { call: "from_edges" } }
-  Console.print("{shape}: from_edges {elapsed.ms()} ms")
+  expected = tree.without_root()
+  time = timed("from_edges", labels.size, () => Tree<Int>.from_edges(labels, edges) == expected)
+  Console.print("{shape}: {time}")
 }
 
 fn main() {
