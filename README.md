@@ -96,6 +96,7 @@ The claims are in canontree.stet and src/trees.stet. Their terms are defined in 
 
 ## What's only tested
 - Texts, tuples and records as labels give the answers that Ints do.
+- A float can't be compared as a label, since a NaN doesn't equal itself.
 - Swapping two interchangeable branches doesn't change the form.
 - Equal trees stay equal after `without_root`, if no ring below the root has two or more children.
 - Groups are in order of their first nodes.
