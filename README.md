@@ -90,7 +90,9 @@ Two trees are *equal* if renumbering the nodes, and rearranging each one's links
 
 The calls that ask about a tree always finish and never panic, and so do `rooted`, `unrooted`, `from_edges`, `without_root` and `form.tree()`. `add` checks as it runs that the parent exists, and panics only if it doesn't.
 
-**Where the proofs stop.** They're for Int labels. The code is the same for other labels, and relies on their `<` and `==` agreeing. The proofs suppose that memory doesn't run out, and that Stet's library, such as its sorts, works as it claims. They say nothing about speed.
+**Where the proofs stop.** They're for the four kinds of label in proved.stet: Int, Text, a tuple of those, and a record of those. The code is the same for other labels, and Stet doesn't let a label's `<` and `==` disagree. The proofs suppose that memory doesn't run out, and that Stet's library, such as its sorts, works as it claims. They say nothing about speed.
+
+To rely on a claim in your own program, put one such as `claim never panics` on a function that calls the package. Stet then proves ours again for your label. slow/importer.sh tries that for each kind, and takes about two minutes. A file that says `must not panic` can only call `centers` and make trees, since Stet doesn't use our claims for all of the other calls' indexes there.
 
 The claims are in canontree.stet and src/trees.stet. Their terms are defined in src/pairings.stet (equal trees), src/shapes.stet (a tree), src/distances.stet (a center), src/groups.stet and src/symmetry.stet. src/proofs/ has the lemmas.
 
