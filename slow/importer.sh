@@ -12,8 +12,8 @@ stet new "$work/importer" tool empty > /dev/null
 cd "$work/importer"
 stet add "$package" trees/canontree > /dev/null
 
-status=0
-for label in Int Text '(Text, Int)' Screw; do
+# Takes a label's type, and a value of it.
+prove_with() {
   cat > src/main.stet << END
 import trees/canontree { Tree }
 
@@ -21,7 +21,7 @@ pub data Screw { thread: Text, length: Int }
 
 Screw is Ordered
 
-type Label = $label
+type Label = $1
 
 fn ask_everything(a: Tree<Label>, b: Tree<Label>) -> Bool {
   claim never panics
@@ -38,13 +38,17 @@ fn ask_everything(a: Tree<Label>, b: Tree<Label>) -> Bool {
 }
 
 fn main() {
-  a = Tree<Label>.from_edges([], [])
-  Console.print("{ask_everything(a, Tree.new(a.nodes[0].label, :ring))}")
+  label: Label = $2
+  a = Tree<Label>.from_edges([(label, :bag)], [])
+  Console.print("{ask_everything(a, Tree.new(label, :ring))}")
 }
 END
 
-  echo "Labels of type $label:"
-  stet prove --thorough --fresh || status=1
-done
+  echo "Labels of type $1:"
+  stet prove --thorough --fresh
+}
 
-exit $status
+prove_with Int 8
+prove_with Text '"M3"'
+prove_with '(Text, Int)' '("M3", 8)'
+prove_with Screw 'Screw { thread: "M3", length: 8 }'
