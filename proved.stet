@@ -20,6 +20,8 @@ fn call_everything<Label: Owned + Copy + Ordered + Key>(label: Label) {
   var a = Tree<Label>.new(label, :bag)
   a.add(0, label, :ring)
   b = Tree<Label>.from_edges([(label, Arrangement.list)], [])
+
+  // Nothing here needs this lemma, but calling it has it proved for each kind of label.
   proof canontree.form_is_canonical(a, b)
   _ = canontree.form(a).tree().without_root()
   _ = canontree.standardize(a)

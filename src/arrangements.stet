@@ -34,7 +34,6 @@ pub fn arranged(links: [Int], arrangement: Arrangement, rank_of: pure fn(Int) ->
   claim result.map(rank_of) == standard_order(links.map(rank_of), arrangement)
 
   var ordered = copy links
-  proof simple_orders_are_standard(links.map(rank_of), arrangement)
   if links.size < 2 { return ordered }
   match arrangement {
     :list => {}

@@ -94,14 +94,19 @@ fn hang_from<Label: Owned>(tree: Tree<Label>, take tops: List<Int>) -> Hanging {
   proof hanging_starts(tree, tops, parents)
   for visited in 0..tree.nodes.size {
     invariant places.size == tree.nodes.size and visited <= top_down.size
+
+    // The children of the nodes visited so far have their parents and places.
     invariant has_hung(tree, tops, parents, top_down, places, visited, 0)
 
     proof hanging_goes_on(tree, tops, parents, top_down, places, visited)
     node = top_down[visited]
     for slot, link in tree.nodes[node].links {
+      // This node keeps its place while its children are added.
       invariant places.size == tree.nodes.size
         and visited < top_down.size
         and top_down[visited] == node
+
+      // The children among its first `slot` links have been hung too.
       invariant has_hung(tree, tops, parents, top_down, places, visited, slot)
 
       proof hanging_follows_link(tree, tops, parents, top_down, places, visited, slot)

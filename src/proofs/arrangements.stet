@@ -25,10 +25,6 @@ proof fn least_is_standard(ranks: [Int], start: Int) {
   rotations.least_starts_read_alike(ranks, start)
 }
 
-proof fn simple_orders_are_standard(ranks: [Int], arrangement: Arrangement) {
-  claim if arrangement is :list or ranks.size < 2 { standard_order(ranks, arrangement) == ranks }
-}
-
 // Two lists have the same standard order exactly when one is an allowed order of the other.
 pub proof fn standard_order_is_exact(a: [Int], b: [Int], arrangement: Arrangement) {
   claim (standard_order(a, arrangement) == standard_order(b, arrangement))

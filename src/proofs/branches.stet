@@ -23,9 +23,7 @@ proof fn link_ranks_bound_height<Label: Owned + Ordered>(ranked: Ranked<Label>, 
     prove ranks_b.has(ranked.rank(child))
     if ranks_b.find(ranked.rank(child)) is some(slot) {
       other = ranked.nodes[b].links[slot]
-      link_is_valid(shape, b, other)
       ranks_follow_sketches(ranked, other, child)
-      height_is_valid(shape, ranked.heights, other)
     }
   }
 }

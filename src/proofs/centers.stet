@@ -134,7 +134,6 @@ proof fn others_take_longer(
   distance_counts_steps(shape, node, b, steps)
   four_points(shape, node, near, a, b)
   four_points(shape, node, far, a, b)
-  four_points(shape, node, node, a, b)
   distance_is_mutual(shape, node, far)
 }
 

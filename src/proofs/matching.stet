@@ -155,7 +155,6 @@ proof fn parents_are_partners<Label: Owned + Ordered>(
   claim has_partner_parent(a, b, there, node)
 
   parent = a.shape.parent(node)
-  parent_is_valid(a.shape, node)
   if a.shape.is_top(node) {
     prove a.shape.is_top(back[b.shape.top]) and a.shape.is_top(back[b.shape.twin])
   } else {

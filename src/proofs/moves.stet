@@ -170,7 +170,6 @@ proof fn image_has_link<Label: Owned + Ordered>(
   layouts.sketch_tells_link(layout, ranked, node, slot)
   move_keeps_link_rank(layout, ranked, move, node, slot)
   layouts.sketch_tells_link(layout, ranked, image, move.slot(ranked, node, slot))
-  shapes.parent_is_valid(layout, link)
 }
 
 proof fn image_is_partner<Label: Owned + Ordered>(
@@ -323,7 +322,6 @@ proof fn shared_number_is_symmetric<Label: Owned + Ordered>(
     return
   }
 
-  shapes.parent_is_valid(layout, a)
   shared_number_is_symmetric(tree, layout, ranked, numbers, layout.parent(a), layout.parent(b))
   prove every first: Pairing {
     if turns_into(tree, tree, first.partners)

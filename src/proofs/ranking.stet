@@ -92,7 +92,6 @@ proof fn next_rank_keeps_order<Label: Owned + Ordered>(
   next = ranks.with_item_at(node, rank)
   claim ranked.is_ordered_by(next, rank)
 
-  unfold ranked.is_ordered_by(ranks, top)
   prove every n in 0..ranks.size {
     if ranks[n] != 0 {
       not ranked.sketch(node).precedes(ranked.sketch(n))

@@ -27,8 +27,6 @@ proof fn step_keeps_valid(shape: Shape, node: Int) {
 
   next = stepped(shape, node)
   claim next.is_valid()
-
-  prove every n in 0..shape.size() { next.has_valid_links(n, next.links_of(n).size) }
 }
 
 // Hangs a shape from any node, by a step for each of the node's ancestors.

@@ -51,8 +51,6 @@ proof fn symmetry_moves_links<Label: Owned + Ordered>(
     link_is_valid(layout, node, links[slot])
     partners_rank_alike(tree, tree, ranked, ranked, partners, links[slot])
   }
-
-  prove ranked.link_ranks(partner, moved) == ranked.link_ranks(node, links)
 }
 
 proof fn symmetry_keeps_class<Label: Owned + Ordered>(
@@ -79,7 +77,6 @@ proof fn symmetry_keeps_class<Label: Owned + Ordered>(
   arrangement = tree.nodes[parent].arrangement
   symmetry_moves_links(tree, layout, ranked, partners, parent)
   layouts.links_are_standard(layout, ranked, above)
-  shapes.links_are_valid(layout, above)
   order_moves_link(
     layout.links_of(above),
     renumbered(layout.links_of(parent), partners),
@@ -125,7 +122,6 @@ proof fn symmetry_keeps_number<Label: Owned + Ordered>(
   partners_rank_alike(tree, tree, ranked, ranked, partners, node)
   numbers_follow_parents(layout, ranked, numbers, node, partners[node])
   if layout.is_child(node) {
-    shapes.parent_is_valid(layout, node)
     symmetry_keeps_number(tree, layout, ranked, numbers, partners, layout.parent(node))
     symmetry_keeps_class(tree, layout, ranked, partners, node)
   }

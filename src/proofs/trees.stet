@@ -36,8 +36,6 @@ proof fn leaf_keeps_valid(shape: Shape, grown: Shape, parent: Int) {
   require grown.links_of(parent) == shape.links_of(parent) + [shape.size()]
   require every n in 0..shape.size() { n == parent or grown.links_of(n) == shape.links_of(n) }
   claim grown.is_valid()
-
-  prove every n in 0..grown.size() { grown.has_valid_links(n, grown.links_of(n).size) }
 }
 
 proof fn leaf_keeps_tree<Label: Owned>(
@@ -205,9 +203,6 @@ proof fn links_back_keep_tree<Label: Owned>(
     if shape.shows_tree(nodes, root) { is_tree(linked, none) }
   } by {
     unrooted = Shape { ..shape, links: links_in(linked), has_root: false }
-    prove every n in 0..shape.size() {
-      n == root or unrooted.links_of(n) == [shape.parent(n)] + shape.links_of(n)
-    }
 
     links_back_keep_valid(shape, unrooted)
   }

@@ -106,10 +106,6 @@ pub proof fn walk_follows_link(shape: Shape, order: [Int], places: [Int], visite
           slot + 1,
         )
     }
-
-  prove every n in 0..shape.size() {
-    if shape.is_child(n) and shape.parent(n) == node and shape.slot(n) == slot { n == link }
-  }
 }
 
 pub proof fn walk_moves_on(shape: Shape, order: [Int], places: [Int], visited: Int) {
@@ -168,9 +164,7 @@ pub proof fn walk_ends(shape: Shape, order: [Int], places: [Int]) {
   pigeonhole_in_range(order, node => node, 0, shape.size())
   prove are_inverses(places, order)
 
-  prove every n in 0..shape.size() { walked.has_valid_links(n, walked.links_of(n).size) } by {
-    links_are_valid(shape, n)
-  }
+  prove every n in 0..shape.size() { walked.has_valid_links(n, walked.links_of(n).size) }
 }
 
 pub proof fn turns_decide_order(shape: Shape, order: [Int], a: Int, b: Int) {
