@@ -1,22 +1,26 @@
 # Notes
 
 ## Open questions about the spec
-- **What do a list and a ring mean in a tree with no root?** There a node has neighbors and no children. We apply its arrangement to all of its neighbors: a list fixes each one's place, and a ring fixes their cyclic order.
-- **Should forgetting the root keep equal trees equal?** Today it doesn't always. `without_root` puts a ring's parent before its first child, so a wheel on a cart with the spokes `a b` then differs from one with `b a`, though they were equal with roots. That follows from the reading above. The alternatives are to refuse a tree that has such a ring, or to let a ring have an axle, which is a link that doesn't turn with the others.
-- **Is a node's arrangement part of what it is?** We say yes, since no rearrangement changes it. So an empty list differs from an empty bag, even under the same label.
-- **Are "interchangeable branches" the same as "symmetric positions"?** We offer both. Branches are interchangeable if they're equal, wherever they hang. Positions are symmetric if rearranging the whole tree can put one in the other's place.
+None.
 
 ## Rules that must always hold
 1. Trees that differ never share a form. No hash decides it, and repeated children keep their counts.
 2. Trees that the allowed rearrangements turn into each other always share a form, however their nodes were numbered, and wherever a tree with no root was started.
 3. A correspondence pairs each node with exactly one other, and preserves labels and links. Equal trees always have one.
 4. Two nodes are grouped as symmetric exactly when a rearrangement puts one in the other's place and leaves the tree looking the same.
-5. Two branches are grouped as interchangeable exactly when they're equal.
+5. Two branches are grouped as interchangeable exactly when they're equal, wherever they hang.
 6. Links that don't make a tree are refused, and no tree is refused for being deep or wide.
-7. The calls that make a tree keep the labels, arrangements and order of links that they're given.
+7. The calls that make a tree keep the labels, arrangements and order of links that they're given. Converting a tree's labels keeps its numbers, arrangements, links and root.
+8. Two forms have the same text exactly when their trees are equal, whatever their labels contain.
+9. Reading a form's text gives a tree with that same form.
+10. Reading gives a tree or a refusal for any text, however deep, and never crashes. A refusal's place is the first character that no valid text could have there, or just past the end if the text stops short.
+11. A form's text is the same in every later version, since users save it. So neither the notation nor the order of branches may change. Branches compare by height, then label (texts by their bytes), then arrangement (list, bag, ring), then their arranged links in dictionary order, with a link toward the center least. A bag ascends, a ring takes its least rotation, and the lesser of two centers comes first.
 
 ## Other rules
 - A tree with a root never equals a tree without one.
 - A form's nodes are numbered breadth first, from the root or from the one or two centers.
 - A group's nodes are in ascending order, and groups are in order of their first nodes.
 - `centers` ignores a tree's root.
+- In a tree with no root, a node's arrangement applies to all of its neighbors: a list fixes each one's place, and a ring fixes their cyclic order.
+- Forgetting the root puts a ring's parent into the ring, so trees that were equal can then differ.
+- A node's arrangement is part of what it is, so an empty list differs from an empty bag.
