@@ -50,10 +50,13 @@ A node has a label, an arrangement and links, and its number is its index in `tr
 | `Tree.unrooted(nodes)` | A tree with no root, from nodes whose links are all of their neighbors. |
 | `Tree.from_edges(labels, edges)` | A tree with no root, from `(label, arrangement)` pairs and `(node, node)` pairs. A node's neighbors are in the order of its edges. |
 | `tree.without_root()` | The same nodes with no root. A node's parent becomes its first neighbor. |
+| `tree.map_labels(convert)` | The same tree with each label converted by your function, to the same type or another. It keeps the numbers, arrangements, links and root, and fails if your function does. |
 
 `rooted`, `unrooted` and `from_edges` fail with `NotATree` if there are no nodes, or if the links don't make one tree. In a tree with no root, a node's arrangement applies to all of its neighbors.
 
 **`without_root` can make equal trees differ.** It puts a ring's parent between the last child and the first, and from then on the parent turns with them. So a cart whose wheel has the spokes `a b` equals one whose wheel has `b a`, but only while they have roots. If a ring should spin freely on its parent, keep the root.
+
+**`map_labels` can make different trees equal.** A function that merges labels can merge designs: in lowercase, a kit with an `M3` is the same as one with an `m3`. To keep designs apart, give different labels different results.
 
 ## Asking about it
 | Call | What it returns |

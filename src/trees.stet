@@ -175,6 +175,28 @@ pub fn Tree.without_root<Label: Owned + Copy>(self) -> Tree<Label> {
   Tree { nodes, root: none }
 }
 
+// Converts each label, in the order of the nodes, and keeps all else. If `convert` fails, so does
+// this.
+//
+// Careful: a function that gives two labels the same result can make different trees equal.
+pub fn Tree.map_labels<Label: Owned, New: Owned, E>(
+  self,
+  convert: fn(Label) -> New fails E,
+) -> Tree<New> fails E {
+  claim succeeds == every node in @nodes { convert(node.label) succeeds }
+  claim if succeeds {
+    result.root == @root and result.nodes.size == @nodes.size and every n, node in @nodes {
+      is_node(result.nodes[n], convert(node.label), node.arrangement, node.links)
+    }
+  }
+
+  nodes = @nodes.map(node => {
+    Node<New> { label: convert(node.label), arrangement: node.arrangement, links: node.links }
+  })
+
+  Tree { nodes, root: @root }
+}
+
 // Fails unless exactly one path leads to each node, from the root or else from node 0.
 fn check_links<Label: Owned>(nodes: [Node<Label>], root: Int?) fails NotATree {
   claim if succeeds { links_exist(nodes) and 0 <= (root else 0) < nodes.size }

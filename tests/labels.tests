@@ -1,4 +1,4 @@
-// Tries each kind of label that the README offers.
+// Tries each kind of label that the README offers, and converts one kind to another.
 
 import canontree { Form, Node, Tree, correspondence, form, interchangeable_branches }
 import random
@@ -62,4 +62,27 @@ test "texts, tuples and records give the answers that Ints do" (seed: u64) {
   expect_same_as_ints<(Text, Int)>(seed, [("M3", 8), ("M3", 9)])
   expect_same_as_ints<(Text, Int)>(seed, [("M3", 9), ("M4", 8)])
   expect_same_as_ints(seed, [Screw { thread: "M3", length: 8 }, Screw { thread: "M3", length: 9 }])
+}
+
+test "converting labels keeps the numbers, arrangements, links and root" (seed: u64) {
+  var rng = random.new(seed)
+  tree = any_tree(edit rng, rng.between(1, 40))
+  names: List<Text> = ["nut", "bolt"]
+  expect tree.map_labels(label => copy names[label]) == relabeled(tree, names)
+  expect tree.map_labels(label => 7 - label) == relabeled(tree, [7, 6])
+}
+
+data NotANumber { label: Text }
+
+test "a conversion fails as its function first does" {
+  tree = bag_of<Text>(["1", "x", "2", "y"])
+  expect tree.map_labels(label => label.to_int() else fail NotANumber { label }) fails NotANumber {
+    label: "x",
+  }
+}
+
+test "a function that merges labels can merge designs" {
+  (a, b) = (bag_of<Text>(["kit", "M3"]), bag_of<Text>(["kit", "m3"]))
+  expect form(a) != form(b)
+  expect form(a.map_labels(label => label.lower_ascii())) == form(b)
 }
