@@ -15,6 +15,7 @@ import ./src/pairings { are_equal, are_inverses, is_correspondence, pairs_roots 
 import ./src/shapes { links_in }
 import ./src/symmetry { groups_equal_branches, groups_symmetric_nodes }
 import ./src/trees
+import ./src/writing
 
 pub type Arrangement = arrangements.Arrangement
 pub type Node<Label> = trees.Node<Label>
@@ -119,3 +120,7 @@ pub fn centers<Label: Owned + Copy>(tree: Tree<Label>) -> List<Int> {
 
   if tree.root is none { hanging.centers(tree) } else { hanging.centers(tree.without_root()) }
 }
+
+// Returns a form's one exact line of text, to store or use as a key. Later versions will write the
+// same. For other labels, first convert the tree's with `map_labels`.
+pub fn write(form: Form<Text>) -> Text { writing.write(form) }

@@ -1,0 +1,47 @@
+import canontree { Arrangement, Node, Tree, form, write }
+
+import ./samples { parse }
+
+fn text_of(tree: Tree<Char>) -> Text { write(form(tree.map_labels(letter => "{letter}"))) }
+
+fn label_text(label: Str) -> Text { write(form(Tree<Text>.new(label, :list))) }
+
+test "links go in their arrangement's brackets, with a space between them" {
+  expect text_of(parse(`f[r(bab)s{yx}c]`)) == `f[r(a b b) s{x y} c]`
+}
+
+test "only an empty list has no brackets" {
+  expect text_of(parse(`r[a[]b{}c()]`)) == `r[a b{} c()]`
+  expect text_of(parse(`a`)) == `a` and text_of(parse(`a()`)) == `a()`
+}
+
+test "a tree with no root is written from its center, or the lesser of two" {
+  expect text_of(parse(`a`).without_root()) == `~a`
+  expect text_of(parse(`a[b[c]]`).without_root()) == `~b[a c]`
+  expect text_of(parse(`b[a]`).without_root()) == `~a[b]`
+}
+
+test "a link back is shown unless it comes first" {
+  labels: List<(Text, Arrangement)> = [
+    ("m", :list),
+    ("p", :list),
+    ("q", :list),
+    ("x", :list),
+    ("y", :list),
+  ]
+  tree = Tree<Text>.from_edges(labels, [(1, 3), (0, 1), (0, 2), (2, 4)])
+  expect write(form(tree)) == `~m[p[x ^] q[y]]`
+}
+
+test "a label is bare if it has only ASCII letters, digits, underscores, hyphens and dots" {
+  expect label_text("azAZ09_-.") == "azAZ09_-." and label_text("") == `""`
+  for label in ["a b", "é", "^", "~", "a[", "/", ":", "@", "`", "+", ","] {
+    expect label_text(label) == "\"{label}\""
+  }
+}
+
+test "only quotes, backslashes and characters below the space are escaped" {
+  expect label_text(`a"b\`) == `"a\"b\\"` and label_text(`\x0a`) == `"\\x0a"`
+  expect label_text("\u{0}\t\n\r\u{1f} é") == `"\x00\x09\x0a\x0d\x1f é"`
+  expect label_text("\u{7f}\u{85}\u{2028}🙂") == "\"\u{7f}\u{85}\u{2028}🙂\""
+}
