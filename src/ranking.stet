@@ -2,6 +2,9 @@
 //
 // Two branches get the same rank exactly when they're equal. Ranks come from sorting, so they don't
 // depend on how the tree was numbered. They only mean something within one tree.
+//
+// Careful: saved texts rely on this order, so it can't change. It goes by height and then by an
+// Outline's fields, which include the order of Arrangement's cases.
 
 part proofs/ranking
 

@@ -50,6 +50,37 @@ pub fn patterned_tree(edit rng: random.Rng) -> Tree<Int> {
   disguised(edit rng, if rng.chance(0.5) { tree } else { tree.without_root() })
 }
 
+// Labels that look like the notation, or that sort differently by their bytes than by their
+// spelling, their UTF-16 or their value.
+const awkward_labels: List<Text> = [
+  "",
+  " ",
+  "a",
+  "a b",
+  "a[b]",
+  "ab",
+  "Z",
+  "9",
+  "10",
+  "^",
+  "~",
+  "]",
+  "\"",
+  "\\",
+  "\n",
+  "\\x0a",
+  "\u{0}",
+  "é",
+  "\u{ffff}",
+  "🙂",
+]
+
+// Gives the labels 0 to 3 of a sample a different text each.
+pub fn with_awkward_labels(edit rng: random.Rng, tree: Tree<Int>) -> Tree<Text> {
+  labels = rng.sample(awkward_labels, 4)
+  tree.map_labels(label => copy labels[label])
+}
+
 // Returns an equal tree, with new numbers, its bags shuffled and its rings turned.
 pub fn disguised(edit rng: random.Rng, tree: Tree<Int>) -> Tree<Int> {
   var numbers = List.filled_by(tree.nodes.size, node => node), nodes = copy tree.nodes

@@ -1,6 +1,10 @@
 import canontree { Arrangement, Node, Tree, form, write }
+import random
 
-import ./samples { parse }
+import ./samples {
+  all_trees, all_unrooted_trees, any_tree, parse, patterned_tree, with_awkward_labels,
+}
+import ./text_model
 
 fn text_of(tree: Tree<Char>) -> Text { write(form(tree.map_labels(letter => "{letter}"))) }
 
@@ -44,4 +48,40 @@ test "only quotes, backslashes and characters below the space are escaped" {
   expect label_text(`a"b\`) == `"a\"b\\"` and label_text(`\x0a`) == `"\\x0a"`
   expect label_text("\u{0}\t\n\r\u{1f} é") == `"\x00\x09\x0a\x0d\x1f é"`
   expect label_text("\u{7f}\u{85}\u{2028}🙂") == "\"\u{7f}\u{85}\u{2028}🙂\""
+}
+
+// Users have saved texts in this order, so the tests from here on must never change their answers.
+
+test "branches compare by height, then label, then arrangement, then links" {
+  expect text_of(parse(`k{a[z]b()b{}b[]9Z}`)) == `k{9 Z b b{} b() a[z]}`
+  expect text_of(parse(`k{p[b]p[ac]p[a]}`)) == `k{p[a] p[a c] p[b]}`
+}
+
+test "labels compare by their bytes, and not by how they're written" {
+  var tree = Tree<Text>.new("k", :bag)
+  for label in ["🙂", "\u{ffff}", "é", "a b", "a", "9", "10", "!", "\n", ""] {
+    tree.add(0, label, :list)
+  }
+
+  expect write(form(tree)) == "k\{\"\" \"\\x0a\" \"!\" 10 9 a \"a b\" \"é\" \"\u{ffff}\" \"🙂\"}"
+}
+
+test "every small tree is written as the model writes it" {
+  size = each(1..=4)
+  for plain in all_trees(size, 2) + all_unrooted_trees(size, 2) {
+    tree = plain.map_labels(label => "{label}")
+    expect write(form(tree)) == text_model.text_of(tree)
+  }
+}
+
+test "so are larger ones, with awkward labels" (seed: u64) {
+  var rng = random.new(seed)
+  for plain in [any_tree(edit rng, rng.between(1, 40)), patterned_tree(edit rng)] {
+    tree = with_awkward_labels(edit rng, plain)
+    expect write(form(tree)) == text_model.text_of(tree)
+  }
+}
+
+test "so is any label" (label: Text) {
+  expect label_text(label) == text_model.text_of(Tree<Text>.new(label, :list))
 }
