@@ -12,6 +12,8 @@ import ./src/forms
 import ./src/groups { are_groups }
 import ./src/hanging
 import ./src/pairings { are_equal, are_inverses, is_correspondence, pairs_roots }
+import ./src/reading
+import ./src/refusals
 import ./src/shapes { links_in }
 import ./src/symmetry { groups_equal_branches, groups_symmetric_nodes }
 import ./src/trees
@@ -21,6 +23,7 @@ pub type Arrangement = arrangements.Arrangement
 pub type Node<Label> = trees.Node<Label>
 pub type Tree<Label> = trees.Tree<Label>
 pub type NotATree = trees.NotATree
+pub type InvalidText = refusals.InvalidText
 pub type Form<Label> = forms.Form<Label>
 pub type Standardized<Label> = forms.Standardized<Label>
 
@@ -124,3 +127,7 @@ pub fn centers<Label: Owned + Copy>(tree: Tree<Label>) -> List<Int> {
 // Returns a form's one exact line of text, to store or use as a key. Later versions will write the
 // same. For other labels, first convert the tree's with `map_labels`.
 pub fn write(form: Form<Text>) -> Text { writing.write(form) }
+
+// Reads a tree from a form's text, or from one that was written by hand. Its nodes are numbered as
+// their labels appear, and its links are in the order written.
+pub fn read(text: Str) -> Tree<Text> fails InvalidText { reading.read(text) }

@@ -3,7 +3,8 @@
 // Users save these texts, so no later version may write a form differently.
 
 import ./arrangements { Arrangement }
-import ./labels { write_label }
+import ./labels { read_label, write_label }
+import ./refusals { Problem }
 
 // A node's label, and the kind of brackets that open after it. With none, it's a list.
 pub data Head { label: Text, brackets: Arrangement? }
@@ -47,4 +48,27 @@ fn write_piece(edit out: Text, piece: Piece) {
 // A space goes between two links, and not just inside a bracket.
 fn are_spaced(piece: Piece, next: Piece) -> Bool {
   not (piece is :head(head) and head.brackets is not none) and next is not :close(_)
+}
+
+const blanks = ascii_set(" \t\r\n")
+
+pub fn skip_blanks(edit rest: Str) { rest = rest[rest.bytes.skip(0, blanks)..] }
+
+// If `rest` starts with the mark, moves past it and the blanks that follow.
+pub fn skip_mark(edit rest: Str, mark: Ascii) -> Bool {
+  if rest.get(0) != mark { return false }
+  rest = rest[1..]
+  skip_blanks(edit rest)
+  true
+}
+
+// Moves past a head and the blanks that follow. Returns none if `rest` doesn't start with one.
+pub fn read_head(edit rest: Str) -> Head? fails Problem {
+  label = try read_label(edit rest)
+  skip_blanks(edit rest)
+  for arrangement in Arrangement.all {
+    if skip_mark(edit rest, opener(arrangement)) { return Head { label, brackets: arrangement } }
+  }
+
+  Head { label, brackets: none }
 }

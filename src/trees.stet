@@ -81,6 +81,13 @@ pub fn Tree.add(
   leaf
 }
 
+// Moves a node's first link after its others.
+internal fn Tree.move_first_link_last(edit self, node: Int) {
+  require 0 <= node < @nodes.size, @nodes[node].links.size > 0
+
+  @nodes[node].links.rotate_left(1)
+}
+
 // Makes a tree from nodes that each list their children.
 pub fn Tree.rooted(take nodes: List<Node<Label>>, root: Int) -> Tree<Label> fails NotATree {
   claim never panics
