@@ -6,9 +6,9 @@ import canontree { Arrangement, Tree }
 // A link is none if it leads toward the center.
 data Branch { height: Int, label: Text, kind: Int, links: List<Branch?> }
 
-const arrangements: List<Arrangement> = [:list, :bag, :ring]
-const openers = `[{(`
-const closers = `]})`
+pub const arrangements: List<Arrangement> = [:list, :bag, :ring]
+pub const openers = `[{(`
+pub const closers = `]})`
 
 pub fn text_of(tree: Tree<Text>) -> Text {
   if tree.root is some(root) { return spelling(branch(tree, root, none), none) }
@@ -88,7 +88,7 @@ fn spelling(top: Branch, other_center: Branch?) -> Text {
   "{label}{Char(openers[top.kind])}{parts.join(" ")}{Char(closers[top.kind])}"
 }
 
-fn is_bare(c: Char) -> Bool {
+pub fn is_bare(c: Char) -> Bool {
   "abcdefghijklmnopqrstuvwxyzABCDEFGHIJKLMNOPQRSTUVWXYZ0123456789_-.".contains("{c}")
 }
 
@@ -97,6 +97,6 @@ fn label_spelling(label: Str) -> Text {
   "\"{label.chars.map(char_spelling).join("")}\""
 }
 
-fn char_spelling(c: Char) -> Text {
+pub fn char_spelling(c: Char) -> Text {
   if c is '"' | '\\' { "\\{c}" } else if c < ' ' { "\\x{Int(c).hex(2)}" } else { "{c}" }
 }
