@@ -1,0 +1,75 @@
+// Reads and writes texts of a million nodes, and prints how long that took. Recursion would
+// overflow the stack here, and quadratic work would exceed the time limit.
+
+import canontree
+
+const size = 1_000_000
+
+// For one call. The slowest takes under a second, so a slow machine has room.
+const time_limit = 10s
+
+data WrongAnswer { sample: Text }
+data TooSlow { sample: Text, elapsed: Duration }
+
+fn time_since(start: MonotonicTime, sample: Str) -> Duration {
+  elapsed = Clock.monotonic() - start
+  if elapsed > time_limit { fail TooSlow { sample, elapsed } }
+  elapsed
+}
+
+fn expect_gives(sample: Str, text: Str, expected: Str) {
+  var start = Clock.monotonic()
+  tree = canontree.read(text)
+  reading = time_since(start, sample)
+
+  // The labels stay as they are. This only tries `map_labels` at size too.
+  form = canontree.form(tree.map_labels(label => copy label))
+  start = Clock.monotonic()
+  written = canontree.write(form)
+  writing = time_since(start, sample)
+  if written != expected { fail WrongAnswer { sample } }
+  Console.print("{sample}: read {reading.ms()} ms, write {writing.ms()} ms")
+}
+
+fn expect_gives_itself(sample: Str, text: Str) { expect_gives(sample, text, text) }
+
+fn expect_refused(sample: Str, text: Str, line: Int, column: Int) {
+  start = Clock.monotonic()
+  _ = canontree.read(text) catch problem {
+    if (problem.line, problem.column) != (line, column) { fail WrongAnswer { sample } }
+    Console.print("{sample}: refused in {time_since(start, sample).ms()} ms")
+    return
+  }
+
+  fail WrongAnswer { sample }
+}
+
+// A chain of `count` nodes, each labeled `a`, and each but the last with this opening and closing.
+fn chain(count: Int, opening: Str, closing: Str) -> Text {
+  opening.repeat(count - 1) + "a" + closing.repeat(count - 1)
+}
+
+fn main() {
+  for count in [300_000, size] {
+    expect_gives_itself("chain of {count}", chain(count, "a[", "]"))
+  }
+
+  // This is read from one end, and written from the middle.
+  expect_gives(
+    "chain with no root",
+    "~a[" + chain(size, "a[", "^]") + "]",
+    "~a[{chain(size / 2, "a[", " ^]")} {chain(size / 2, "a[", "]")}]",
+  )
+
+  expect_gives(
+    "bag",
+    `k{` + "b a\n".repeat(size / 2) + `}`,
+    `k{` + "a ".repeat(size / 2) + "b ".repeat(size / 2 - 1) + `b}`,
+  )
+  expect_gives("ring", "r(b" + " a".repeat(size) + ")", "r(" + "a ".repeat(size) + "b)")
+  expect_gives_itself("wide list with a late ^", "~a[b[" + "c ".repeat(size) + "^] d[e]]")
+  expect_gives_itself("quoted labels", "a[" + `"é \x0a" `.repeat(size) + "b]")
+  expect_gives_itself("long label", `"` + `é\"\\\x00`.repeat(size) + `"`)
+  expect_refused("unclosed chain", "a[".repeat(size), 1, 2 * size + 1)
+  expect_refused("many lines", "a(\n".repeat(size) + "b]", size + 1, 2)
+}
