@@ -1,5 +1,5 @@
 # canontree
-Canonical forms for labeled trees whose sibling order or root doesn't matter. Two assemblies or nested configurations can be the same although their children are listed differently. This package gives them the same *form*, which you can compare or use as a map key. It also pairs up their nodes, and finds the parts of a tree that are alike.
+Canonical forms for labeled trees whose sibling order or root doesn't matter. Two assemblies or nested configurations can be the same although their children are listed differently. This package gives them the same *form*, which you can compare, use as a map key or save as text. It also pairs up their nodes, and finds the parts of a tree that are alike.
 
 You say for each node how its children may be rearranged:
 
@@ -71,6 +71,66 @@ A node has a label, an arrangement and links, and its number is its index in `tr
 Each node is in exactly one group, which may hold just that node. The two kinds of group differ: equal items of a list are interchangeable, but not symmetric, since a list can't be rearranged.
 
 Each call takes O(n log n) steps for n nodes, and none recurses, so a tree can be as deep or wide as memory allows. The form of a million nodes with Int labels took 0.1 to 1.2 seconds, depending on the tree's shape.
+
+## Saving forms as text
+| Call | What it returns |
+|-|-|
+| `write(form)` | The one exact line of text for a `Form<Text>`, to store, sort or use as a key. Later versions will write the same. |
+| `read(text)` | A `Tree<Text>`, with its nodes numbered from 0 as their labels appear, and its links in the order written. It fails with `InvalidText { message, line, column }`. |
+
+This program, which is demo/catalog.stet, saves a catalog and loads it:
+
+```stet
+import io
+import trees/canontree { Form }
+
+fn save(catalog: Set<Form<Text>>, file: Path) {
+  lines = catalog.map(design => canontree.write(design) + "\n")
+  io.save(file, lines.sorted().join(""))
+}
+
+fn load(file: Path) -> Set<Form<Text>> {
+  Set.of(io.read_text(file).lines().map(line => canontree.form(canontree.read(line))))
+}
+
+fn main() {
+  var catalog = Set<Form<Text>>()
+  for text in [`rotor(short long long)`, `kit{M4 "M3 x 8"}`, `rotor(long short long)`] {
+    catalog.add(canontree.form(canontree.read(text)))
+  }
+
+  save(catalog, "catalog.txt")  // It has two lines, since the rotors are the same.
+  Console.print("{load("catalog.txt") == catalog}")  // true
+}
+```
+
+For other labels, convert the tree with `map_labels` before you take its form, and again after reading. Your function has to give different labels different texts, or it can merge designs.
+
+```stet
+text = canontree.write(canontree.form(tree.map_labels(number => "{number}")))
+again = canontree.read(text).map_labels(label => label.to_int() else fail NotANumber {})
+```
+
+Neither call recurses. A million nodes, deep or wide, took about 0.1 seconds to write or to read.
+
+### The notation
+- A node is its label and then its links, with one space between links: in `[ ]` for a list, `{ }` for a bag and `( )` for a ring. A list with nothing between its brackets is written without them. So a fan may be `fan[rotor(long short long short) screws{M3 M4 M4}]`.
+- A label is bare if it isn't empty and has only ASCII letters, digits, `_`, `-` and `.`. Any other goes in double quotes. There, `"` and `\` get a backslash before them, a character below the space is `\x` and two lowercase hex digits, and all else stays as it is.
+- A tree with no root begins with `~`, and is written from its center. Each other node has a link back, shown as `^` in its place among the links, but left out where it comes first. In `~m[p[x ^] q[y]]`, p's links are x and then m, and q's are m and then y.
+
+### The order
+Saved texts have to match in later versions, so this order won't change. Branches compare by:
+1. height, with leaves first;
+2. label, with texts compared by their bytes, so `10` comes before `9`, and `Z` before `b`;
+3. arrangement: list, then bag, then ring;
+4. their arranged links in dictionary order, with a link toward the center least.
+
+A bag ascends, as in `k{10 9 Z b b{} b() a[z]}`, and a ring takes its least rotation. With two centers, each one's link to the other counts as toward the center, and the text starts from the lesser.
+
+### Texts written by hand
+`read` takes links in any order, and a tree with no root may start from any node. It accepts needless quotes, an empty `[]` and a `^` that comes first. Spaces, tabs, carriage returns and line feeds may surround any label or mark, and are needed only between two bare labels.
+
+Anything else is refused. That includes a second tree, an escape that writing never makes, a raw character below the space within quotes, and a `^` in a rooted tree, on the starting node or twice in one node. A refusal's place is the first character that no valid text could have there, or just past the end if the text stops short. Its `line` and `column` count from 1, a line feed ends a line, and columns count code points. It prints as `line 1, column 4: expected a link or ]`.
 
 ## What's proved
 Two trees are *equal* if renumbering the nodes, and rearranging each one's links as it allows, turns one into the other. The root, labels and arrangements have to match too.
