@@ -130,4 +130,9 @@ pub fn write(form: Form<Text>) -> Text { writing.write(form) }
 
 // Reads a tree from a form's text, or from one that was written by hand. Its nodes are numbered as
 // their labels appear, and its links are in the order written.
-pub fn read(text: Str) -> Tree<Text> fails InvalidText { reading.read(text) }
+pub fn read(text: Str) -> Tree<Text> fails InvalidText {
+  claim never panics
+  claim terminates
+
+  reading.read(text)
+}

@@ -16,6 +16,12 @@ pub fn with_tuples(label: (Text, Int)) { call_everything(label) }
 
 pub fn with_records(label: Screw) { call_everything(label) }
 
+pub data NotANumber {}
+
+pub fn with_conversions(tree: Tree<Int>) -> Tree<Int> fails NotANumber {
+  tree.map_labels(number => "{number}").map_labels(label => label.to_int() else fail NotANumber {})
+}
+
 fn call_everything<Label: Owned + Copy + Ordered + Key>(label: Label) {
   var a = Tree<Label>.new(label, :bag)
   a.add(0, label, :ring)
@@ -29,4 +35,5 @@ fn call_everything<Label: Owned + Copy + Ordered + Key>(label: Label) {
   _ = canontree.symmetric_positions(a)
   _ = canontree.interchangeable_branches(a)
   _ = canontree.centers(a)
+  _ = a.map_labels(each_label => copy each_label)
 }

@@ -64,6 +64,9 @@ pub fn skip_mark(edit rest: Str, mark: Ascii) -> Bool {
 
 // Moves past a head and the blanks that follow. Returns none if `rest` doesn't start with one.
 pub fn read_head(edit rest: Str) -> Head? fails Problem {
+  claim rest.size <= old rest.size
+  claim if succeeds and result is not none { rest.size < old rest.size }
+
   label = try read_label(edit rest)
   skip_blanks(edit rest)
   for arrangement in Arrangement.all {

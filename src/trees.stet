@@ -4,6 +4,7 @@
 part proofs/trees, proofs/accepting
 
 import ./arrangements { Arrangement }
+import ./proofs/layouts
 import ./proofs/rehanging
 import ./shapes { Shape, is_tree, links_in, no_parent }
 
@@ -84,8 +85,18 @@ pub fn Tree.add(
 // Moves a node's first link after its others.
 internal fn Tree.move_first_link_last(edit self, node: Int) {
   require 0 <= node < @nodes.size, @nodes[node].links.size > 0
+  claim @nodes.size == old @nodes.size and @root == old @root
+  claim every n, before in old @nodes {
+    is_node(
+      @nodes[n],
+      before.label,
+      before.arrangement,
+      if n == node { before.links[1..] + before.links[..1] } else { before.links },
+    )
+  }
 
   @nodes[node].links.rotate_left(1)
+  proof reordering_keeps_tree(old @nodes, @nodes, @root)
 }
 
 // Makes a tree from nodes that each list their children.

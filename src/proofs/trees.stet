@@ -64,6 +64,24 @@ proof fn leaf_keeps_tree<Label: Owned>(
   }
 }
 
+proof fn reordering_keeps_tree<Label: Owned>(
+  nodes: [Node<Label>],
+  reordered: [Node<Label>],
+  root: Int?,
+) {
+  require is_tree(nodes, root), reordered.size == nodes.size
+  require every n in 0..nodes.size { is_permutation(reordered[n].links, nodes[n].links) }
+  claim is_tree(reordered, root)
+
+  prove every shape: Shape {
+    if shape.shows_tree(nodes, root) { is_tree(reordered, root) }
+  } by {
+    layout = Shape { ..shape, links: links_in(reordered) }
+    layouts.reordering_keeps_valid(shape, layout)
+    shape_shows_tree(layout, reordered, root)
+  }
+}
+
 // The nodes that a search has reached hang from each other. It has yet to check their links back.
 spec fn has_hung(shape: Shape, is_reached: [Bool]) -> Bool {
   shape.has_valid_tops()
