@@ -2,8 +2,10 @@
 //
 // Users save these texts, so no later version may write a form differently.
 
+part proofs/notation
+
 import ./arrangements { Arrangement }
-import ./labels { read_label, write_label }
+import ./labels { label_bytes, read_label, starts_label, starts_with_label, write_label }
 import ./refusals { Problem }
 
 // A node's label, and the kind of brackets that open after it. With none, it's a list.
@@ -25,8 +27,12 @@ pub table closer(arrangement: Arrangement) -> Ascii {
 }
 
 pub fn write_pieces(has_root: Bool, pieces: [Piece]) -> Text {
+  claim result.bytes == text_bytes(has_root, pieces)
+
   var out: Text = if has_root { "" } else { "~" }
   for at, piece in pieces {
+    invariant out.bytes + bytes_from(pieces, at) == text_bytes(has_root, pieces)
+
     write_piece(edit out, piece)
     if pieces.get(at + 1) is some(next) and are_spaced(piece, next) { out.push(' ') }
   }
@@ -35,6 +41,8 @@ pub fn write_pieces(has_root: Bool, pieces: [Piece]) -> Text {
 }
 
 fn write_piece(edit out: Text, piece: Piece) {
+  claim out.bytes == (old out).bytes + piece_bytes(piece)
+
   match piece {
     :head(head) => {
       write_label(edit out, head.label)
@@ -52,10 +60,17 @@ fn are_spaced(piece: Piece, next: Piece) -> Bool {
 
 const blanks = ascii_set(" \t\r\n")
 
-pub fn skip_blanks(edit rest: Str) { rest = rest[rest.bytes.skip(0, blanks)..] }
+pub fn skip_blanks(edit rest: Str) {
+  claim rest.bytes == past_blanks(old rest)
+
+  rest = rest[rest.bytes.skip(0, blanks)..]
+}
 
 // If `rest` starts with the mark, moves past it and the blanks that follow.
 pub fn skip_mark(edit rest: Str, mark: Ascii) -> Bool {
+  claim result == ((old rest).get(0) == mark)
+  claim rest.bytes == if result { past_blanks((old rest).bytes[1..]) } else { (old rest).bytes }
+
   if rest.get(0) != mark { return false }
   rest = rest[1..]
   skip_blanks(edit rest)
@@ -66,6 +81,11 @@ pub fn skip_mark(edit rest: Str, mark: Ascii) -> Bool {
 pub fn read_head(edit rest: Str) -> Head? fails Problem {
   claim rest.size <= old rest.size
   claim if succeeds and result is not none { rest.size < old rest.size }
+  claim every head: Head {
+    if starts_with_head(old rest, head) {
+      succeeds and result == head and rest.bytes == past_piece(old rest, :head(head))
+    }
+  }
 
   label = try read_label(edit rest)
   skip_blanks(edit rest)
@@ -74,4 +94,64 @@ pub fn read_head(edit rest: Str) -> Head? fails Problem {
   }
 
   Head { label, brackets: none }
+}
+
+// The claims above are written in terms of these definitions.
+
+pub spec fn text_bytes(has_root: Bool, pieces: [Piece]) -> [u8] {
+  if has_root { bytes_from(pieces, 0) } else { ['~'] + bytes_from(pieces, 0) }
+}
+
+pub spec fn bytes_from(pieces: [Piece], at: Int) -> [u8] {
+  opaque
+
+  decreases pieces.size - at
+
+  if not 0 <= at < pieces.size { return [] }
+  piece_bytes(pieces[at]) + gap_after(pieces, at) + bytes_from(pieces, at + 1)
+}
+
+spec fn gap_after(pieces: [Piece], at: Int) -> [u8] {
+  if pieces.get(at) is some(piece)
+      and pieces.get(at + 1) is some(next)
+      and are_spaced(piece, next) {
+    [' ']
+  } else {
+    []
+  }
+}
+
+spec fn piece_bytes(piece: Piece) -> [u8] {
+  match piece {
+    :head(head) => label_bytes(head.label)
+      + if head.brackets is some(kind) { [opener(kind)] } else { [] }
+    :back => ['^']
+    :close(arrangement) => [closer(arrangement)]
+  }
+}
+
+pub spec fn past_blanks(text: [u8]) -> [u8] { text[text.skip(0, blanks)..] }
+
+pub spec fn past_piece(text: [u8], piece: Piece) -> [u8] {
+  past_blanks(text[min(piece_bytes(piece).size, text.size)..])
+}
+
+pub spec fn starts_with_piece(text: [u8], piece: Piece) -> Bool {
+  match piece {
+    :head(head) => starts_with_head(text, head)
+    :back => text.get(0) == '^'
+    :close(arrangement) => text.get(0) == closer(arrangement)
+  }
+}
+
+// The label comes first, and then its opening bracket. If it has none, no other's follows.
+pub spec fn starts_with_head(text: [u8], head: Head) -> Bool {
+  starts_with_label(text, head.label) and {
+    after = text[label_bytes(head.label).size..]
+    if head.brackets is some(arrangement) {
+      after.get(0) == opener(arrangement)
+    } else {
+      past_blanks(after).get(0) is not some('[' | '{' | '(')
+    }
+  }
 }

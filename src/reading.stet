@@ -1,11 +1,20 @@
 // Reads a tree from text, in one pass that doesn't recurse.
 
+part proofs/reading
+
 import ./arrangements { Arrangement }
-import ./notation { closer, read_head, skip_blanks, skip_mark }
+import ./drafts { Draft, DraftNode, Script, drafted }
+import ./notation {
+  Piece, bytes_from, closer, past_piece, read_head, skip_blanks, skip_mark, starts_with_piece,
+}
 import ./refusals { InvalidText, Problem, refusal }
 import ./trees { Tree }
 
 pub fn read(text: Str) -> Tree<Text> fails InvalidText {
+  claim every script: Script {
+    if script.is_spelled(text) { succeeds and script.builds(result) }
+  }
+
   var rest = text
   read_tree(edit rest) catch problem { fail refusal(problem, text.bytes[..text.size - rest.size]) }
 }
@@ -13,16 +22,17 @@ pub fn read(text: Str) -> Tree<Text> fails InvalidText {
 // A node whose closing bracket is still to come, and whether it has had its `^`.
 data OpenNode { node: Int, has_back: Bool = false }
 
-// Each open node is in the tree. With no root, each but the starting node has its link back.
-spec fn are_in_tree(open: [OpenNode], tree: Tree<Text>) -> Bool {
-  every entry in open {
-    tree.nodes.get(entry.node) is some(node)
-      and (tree.root is not none or entry.node == 0 or node.links.size > 0)
-  }
-}
-
 fn read_tree(edit rest: Str) -> Tree<Text> fails Problem {
   claim rest.size <= old rest.size
+  claim every script: Script {
+    if script.is_spelled(old rest) { succeeds and script.builds(result) }
+  }
+
+  prove every script: Script {
+    if script.is_spelled(rest) { starts_well(script, rest) }
+  } by {
+    script_starts(script, rest)
+  }
 
   skip_blanks(edit rest)
   has_root = not skip_mark(edit rest, '~')
@@ -30,11 +40,28 @@ fn read_tree(edit rest: Str) -> Tree<Text> fails Problem {
   var tree = Tree<Text>.new(head.label, head.brackets else :list)
   if not has_root { tree = tree.without_root() }
   var open: List<OpenNode> = if head.brackets is none { [] } else { [OpenNode { node: 0 }] }
+  spec var count = 1
   while not open.is_empty() {
     decreases rest.size
     invariant are_in_tree(open, tree) and rest.size <= old rest.size
+    invariant every script: Script {
+      if script.is_spelled(old rest) { has_read(script, count, rest, draft_of(tree, open)) }
+    }
+
+    prove every script: Script {
+      if script.is_spelled(old rest) { goes_on(script, count, rest, draft_of(tree, open)) }
+    } by {
+      script_goes_on(script, count, rest, draft_of(tree, open))
+    }
 
     read_piece(edit rest, edit tree, edit open)
+    spec count += 1
+  }
+
+  prove every script: Script {
+    if script.is_spelled(old rest) { rest.is_empty() and script.builds(tree) }
+  } by {
+    script_ends(script, count, rest, tree)
   }
 
   if not rest.is_empty() { fail :after_tree }
@@ -46,6 +73,12 @@ fn read_piece(edit rest: Str, edit tree: Tree<Text>, edit open: List<OpenNode>) 
   proved require not open.is_empty() and are_in_tree(open, tree)
   claim rest.size <= old rest.size
   claim if succeeds { rest.size < old rest.size and are_in_tree(open, tree) }
+  claim every piece: Piece {
+    if starts_with_piece(old rest, piece)
+        and draft_of(old tree, old open).after(piece) is some(next) {
+      succeeds and rest.bytes == past_piece(old rest, piece) and draft_of(tree, open) == next
+    }
+  }
 
   OpenNode { node, has_back } = open[open.size - 1]
   arrangement = tree.nodes[node].arrangement
