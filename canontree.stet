@@ -126,7 +126,12 @@ pub fn centers<Label: Owned + Copy>(tree: Tree<Label>) -> List<Int> {
 
 // Returns a form's one exact line of text, to store or use as a key. Later versions will write the
 // same. For other labels, first convert the tree's with `map_labels`.
-pub fn write(form: Form<Text>) -> Text { writing.write(form) }
+pub fn write(form: Form<Text>) -> Text {
+  claim never panics
+  claim terminates
+
+  writing.write(form)
+}
 
 // Reads a tree from a form's text, or from one that was written by hand. Its nodes are numbered as
 // their labels appear, and its links are in the order written.
