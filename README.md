@@ -150,10 +150,16 @@ Two trees are *equal* if renumbering the nodes, and rearranging each one's links
 **Making a tree**
 - Every Tree is connected and has no cycle. `rooted`, `unrooted` and `from_edges` succeed exactly when they're given such links, however deep or wide.
 - Those calls, `new`, `add` and `without_root` keep the labels, arrangements and links that they're given, in the order that's described above.
+- `map_labels` gives each node its converted label, and keeps the numbers, arrangements, links and root. It fails exactly when the function fails on some label.
+
+**Text**
+- Two forms have the same text exactly when their trees are equal, whatever their labels contain.
+- Reading a form's text succeeds, and gives a tree with that same form.
+- `read` always finishes and never panics, so any text gives a tree or a refusal, however deep it is. `write` always finishes and never panics too.
 
 The calls that ask about a tree always finish and never panic, and so do `rooted`, `unrooted`, `from_edges`, `without_root` and `form.tree()`. `add` checks as it runs that the parent exists, and panics only if it doesn't.
 
-**Where the proofs stop.** They're for the four kinds of label in proved.stet: Int, Text, a tuple of those, and a record of those. The code is the same for other labels, and Stet doesn't let a label's `<` and `==` disagree. The proofs suppose that memory doesn't run out, and that Stet's library, such as its sorts, works as it claims. They say nothing about speed.
+**Where the proofs stop.** They're for the four kinds of label in proved.stet: Int, Text, a tuple of those, and a record of those. `map_labels` is proved for the functions that are passed to it there. The code is the same for other labels and functions, and Stet doesn't let a label's `<` and `==` disagree. The proofs suppose that memory doesn't run out, and that Stet's library, such as its sorts, works as it claims. They say nothing about speed.
 
 To rely on a claim in your own program, put one such as `claim never panics` on a function that calls the package. Stet then proves ours again for your label. slow/importer.sh tries that for each kind, and takes about two minutes. A file that says `must not panic` can only call `centers` and make trees, since Stet doesn't use our claims for all of the other calls' indexes there.
 
@@ -166,6 +172,8 @@ The claims are in canontree.stet and src/trees.stet. Their terms are defined in 
 - Equal trees stay equal after `without_root`, if no ring below the root has two or more children.
 - Groups are in order of their first nodes.
 - A refusal's `NotATree` is true of the links, and names the nodes at fault.
-- Size. test/large.stet runs the calls on deep, wide and bushy trees of 300,000 nodes, where recursion would overflow the stack, and fails if one takes over ten seconds. The O(n log n) bound itself isn't checked.
+- A form's text is one line, in just the notation and the order that are described above.
+- What `read` does with any other text: which it accepts, how it numbers the nodes and orders their links, and a refusal's words and place.
+- Size. test/large.stet runs the calls on deep, wide and bushy trees of 300,000 nodes, where recursion would overflow the stack, and fails if one takes over ten seconds. test/large_texts.stet does the same for reading and writing a million nodes. The O(n log n) bound itself isn't checked.
 
-The tests also check the proved rules, in case a definition is wrong. They compare the answers with slow models, on small trees, random ones, and wide ones that nearly repeat. They count the forms of up to ten nodes against the known numbers of trees, and try `rooted` and `unrooted` on every directed graph of four nodes.
+The tests also check the proved rules, in case a definition is wrong. They compare the answers with slow models, on small trees, random ones, and wide ones that nearly repeat. They count the forms of up to ten nodes against the known numbers of trees, and try `rooted` and `unrooted` on every directed graph of four nodes. Writing is compared with a model that sorts whole branches by recursion. Reading is compared with one that finds a refusal's place by trying to complete each of the text's beginnings.

@@ -1,8 +1,9 @@
 // Canonical forms for labeled trees whose sibling order or root doesn't matter.
 //
 // Make a Tree, and say for each node whether its links are a list, a bag or a ring. `form` then
-// gives equal trees the same value, and `correspondence` pairs up their nodes. Each call takes
-// O(n log n) steps, and none recurses.
+// gives equal trees the same value, and `correspondence` pairs up their nodes. `write` gives a
+// form one line of text, and `read` gives a tree back. Each call takes O(n log n) steps, and none
+// recurses.
 
 pub module
 
@@ -12,6 +13,7 @@ import ./src/forms
 import ./src/groups { are_groups }
 import ./src/hanging
 import ./src/pairings { are_equal, are_inverses, is_correspondence, pairs_roots }
+import ./src/proofs/texts
 import ./src/reading
 import ./src/refusals
 import ./src/shapes { links_in }
@@ -140,4 +142,35 @@ pub fn read(text: Str) -> Tree<Text> fails InvalidText {
   claim terminates
 
   reading.read(text)
+}
+
+// Reading a form's text gives a tree with that same form.
+pub proof fn text_reads_back(tree: Tree<Text>) {
+  claim if form(tree) returns saved and write(saved) returns text {
+    read(text) succeeds and are_equal(read(text), tree) and form(read(text)) == saved
+  }
+
+  standard = forms.standardize(tree)
+  text = write(standard.form)
+  if read(text) returns again {
+    texts.text_gives_equal_tree(tree, standard, text, again)
+    form_is_canonical(again, tree)
+  }
+}
+
+// Equal trees always share a text, and no others do. The proof goes by reading the text, so it
+// mentions that call, to suppose that it doesn't run out of memory.
+pub proof fn text_is_canonical(a: Tree<Text>, b: Tree<Text>) {
+  claim if write(form(a)) returns text_a and write(form(b)) returns text_b {
+    read(text_a) succeeds and (text_a == text_b) == are_equal(a, b)
+  }
+
+  form_is_canonical(a, b)
+  (standard_a, standard_b) = (forms.standardize(a), forms.standardize(b))
+  text = write(standard_a.form)
+  if write(standard_b.form) == text and read(text) returns again {
+    texts.text_gives_equal_tree(a, standard_a, text, again)
+    texts.text_gives_equal_tree(b, standard_b, text, again)
+    texts.equal_trees_meet(again, a, b)
+  }
 }

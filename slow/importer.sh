@@ -37,10 +37,19 @@ fn ask_everything(a: Tree<Label>, b: Tree<Label>) -> Bool {
     and canontree.centers(a).size <= 2
 }
 
+fn goes_to_text(tree: Tree<Label>, text: Str) -> Bool {
+  claim never panics
+  claim terminates
+
+  named = tree.map_labels(_ => copy text)
+  again = canontree.read(canontree.write(canontree.form(named))) catch _ { return false }
+  again.nodes.size == tree.nodes.size
+}
+
 fn main() {
   label: Label = $2
   a = Tree<Label>.from_edges([(label, :bag)], [])
-  Console.print("{ask_everything(a, Tree.new(label, :ring))}")
+  Console.print("{ask_everything(a, Tree.new(label, :ring))} {goes_to_text(a, "part")}")
 }
 END
 
