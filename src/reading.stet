@@ -43,7 +43,9 @@ fn read_tree(edit rest: Str) -> Tree<Text> fails Problem {
   spec var count = 1
   while not open.is_empty() {
     decreases rest.size
-    invariant are_in_tree(open, tree) and rest.size <= old rest.size
+
+    // This holds for any text, and is why reading can't panic.
+    invariant are_in_tree(open, tree)
     invariant every script: Script {
       if script.is_spelled(old rest) { has_read(script, count, rest, draft_of(tree, open)) }
     }

@@ -22,6 +22,8 @@ pub fn write(form: Form<Text>) -> Text {
   proof walk_starts(unstarted, walk, form)
   while not walk.path.is_empty() {
     decreases walk.work_left(form)
+
+    // The pieces so far stand for the part of the form that's been walked.
     invariant walk.is_on_track(form)
 
     walk.advance(form)
@@ -48,7 +50,6 @@ fn Walk.advance(edit self, form: Form<Text>) {
   claim @is_on_track(form)
   claim 0 <= @work_left(form) < (old self).work_left(form)
 
-  proof walk_is_in_range(self, form)
   node = @path[@path.size - 1]
   link = form.nodes[node].links.get(@next_slots[node]) else {
     @pieces.push(:close(form.nodes[node].arrangement))

@@ -38,5 +38,4 @@ proof fn plain_run_is_read(wanted: [u8], after: [u8], label: [u8], rest: [u8]) {
   plain = left.find_where(byte => special_bytes.has(byte)) else left.size
   plain_bytes_stay(left, plain)
   prove plain < rest.size and special_bytes.has(rest[plain])
-  prove rest.find_where(byte => special_bytes.has(byte)) == plain
 }

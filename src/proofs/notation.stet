@@ -11,8 +11,6 @@ pub proof fn piece_starts_plainly(pieces: [Piece], at: Int) {
     :back => text[0] == '^'
     :close(arrangement) => text[0] == closer(arrangement)
   }
-
-  unfold bytes_from(pieces, at)
 }
 
 pub proof fn piece_comes_next(pieces: [Piece], at: Int) {
@@ -22,15 +20,5 @@ pub proof fn piece_comes_next(pieces: [Piece], at: Int) {
   claim starts_with_piece(text, pieces[at])
   claim past_piece(text, pieces[at]) == bytes_from(pieces, at + 1)
 
-  unfold bytes_from(pieces, at)
-  rest = bytes_from(pieces, at + 1)
-  if at + 1 < pieces.size {
-    piece_starts_plainly(pieces, at + 1)
-  } else {
-    unfold bytes_from(pieces, at + 1)
-  }
-
-  after = gap_after(pieces, at) + rest
-  prove past_blanks(after) == rest
-  prove text[piece_bytes(pieces[at]).size..] == after
+  if at + 1 < pieces.size { piece_starts_plainly(pieces, at + 1) }
 }

@@ -56,17 +56,12 @@ proof fn script_starts(script: Script, text: [u8]) {
   require script.is_spelled(text)
   claim starts_well(script, text)
 
-  prove script.pieces.size > 0
-
   piece_fits(script, 0, drafts.empty(script.has_root))
-  notation.piece_starts_plainly(script.pieces, 0)
 }
 
 proof fn script_goes_on(script: Script, count: Int, rest: [u8], draft: Draft) {
   require script.is_complete(), has_read(script, count, rest, draft), draft.open.size > 0
   claim goes_on(script, count, rest, draft)
-
-  prove count < script.pieces.size
 
   piece_fits(script, count, draft)
 }

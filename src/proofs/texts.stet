@@ -16,7 +16,6 @@ proof fn copy_corresponds(script: Script, form: Form<Text>, order: [Int], again:
   prove every n in 0..order.size {
     pairings.is_partner(again.nodes[n], form.nodes[order[n]], order)
   } by {
-    prove drafts.nodes_of(again)[n].links == again.nodes[n].links
     prove renumbered(again.nodes[n].links, order) == form.nodes[order[n]].links
   }
 }
@@ -48,7 +47,6 @@ pub proof fn text_gives_equal_tree(
       again.nodes, tree.nodes, standard.form.nodes, order.partners, standard.positions,
       standard.originals, pairing.partners,
     )
-    prove turns_into(again, tree, pairing.partners)
   }
 }
 
@@ -70,6 +68,5 @@ pub proof fn equal_trees_meet(common: Tree<Text>, a: Tree<Text>, b: Tree<Text>) 
     correspondences_meet(
       a.nodes, b.nodes, common.nodes, from_a, from_b, to_b.partners, pairing.partners,
     )
-    prove turns_into(a, b, pairing.partners)
   }
 }

@@ -78,7 +78,6 @@ proof fn reordering_keeps_tree<Label: Owned>(
   } by {
     layout = Shape { ..shape, links: links_in(reordered) }
     layouts.reordering_keeps_valid(shape, layout)
-    shape_shows_tree(layout, reordered, root)
   }
 }
 

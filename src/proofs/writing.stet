@@ -183,7 +183,6 @@ proof fn form_hangs(form: Form<Text>) {
       form.nodes.size > 0 and any shape: Shape { hangs_from_start(shape, form) }
     }
   } by {
-    shapes.tops_are_valid(first)
     if not form.has_root { rehanging.rehung_is_valid(first, 0) }
   }
 }
@@ -194,13 +193,6 @@ proof fn walk_starts(before: Walk, after: Walk, form: Form<Text>) {
   claim after.is_on_track(form)
 
   form_hangs(form)
-  prove every shape: Shape {
-    if hangs_from_start(shape, form) { after.follows(shape, form) }
-  } by {
-    shapes.tops_are_valid(shape)
-    prove not shape.links_of(0).has(no_parent)
-    prove after.has_reached(shape)
-  }
 }
 
 proof fn walk_is_in_range(walk: Walk, form: Form<Text>) {
@@ -326,11 +318,7 @@ proof fn walk_reaches(walk: Walk, shape: Shape, node: Int) {
   decreases shape.level(node)
   claim walk.order.has(node) and walk.slot(node) == shape.links_of(node).size
 
-  if node != 0 {
-    shapes.parent_is_valid(shape, node)
-    shapes.slot_has_child(shape, node)
-    walk_reaches(walk, shape, shape.parent(node))
-  }
+  if node != 0 { walk_reaches(walk, shape, shape.parent(node)) }
 }
 
 proof fn walk_ends(walk: Walk, form: Form<Text>, text: [u8]) {
