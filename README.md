@@ -78,7 +78,7 @@ Each call takes O(n log n) steps for n nodes, and none recurses, so a tree can b
 | `write(form)` | The one exact line of text for a `Form<Text>`, to store, sort or use as a key. Later versions will write the same. |
 | `read(text)` | A `Tree<Text>`, with its nodes numbered from 0 as their labels appear, and its links in the order written. It fails with `InvalidText { message, line, column }`. |
 
-This program, which is demo/catalog.stet, saves a catalog and loads it:
+This program, which is demo/catalog.stet, saves a catalog and loads it. Its limits in package.stet need the line `may edit catalog.txt`.
 
 ```stet
 import io
@@ -161,7 +161,7 @@ The calls that ask about a tree always finish and never panic, and so do `rooted
 
 **Where the proofs stop.** They're for the four kinds of label in proved.stet: Int, Text, a tuple of those, and a record of those. `map_labels` is proved for the functions that are passed to it there. The code is the same for other labels and functions, and Stet doesn't let a label's `<` and `==` disagree. The proofs suppose that memory doesn't run out, and that Stet's library, such as its sorts, works as it claims. They say nothing about speed.
 
-To rely on a claim in your own program, put one such as `claim never panics` on a function that calls the package. Stet then proves ours again for your label. slow/importer.sh tries that for each kind, and takes about two minutes. A file that says `must not panic` can only call `centers` and make trees, since Stet doesn't use our claims for all of the other calls' indexes there.
+To rely on a claim in your own program, put one such as `claim never panics` on a function that calls the package. Stet then proves ours again for your label. slow/importer.sh tries that for each kind, and takes a few minutes. A file that says `must not panic` can make trees and call `centers` and `read`. It can't make the calls that compare labels, since Stet doesn't use our claims for all of their indexes there.
 
 The claims are in canontree.stet and src/trees.stet. Their terms are defined in src/pairings.stet (equal trees), src/shapes.stet (a tree), src/distances.stet (a center), src/groups.stet and src/symmetry.stet. src/proofs/ has the lemmas.
 
