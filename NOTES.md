@@ -1,7 +1,7 @@
 # Notes
 
 ## Open questions about the spec
-None.
+- **How much may counts add?** Their ticket gives no limit, but a few characters such as `k{9999999999*a}` ask for more memory than a machine has, and rule 10 says that reading never crashes. So a text is refused if its copies would add over 10,000,000 nodes, which is about a gigabyte. A caller can set another limit, and nodes that are typed out have none. Is that the right default?
 
 ## Rules that must always hold
 1. Trees that differ never share a form. No hash decides it, and repeated children keep their counts.
@@ -13,8 +13,10 @@ None.
 7. The calls that make a tree keep the labels, arrangements and order of links that they're given. Converting a tree's labels keeps its numbers, arrangements, links and root.
 8. Two forms have the same text exactly when their trees are equal, whatever their labels contain.
 9. Reading a form's text gives a tree with that same form.
-10. Reading gives a tree or a refusal for any text, however deep, and never crashes. A refusal's place is the first character that no valid text could have there, or just past the end if the text stops short.
-11. A form's text is the same in every later version, since users save it. So neither the notation nor the order of branches may change. Branches compare by height, then label (texts by their bytes), then arrangement (list, bag, ring), then their arranged links in dictionary order, with a link toward the center least. A bag ascends, a ring takes its least rotation, and the lesser of two centers comes first.
+10. Reading gives a tree or a refusal for any text, however deep, and never crashes. A refusal's place is the first character that no valid text could have there, or just past the end if the text stops short. A text that's valid, but whose counts ask for too many copies, is refused at a count's `*`. Every place is in the text as it was typed.
+11. A form's text is the same in every later version, since users save it. So neither the notation nor the order of branches may change. Branches compare by height, then label (texts by their bytes), then arrangement (list, bag, ring), then their arranged links in dictionary order, with a link toward the center least. A bag ascends, a ring takes its least rotation, and the lesser of two centers comes first. Writing never uses a count.
+12. A tree that's read from a text with counts is the very tree that the same text gives with its copies written out.
+13. Every text that read before there were counts still gives the same tree.
 
 ## Other rules
 - A tree with a root never equals a tree without one.
