@@ -50,6 +50,8 @@ fn hex_digit(value: u8) -> Ascii {
   if value < 10 { '0' + value } else { 'a' + (value - 10) }
 }
 
+pub fn starts_label(byte: u8) -> Bool { byte == '"' or bare_bytes.has(byte) }
+
 // Moves past the label that `rest` starts with. Returns none if it doesn't start with one.
 pub fn read_label(edit rest: Str) -> Text? fails Problem {
   claim every wanted: Text {
@@ -145,8 +147,6 @@ pub spec fn label_bytes(label: [u8]) -> [u8] {
     ['"'] + quoted_bytes(label)
   }
 }
-
-pub spec fn starts_label(byte: u8) -> Bool { byte == '"' or bare_bytes.has(byte) }
 
 // The label comes first, and nothing follows that would run into it.
 pub spec fn starts_with_label(text: [u8], label: [u8]) -> Bool {

@@ -40,7 +40,7 @@ pub fn write_pieces(has_root: Bool, pieces: [Piece]) -> Text {
   out
 }
 
-fn write_piece(edit out: Text, piece: Piece) {
+pub fn write_piece(edit out: Text, piece: Piece) {
   claim out.bytes == (old out).bytes + piece_bytes(piece)
 
   match piece {
@@ -54,7 +54,7 @@ fn write_piece(edit out: Text, piece: Piece) {
 }
 
 // A space goes between two links, and not just inside a bracket.
-fn are_spaced(piece: Piece, next: Piece) -> Bool {
+pub fn are_spaced(piece: Piece, next: Piece) -> Bool {
   not (piece is :head(head) and head.brackets is not none) and next is not :close(_)
 }
 

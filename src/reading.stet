@@ -1,9 +1,12 @@
-// Reads a tree from text, in one pass that doesn't recurse.
+// Reads a tree from text, in one pass that doesn't recurse. If the text has counts, that pass only
+// checks it, and the tree is read from the text with its copies written out.
 
 part proofs/reading
 
 import ./arrangements { Arrangement }
+import ./counts { read_count }
 import ./drafts { Draft, DraftNode, Script, drafted }
+import ./labels { starts_label }
 import ./notation {
   Piece, bytes_from, closer, past_piece, read_head, skip_blanks, skip_mark, starts_with_piece,
 }
@@ -15,14 +18,25 @@ pub fn read(text: Str) -> Tree<Text> fails InvalidText {
     if script.is_spelled(text) { succeeds and script.builds(result) }
   }
 
+  var has_counts = false
+  tree = run_pass(text, (edit rest) => read_tree(edit rest, edit has_counts))
+  if not has_counts { return tree }
+  long = run_pass(text, counts.write_out)
+  run_pass(long, (edit rest) => read_tree(edit rest, edit has_counts))
+}
+
+// Runs a pass over a text, and turns its problem into a refusal at the place where it stopped.
+inline fn run_pass<T: Owned>(text: Str, pass: fn(edit Str) -> T fails Problem) -> T
+    fails InvalidText {
   var rest = text
-  read_tree(edit rest) catch problem { fail refusal(problem, text.bytes[..text.size - rest.size]) }
+  pass(edit rest) catch problem { fail refusal(problem, text.bytes[..text.size - rest.size]) }
 }
 
 // A node whose closing bracket is still to come, and whether it has had its `^`.
 data OpenNode { node: Int, has_back: Bool = false }
 
-fn read_tree(edit rest: Str) -> Tree<Text> fails Problem {
+// Reads a counted node just once, and sets `has_counts` if there is one.
+fn read_tree(edit rest: Str, edit has_counts: Bool) -> Tree<Text> fails Problem {
   claim rest.size <= old rest.size
   claim every script: Script {
     if script.is_spelled(old rest) { succeeds and script.builds(result) }
@@ -56,6 +70,7 @@ fn read_tree(edit rest: Str) -> Tree<Text> fails Problem {
       script_goes_on(script, count, rest, draft_of(tree, open))
     }
 
+    if skip_count(edit rest) { has_counts = true }
     read_piece(edit rest, edit tree, edit open)
     spec count += 1
   }
@@ -68,6 +83,13 @@ fn read_tree(edit rest: Str) -> Tree<Text> fails Problem {
 
   if not rest.is_empty() { fail :after_tree }
   tree
+}
+
+// Moves past a count if one comes next, and checks that a node follows it.
+fn skip_count(edit rest: Str) -> Bool fails Problem {
+  if read_count(edit rest) is none { return false }
+  if not (rest.get(0) is some(byte) and starts_label(byte)) { fail :no_counted_node }
+  true
 }
 
 // Reads the next link of the innermost open node, or else its closing bracket.

@@ -21,6 +21,8 @@ pub table Problem | message: Str {
   back_with_root  | `a tree with a root can't have a ^`
   back_at_start   | `the starting node can't have a ^`
   back_twice      | `a node can't have a second ^`
+  no_counted_node | `expected a label after the *`
+  too_many_copies | `this count makes too many copies`
 }
 
 // `before` is all of the text that comes before the problem.

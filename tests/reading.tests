@@ -1,8 +1,8 @@
 import canontree { InvalidText, Node, Tree, form, read, write }
 
-fn gives(text: Str) -> Text { write(form(read(text))) }
+pub fn gives(text: Str) -> Text { write(form(read(text))) }
 
-fn refusal(text: Str) -> Text {
+pub fn refusal(text: Str) -> Text {
   _ = read(text) catch problem { return "{problem}" }
   "accepted"
 }
