@@ -4,7 +4,7 @@
 part proofs/reading
 
 import ./arrangements { Arrangement }
-import ./counts { read_count }
+import ./counts { count_at, read_count }
 import ./drafts { Draft, DraftNode, Script, drafted }
 import ./labels { starts_label }
 import ./notation {
@@ -50,6 +50,7 @@ fn read_tree(edit rest: Str, edit has_counts: Bool) -> Tree<Text> fails Problem 
 
   skip_blanks(edit rest)
   has_root = not skip_mark(edit rest, '~')
+  refuse_count(edit rest, :count_at_start)
   head = read_head(edit rest) else fail :no_label
   var tree = Tree<Text>.new(head.label, head.brackets else :list)
   if not has_root { tree = tree.without_root() }
@@ -89,7 +90,15 @@ fn read_tree(edit rest: Str, edit has_counts: Bool) -> Tree<Text> fails Problem 
 fn skip_count(edit rest: Str) -> Bool fails Problem {
   if read_count(edit rest) is none { return false }
   if not (rest.get(0) is some(byte) and starts_label(byte)) { fail :no_counted_node }
+  refuse_count(edit rest, :count_twice)
   true
+}
+
+// Fails if a count comes next. The place is its `*`, since its digits could have been a label.
+fn refuse_count(edit rest: Str, problem: Problem) fails Problem {
+  count = count_at(rest) else return
+  rest = count.from_star
+  fail problem
 }
 
 // Reads the next link of the innermost open node, or else its closing bracket.
@@ -119,7 +128,10 @@ fn read_piece(edit rest: Str, edit tree: Tree<Text>, edit open: List<OpenNode>) 
   } else if skip_mark(edit rest, closer(arrangement)) {
     _ = open.pop()
   } else {
-    head = read_head(edit rest) else fail unclosed(arrangement)
+    head = read_head(edit rest) else {
+      fail if rest.get(0) == '*' { :no_count } else { unclosed(arrangement) }
+    }
+
     child = tree.add(node, head.label, head.brackets else :list)
     if head.brackets is not none { open.push(OpenNode { node: child }) }
   }

@@ -21,6 +21,9 @@ pub table Problem | message: Str {
   back_with_root  | `a tree with a root can't have a ^`
   back_at_start   | `the starting node can't have a ^`
   back_twice      | `a node can't have a second ^`
+  count_at_start  | `the starting node can't have a count`
+  count_twice     | `a node can't have a second count`
+  no_count        | `a * has to follow a count, in bare digits that don't start with 0`
   no_counted_node | `expected a label after the *`
   too_many_copies | `this count makes too many copies`
 }

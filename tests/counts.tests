@@ -59,6 +59,17 @@ test "a refusal's place is in the text as it was typed" {
   expect read("k[3*a[\nb\n]\n,]") fails InvalidText { line: 4, column: 1, .. }
 }
 
+test "a refusal says what's wrong with a count" {
+  expect refusal(each(` 2*a`, `2 *a`, `~2*a`))
+    == `line 1, column 3: the starting node can't have a count`
+  expect refusal(each(`k{2*3 *a}`, `k{2*34*a}`))
+    == `line 1, column 7: a node can't have a second count`
+  expect refusal(each(`k{2*}`, `k{2*`, `k{2**a}`, `k{2*[a]}`, `k{2*^}`))
+    == `line 1, column 5: expected a label after the *`
+  expect refusal(each(`k{   *a}`, `k{  0*a}`, `k{ 02*a}`, `k{ -2*a}`, `k{2.0*a}`, `k{2[]*a}`))
+    == `line 1, column 6: a * has to follow a count, in bare digits that don't start with 0`
+}
+
 test "a large count has the form of its copies" {
   tree = read(`panel{200000*rivet}`)
   expect tree.nodes[0].arrangement is :bag and tree.nodes[0].links.size == 200_000
