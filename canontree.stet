@@ -137,11 +137,15 @@ pub fn write(form: Form<Text>) -> Text {
 
 // Reads a tree from a form's text, or from one that was written by hand. Its nodes are numbered as
 // their labels appear, and its links are in the order written.
-pub fn read(text: Str) -> Tree<Text> fails InvalidText {
+//
+// A count, as in `k{4*bolt}`, reads as if its copies were written out. A text is refused if they'd
+// add over `max_copies` nodes, where a node counts once more for each 32 bytes of its label. The
+// default is about a gigabyte's worth.
+pub fn read(text: Str, max_copies: Size = 10_000_000) -> Tree<Text> fails InvalidText {
   claim never panics
   claim terminates
 
-  reading.read(text)
+  reading.read(text, max_copies)
 }
 
 // Reading a form's text gives a tree with that same form.

@@ -26,34 +26,61 @@ pub fn read_count(edit rest: Str) -> Count? {
   count
 }
 
-// A node that hasn't ended yet, and where its text starts in the output.
-data Unfinished { count: Count?, start: Int }
-
-// Returns a valid text with its copies written out, and no counts.
-pub fn write_out(edit rest: Str) -> Text fails Problem {
+// Returns a valid text with its copies written out, and no counts. A few characters can ask for
+// more memory than there is, so this fails before it adds copies that weigh over `max_copies`.
+pub fn write_out(edit rest: Str, max_copies: Size) -> Text fails Problem {
   notation.skip_blanks(edit rest)
-  var out: Text = if skip_mark(edit rest, '~') { "~" } else { "" }
-  var unfinished = List<Unfinished>(), previous: Piece? = none
+  var out = Output { text: if skip_mark(edit rest, '~') { "~" } else { "" }, room: max_copies }
+  var unfinished = List<(Start, Count?)>(), previous: Piece? = none
   while not rest.is_empty() {
     count = read_count(edit rest)
     piece = read_any_piece(edit rest)
-    if previous is some(last) and are_spaced(last, piece) { out.push(' ') }
-    if piece is :head(_) { unfinished.push(Unfinished { count, start: out.size }) }
-    write_piece(edit out, piece)
-    if ends_node(piece) and unfinished.pop() is some(node) and node.count is some(wanted) {
-      times = wanted.digits.to_int() else {
+    if previous is some(last) and are_spaced(last, piece) { out.text.push(' ') }
+    if piece is :head(head) {
+      unfinished.push((Start { at: out.text.size, weight: out.weight }, count))
+      out.weight += weight_of(head.label)
+    }
+
+    write_piece(edit out.text, piece)
+    if ends_node(piece) and unfinished.pop() is some((start, some(wanted))) {
+      if not (wanted.digits.to_int() is some(times) and out.repeat(start, times)) {
         rest = wanted.from_star
         fail :too_many_copies
       }
-
-      repeat_node(edit out, node.start, times)
     }
 
     previous = piece
   }
 
-  out
+  out.text
 }
+
+// `weight` is that of all the nodes in `text`, and `room` is how much more copies may add to it.
+type Output { text: Text, weight: Int = 0, room: Int }
+
+// The size and the weight that the output had just before some node.
+data Start { at: Int, weight: Int }
+
+// Adds copies of the node that the text ends with, so that there are `times` of it. Returns false
+// if there's no room for them.
+fn Output.repeat(edit self, start: Start, times: Int) -> Bool {
+  // Without this, a deep chain of `1*` would take quadratic time.
+  if times <= 1 { return true }
+  weight = @weight - start.weight
+  if times - 1 > @room / weight { return false }
+  @weight += (times - 1) * weight
+  @room -= (times - 1) * weight
+  node = copy @text[start.at..]
+  for _ in 1..times {
+    @text.push(' ')
+    @text.add(node)
+  }
+
+  true
+}
+
+// How many nodes one with this label counts as, since each copy holds its own label.
+fn weight_of(label: Str) -> Int { 1 + label.size / 32 }
 
 fn read_any_piece(edit rest: Str) -> Piece fails Problem {
   if skip_mark(edit rest, '^') { return :back }
@@ -62,17 +89,6 @@ fn read_any_piece(edit rest: Str) -> Piece fails Problem {
   }
 
   :head(read_head(edit rest) else fail :no_label)
-}
-
-// Adds copies of the node that `out` ends with, so that there are `times` of it.
-fn repeat_node(edit out: Text, start: Int, times: Int) {
-  // Without this, a deep chain of `1*` would take quadratic time.
-  if times <= 1 { return }
-  node = copy out[start..]
-  for _ in 1..times {
-    out.push(' ')
-    out.add(node)
-  }
 }
 
 fn ends_node(piece: Piece) -> Bool {

@@ -13,7 +13,7 @@ import ./notation {
 import ./refusals { InvalidText, Problem, refusal }
 import ./trees { Tree }
 
-pub fn read(text: Str) -> Tree<Text> fails InvalidText {
+pub fn read(text: Str, max_copies: Size) -> Tree<Text> fails InvalidText {
   claim every script: Script {
     if script.is_spelled(text) { succeeds and script.builds(result) }
   }
@@ -21,7 +21,7 @@ pub fn read(text: Str) -> Tree<Text> fails InvalidText {
   var has_counts = false
   tree = run_pass(text, (edit rest) => read_tree(edit rest, edit has_counts))
   if not has_counts { return tree }
-  long = run_pass(text, counts.write_out)
+  long = run_pass(text, (edit rest) => counts.write_out(edit rest, max_copies))
   run_pass(long, (edit rest) => read_tree(edit rest, edit has_counts))
 }
 

@@ -1,7 +1,8 @@
 // Says why a text can't be read, and where.
 
 // The place is the first character that no valid text could have there, or just past the end if the
-// text stops short. Lines and columns count from 1, and columns count code points.
+// text stops short. For too many copies, it's a count's `*`. Lines and columns count from 1, and
+// columns count code points.
 pub data InvalidText { message: Text, line: Int, column: Int }
 
 pub InvalidText is Shown {
@@ -25,7 +26,7 @@ pub table Problem | message: Str {
   count_twice     | `a node can't have a second count`
   no_count        | `a * has to follow a count, in bare digits that don't start with 0`
   no_counted_node | `expected a label after the *`
-  too_many_copies | `this count makes too many copies`
+  too_many_copies | `this count makes more copies than max_copies allows`
 }
 
 // `before` is all of the text that comes before the problem.

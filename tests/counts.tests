@@ -75,3 +75,43 @@ test "a large count has the form of its copies" {
   expect tree.nodes[0].arrangement is :bag and tree.nodes[0].links.size == 200_000
   expect form(tree) == form(read(`panel{` + "rivet ".repeat(200_000) + `}`))
 }
+
+fn too_many_at(column: Int) -> Text {
+  "line 1, column {column}: this count makes more copies than max_copies allows"
+}
+
+test "counts that would exhaust memory are refused" {
+  for digits in ["10000002", "9223372036854775807", "9223372036854775808", "9".repeat(500)] {
+    expect refusal("k\{{digits}*a}") == too_many_at(3 + digits.size)
+  }
+
+  expect refusal(`k{1000*a{1000*b{1000*c{1000*d}}}}`) == too_many_at(14)
+  expect refusal(`k{4294967296*a{4294967296*b}}`) == too_many_at(26)
+  expect refusal(`k{1000000*` + "a".repeat(1_000_000) + `}`) == too_many_at(10)
+}
+
+test "max_copies is how many nodes the counts may add in all" {
+  (text, added, column) = each(
+    (`k{5*a}`, 4, 4),
+    (`k{3*a b 3*c}`, 4, 10),
+    (`~k{2*a[3*b ^] 1*c}`, 6, 5),
+    ("k\{3*{"a".repeat(31)}}", 2, 4),
+    ("k\{3*{"a".repeat(32)}}", 4, 4),
+  )
+  expect read(text, max_copies: added) == read(text)
+  expect read(text, max_copies: added - 1) fails InvalidText { line: 1, .. }
+  _ = read(text, max_copies: added - 1) catch problem { expect "{problem}" == too_many_at(column) }
+}
+
+test "nodes that are typed out have no limit" {
+  expect read(`k{a a 1*b[c c]}`, max_copies: 0) == read(`k{a a b[c c]}`, max_copies: 0)
+}
+
+test "a text that isn't valid is refused for that, however large its counts" {
+  expect refusal(`k{99999999999999999999*a ,}`) == `line 1, column 26: expected a link or }`
+  expect refusal(`k{99999999999*a`) == `line 1, column 16: expected a link or }`
+}
+
+test "digits that are too many for a count are still a label" {
+  expect labels_of(`k{2*99999999999999999999}`)[2] == "99999999999999999999"
+}
