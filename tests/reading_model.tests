@@ -34,8 +34,13 @@ fn read_node(edit rest: Str, edit nodes: List<Node<Text>>, has_root: Bool, paren
       if back is some(link) and not links.has(link) and eat(edit rest, "^") {
         links.push(link)
       } else {
-        links.push(nodes.size)
-        read_node(edit rest, edit nodes, has_root, node)
+        times = read_count(edit rest)
+        counted = rest
+        for _ in 0..times {
+          rest = counted
+          links.push(nodes.size)
+          read_node(edit rest, edit nodes, has_root, node)
+        }
       }
     }
 
@@ -44,6 +49,16 @@ fn read_node(edit rest: Str, edit nodes: List<Node<Text>>, has_root: Bool, paren
 
   if back is some(link) and not links.has(link) { links.insert(0, link) }
   nodes[node].links = links
+}
+
+// Returns 1 if there's no count. This model has no limit, so its texts need small counts.
+fn read_count(edit rest: Str) -> Int {
+  (before, after) = rest.cut('*')
+  digits = before.trim_chars(blanks)
+  times = digits.to_int() else return 1
+  if times < 1 or digits != "{times}" { return 1 }
+  rest = after else return 1
+  times
 }
 
 fn read_label(edit rest: Str) -> Text {

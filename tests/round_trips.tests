@@ -32,7 +32,7 @@ test "small trees share a text exactly when they share a form" {
   }
 }
 
-fn expect_same_as_model(text: Str) {
+pub fn expect_same_as_model(text: Str) {
   expected = reading_model.tree_of(text)
   tree = read(text) catch problem {
     expect expected is none and (problem.line, problem.column) == place_of_problem(text)
@@ -43,7 +43,13 @@ fn expect_same_as_model(text: Str) {
 }
 
 test "every short text is read or refused as the model says" {
-  (start, marks) = each(("", `a[]{)~^" `), ("~a(b", `a[]()^`), (`"`, "\"\\x02aAé\n"))
+  (start, marks) = each(
+    ("", `a[]{)~^" `),
+    ("~a(b", `a[]()^`),
+    (`"`, "\"\\x02aAé\n"),
+    ("", `20*~[ `),
+    ("~a(b[", `20*a])^" `),
+  )
   var beginnings: List<Text> = [start]
   for _ in 0..4 {
     longer = beginnings.flat_map(text => marks.chars.map(mark => "{text}{mark}"))
@@ -54,7 +60,7 @@ test "every short text is read or refused as the model says" {
 
 test "so is a form's text after a few edits" (seed: u64) {
   var rng = random.new(seed)
-  marks = "[]\{}()^^^~\"\\x01fa,é  \t\r\n".char_list()
+  marks = "[]\{}()^^^~\"\\x012**fa,é  \t\r\n".char_list()
   plain = any_tree(edit rng, rng.between(1, 10))
   var chars = write(form(with_awkward_labels(edit rng, plain))).char_list()
   for _ in 0..3 {
