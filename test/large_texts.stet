@@ -44,6 +44,12 @@ fn expect_refused(sample: Str, text: Str, line: Int, column: Int) {
   fail WrongAnswer { sample }
 }
 
+fn expect_nodes(sample: Str, text: Str, count: Int) {
+  start = Clock.monotonic()
+  if canontree.read(text).nodes.size != count { fail WrongAnswer { sample } }
+  Console.print("{sample}: read {time_since(start, sample).ms()} ms")
+}
+
 // A chain of `count` nodes, each labeled `a`, and each but the last with this opening and closing.
 fn chain(count: Int, opening: Str, closing: Str) -> Text {
   opening.repeat(count - 1) + "a" + closing.repeat(count - 1)
@@ -72,4 +78,20 @@ fn main() {
   expect_gives_itself("long label", `"` + `é\"\\\x00`.repeat(size) + `"`)
   expect_refused("unclosed chain", "a[".repeat(size), 1, 2 * size + 1)
   expect_refused("many lines", "a(\n".repeat(size) + "b]", size + 1, 2)
+  try_counts()
+}
+
+fn try_counts() {
+  expect_gives("wide count", "k\{{size}*a}", `k{` + "a ".repeat(size - 1) + `a}`)
+  expect_gives("many counts", "k[" + "2*a ".repeat(size) + "b]", "k[" + "a a ".repeat(size) + "b]")
+  expect_gives("chain of counts", chain(size, "a[1*", "]"), chain(size, "a[", "]"))
+  half = chain(size / 2, "a[", "]")
+  expect_gives("counted chain", "k[2*{half}]", "k[{half} {half}]")
+  expect_nodes("doubling", chain(20, "a[2*", "]"), (1 << 20) - 1)
+  expect_nodes("counted blanks", "k[{size}*a[{" ".repeat(size)}]]", size + 1)
+  expect_nodes("the most copies", "~k[10000001*a]", 10_000_002)
+  expect_refused("one copy too many", "~k[10000002*a]", 1, 12)
+
+  // The 23rd count from the inside would make 2^24 - 2 nodes.
+  expect_refused("endless doubling", chain(size, "a[2*", "]"), 1, 4 * (size - 23))
 }
