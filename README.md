@@ -76,7 +76,7 @@ Each call takes O(n log n) steps for n nodes, and none recurses, so a tree can b
 | Call | What it returns |
 |-|-|
 | `write(form)` | The one exact line of text for a `Form<Text>`, to store, sort or use as a key. Later versions will write the same. |
-| `read(text)` | A `Tree<Text>`, with its nodes numbered from 0 as their labels appear, and its links in the order written. It fails with `InvalidText { message, line, column }`. |
+| `read(text)` | A `Tree<Text>`, with its nodes numbered from 0 as their labels appear, and its links in the order written. It takes counts, as in `kit{4*bolt}`, and fails with `InvalidText { message, line, column }`. |
 
 This program, which is demo/catalog.stet, saves a catalog and loads it. Its limits in package.stet need the line `may edit catalog.txt`.
 
@@ -128,9 +128,29 @@ Saved texts have to match in later versions, so this order won't change. Branche
 A bag ascends, as in `k{10 9 Z b b{} b() a[z]}`, and a ring takes its least rotation. With two centers, each one's link to the other counts as toward the center, and the text starts from the lesser.
 
 ### Texts written by hand
-`read` takes links in any order, and a tree with no root may start from any node. It accepts needless quotes, an empty `[]` and a `^` that comes first. Spaces, tabs, carriage returns and line feeds may surround any label or mark, and are needed only between two bare labels.
+`read` takes links in any order, and a tree with no root may start from any node. It accepts needless quotes, an empty `[]` and a `^` that comes first. Spaces, tabs, carriage returns and line feeds may surround any label or mark, and are needed only after a bare label, before another or a count.
 
-Anything else is refused. That includes a second tree, an escape that writing never makes, a raw character below the space within quotes, and a `^` in a rooted tree, on the starting node or twice in one node. A refusal's place is the first character that no valid text could have there, or just past the end if the text stops short. Its `line` and `column` count from 1, a line feed ends a line, and columns count code points. It prints as `line 1, column 4: expected a link or ]`.
+Anything else but a count is refused. That includes a second tree, an escape that writing never makes, a raw character below the space within quotes, and a `^` in a rooted tree, on the starting node or twice in one node. A refusal's place is the first character that no valid text could have there, or just past the end if the text stops short. Its `line` and `column` count from 1, a line feed ends a line, and columns count code points. It prints as `line 1, column 4: expected a link or ]`.
+
+### Counts
+A node within brackets may have a count and a `*` before it. That stands for the node, with all that's written within it, that many times in a row. Each copy is a node of its own, so the tree is just the one that you'd get by typing them out. With no root, each copy has its own link back. `write` never uses a count.
+
+```stet
+kit = canontree.read(`kit{4*bolt 2*leg{foot 2*screw}}`)
+Console.print(canontree.write(canontree.form(kit)))
+// kit{bolt bolt bolt bolt leg{foot screw screw} leg{foot screw screw}}
+```
+
+A count is a whole number of 1 or more, in bare ASCII digits with no leading zero, and blanks may surround its `*`. Digits with no `*` after them are still a label, and so is `"2*a"`. These are refused, at a place in the text as it was typed:
+
+| What's refused | Examples |
+|-|-|
+| A count before the starting node, a `^` or another count | `2*a`, `~a[b[2*^]]`, `k{2*3*a}` |
+| A count with no node after it | `k{2*}` |
+| A `*` after anything but a count | `k{*a}`, `k{0*a}`, `k{02*a}`, `k{x2*a}`, `k{"2"*a}` |
+| Too many copies | `k{9999999999*a}`, `k{1000*a{1000*b{1000*c}}}` |
+
+**Copies have a limit,** since a few characters could ask for more memory than you have. A text's counts may add 10,000,000 nodes in all to those that are typed, where a node counts once more for each full 32 bytes of its label. That many took 0.6 seconds and about 1 GB, or 4 seconds and 2.5 GB with labels full of escapes. To allow more, or fewer for texts from strangers, call `read(text, max_copies: 100_000)`. Nodes that are typed out have no limit. The limit only applies to a text that's otherwise valid, and the refusal's place is the `*` of the count that goes over it, taking counts in the order that their nodes end.
 
 ## What's proved
 Two trees are *equal* if renumbering the nodes, and rearranging each one's links as it allows, turns one into the other. The root, labels and arrangements have to match too.
@@ -174,6 +194,7 @@ The claims are in canontree.stet and src/trees.stet. Their terms are defined in 
 - A refusal's `NotATree` is true of the links, and names the nodes at fault.
 - A form's text is one line, in just the notation and the order that are described above.
 - What `read` does with any other text: which it accepts, how it numbers the nodes and orders their links, and a refusal's words and place.
-- Size. test/large.stet runs the calls on deep, wide and bushy trees of 300,000 nodes, where recursion would overflow the stack, and fails if one takes over ten seconds. test/large_texts.stet does the same for reading and writing a million nodes. The O(n log n) bound itself isn't checked.
+- Counts: that they give the tree that their copies do, which are refused, and the limit.
+- Size. test/large.stet runs the calls on deep, wide and bushy trees of 300,000 nodes, where recursion would overflow the stack, and fails if one takes over ten seconds. test/large_texts.stet does the same for reading and writing a million nodes, and for counts up to the limit. The O(n log n) bound itself isn't checked.
 
 The tests also check the proved rules, in case a definition is wrong. They compare the answers with slow models, on small trees, random ones, and wide ones that nearly repeat. They count the forms of up to ten nodes against the known numbers of trees, and try `rooted` and `unrooted` on every directed graph of four nodes. Writing is compared with a model that sorts whole branches by recursion. Reading is compared with one that finds a refusal's place by trying to complete each of the text's beginnings.
