@@ -1,5 +1,7 @@
 // Reads counts, such as the one in `k{4*bolt}`, and writes out the copies that they stand for.
 
+part proofs/counts
+
 import ./arrangements { Arrangement }
 import ./notation { Piece, are_spaced, closer, read_head, skip_mark, write_piece }
 import ./refusals { Problem }
@@ -29,60 +31,103 @@ pub fn read_count(edit rest: Str) -> Count? {
 // Returns a valid text with its copies written out, and no counts. A few characters can ask for
 // more memory than there is, so this fails before it adds copies that weigh over `max_copies`.
 pub fn write_out(edit rest: Str, max_copies: Size) -> Text fails Problem {
+  claim never panics
+  claim terminates
+  claim rest.size <= old rest.size
+
   notation.skip_blanks(edit rest)
   var out = Output { text: if skip_mark(edit rest, '~') { "~" } else { "" }, room: max_copies }
-  var unfinished = List<(Start, Count?)>(), previous: Piece? = none
   while not rest.is_empty() {
+    decreases rest.size
+    invariant out.is_in_range() and out.has_counts_within(old rest.size)
+
     count = read_count(edit rest)
     piece = read_any_piece(edit rest)
-    if previous is some(last) and are_spaced(last, piece) { out.text.push(' ') }
-    if piece is :head(head) {
-      unfinished.push((Start { at: out.text.size, weight: out.weight }, count))
-      out.weight += weight_of(head.label)
+    is_last = ends_node(piece)
+    out.add(count, piece)
+    if is_last and out.finish_node() is some(too_many) {
+      rest = too_many.from_star
+      fail :too_many_copies
     }
-
-    write_piece(edit out.text, piece)
-    if ends_node(piece) and unfinished.pop() is some((start, some(wanted))) {
-      if not (wanted.digits.to_int() is some(times) and out.repeat(start, times)) {
-        rest = wanted.from_star
-        fail :too_many_copies
-      }
-    }
-
-    previous = piece
   }
 
   out.text
 }
 
 // `weight` is that of all the nodes in `text`, and `room` is how much more copies may add to it.
-type Output { text: Text, weight: Int = 0, room: Int }
+type Output {
+  text: Text,
+  last_piece: Piece? = none,
+  unfinished: List<Unfinished> = [],
+  weight: Int = 0,
+  room: Int,
+}
 
-// The size and the weight that the output had just before some node.
-data Start { at: Int, weight: Int }
+// A node that hasn't ended yet, with the size and the weight of the text before it.
+data Unfinished { count: Count?, start: Int, weight_before: Int }
 
-// Adds copies of the node that the text ends with, so that there are `times` of it. Returns false
-// if there's no room for them.
-fn Output.repeat(edit self, start: Start, times: Int) -> Bool {
-  // Without this, a deep chain of `1*` would take quadratic time.
-  if times <= 1 { return true }
-  weight = @weight - start.weight
-  if times - 1 > @room / weight { return false }
-  @weight += (times - 1) * weight
-  @room -= (times - 1) * weight
-  node = copy @text[start.at..]
-  for _ in 1..times {
-    @text.push(' ')
-    @text.add(node)
+fn Output.add(edit self, count: Count?, take piece: Piece) {
+  from count
+
+  proved require @is_in_range()
+  claim never panics
+  claim @is_in_range()
+  claim has_added(old self, self, count, piece)
+
+  if @last_piece is some(last) and are_spaced(last, piece) { @text.push(' ') }
+  start = @text.size
+  write_piece(edit @text, piece)
+  if piece is :head(head) {
+    @unfinished.push(Unfinished { count, start, weight_before: @weight })
+    @weight += weight_of(head.label)
   }
 
-  true
+  @last_piece = piece
+}
+
+// Adds the copies of the node that has just ended. Returns its count if there's no room for them.
+fn Output.finish_node(edit self) -> Count? {
+  proved require @is_in_range()
+  claim never panics
+  claim terminates
+  claim @is_in_range()
+  claim has_finished(old self, self, result)
+
+  node = try @unfinished.pop()
+  count = try node.count
+  times = count.digits.to_int() else return count
+
+  // Without this, a deep chain of `1*` would take quadratic time.
+  if times <= 1 { return none }
+  weight = @weight - node.weight_before
+  if times - 1 > @room / weight { return count }
+  @weight += (times - 1) * weight
+  @room -= (times - 1) * weight
+  repeat_end(edit @text, node.start, times - 1)
+  none
+}
+
+// Adds copies of the text from `start` on, with a space before each.
+fn repeat_end(edit text: Text, start: Int, copies: Int) {
+  proved require 0 <= start <= text.size and text.is_boundary(start) and copies >= 0
+  claim text.bytes == (old text).bytes + ([' '] + (old text).bytes[start..]).repeat(copies)
+
+  end = copy text[start..]
+  for made in 0..copies {
+    invariant text.bytes == (old text).bytes + ([' '] + end.bytes).repeat(made)
+
+    text.push(' ')
+    text.add(end)
+  }
 }
 
 // How many nodes one with this label counts as, since each copy holds its own label.
 fn weight_of(label: Str) -> Int { 1 + label.size / 32 }
 
 fn read_any_piece(edit rest: Str) -> Piece fails Problem {
+  claim rest.size <= old rest.size
+  claim if succeeds { rest.size < old rest.size }
+
   if skip_mark(edit rest, '^') { return :back }
   for arrangement in Arrangement.all {
     if skip_mark(edit rest, closer(arrangement)) { return :close(arrangement) }

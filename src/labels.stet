@@ -139,7 +139,7 @@ inline fn read_one_of(edit rest: Str, allowed: Str) -> Int fails Problem {
 pub spec fn label_bytes(label: [u8]) -> [u8] {
   opaque
 
-  claim result.size > 0 and starts_label(result[0])
+  claim result.size > 0 and starts_label(result[0]) and result.size >= label.size
 
   if label.size > 0 and every byte in label { bare_bytes.has(byte) } {
     label
@@ -156,6 +156,8 @@ pub spec fn starts_with_label(text: [u8], label: [u8]) -> Bool {
 
 // All that follows a label's opening quote.
 spec fn quoted_bytes(label: [u8]) -> [u8] {
+  claim result.size > label.size
+
   byte = label.first() else return ['"']
   (if special_bytes.has(byte) { ['\\'] + escape_bytes(byte) } else { [byte] })
     + quoted_bytes(label[1..])

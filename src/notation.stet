@@ -121,7 +121,7 @@ spec fn gap_after(pieces: [Piece], at: Int) -> [u8] {
   }
 }
 
-spec fn piece_bytes(piece: Piece) -> [u8] {
+pub spec fn piece_bytes(piece: Piece) -> [u8] {
   match piece {
     :head(head) => label_bytes(head.label)
       + if head.brackets is some(kind) { [opener(kind)] } else { [] }
