@@ -3,7 +3,7 @@
 part proofs/counts
 
 import ./arrangements { Arrangement }
-import ./notation { Piece, are_spaced, closer, read_head, skip_mark, write_piece }
+import ./notation { Piece, are_spaced, closer, past_blanks, read_head, skip_mark, write_piece }
 import ./refusals { Problem }
 
 // A count's digits, and all of the text from its `*` on.
@@ -13,6 +13,13 @@ const digit_bytes = ascii_set("0123456789")
 
 // Returns the count that a text starts with. Digits with no `*` after them are a label.
 pub fn count_at(text: Str) -> Count? {
+  claim (result is none) == (count_digits(text).size == 0)
+  claim if result is some(count) {
+    count.digits.bytes == count_digits(text)
+      and count.from_star.bytes == past_blanks(text.bytes[count.digits.size..])
+      and count.from_star.get(0) == '*'
+  }
+
   if text.get(0) is not some('1'..='9') { return none }
   size = text.bytes.skip(0, digit_bytes)
   var rest = text[size..]
@@ -22,6 +29,10 @@ pub fn count_at(text: Str) -> Count? {
 
 // Moves past a count, its `*` and the blanks that follow, if `rest` starts with one.
 pub fn read_count(edit rest: Str) -> Count? {
+  claim rest.bytes == past_count(old rest) and has_digits(result, count_digits(old rest))
+  claim rest.size <= old rest.size
+  claim if result is some(count) { count.from_star.size <= old rest.size }
+
   count = try count_at(rest)
   rest = count.from_star[1..]
   notation.skip_blanks(edit rest)
@@ -141,5 +152,26 @@ fn ends_node(piece: Piece) -> Bool {
     :head(head) => head.brackets is none
     :back => false
     :close(_) => true
+  }
+}
+
+// The claims above are written in terms of these definitions.
+
+// The digits of the count that a text starts with. They're empty if it doesn't start with one.
+pub spec fn count_digits(text: [u8]) -> [u8] {
+  size = text.skip(0, digit_bytes)
+  if text.get(0) != '0' and past_blanks(text[size..]).get(0) == '*' { text[..size] } else { [] }
+}
+
+pub spec fn past_count(text: [u8]) -> [u8] {
+  size = count_digits(text).size
+  if size == 0 { text } else { past_blanks(past_blanks(text[size..])[1..]) }
+}
+
+spec fn has_digits(count: Count?, digits: [u8]) -> Bool {
+  if count is some(given) {
+    digits.size > 0 and given.digits.bytes == digits
+  } else {
+    digits.size == 0
   }
 }

@@ -140,6 +140,7 @@ pub spec fn label_bytes(label: [u8]) -> [u8] {
   opaque
 
   claim result.size > 0 and starts_label(result[0]) and result.size >= label.size
+  claim result[0] == '"' or every byte in result { bare_bytes.has(byte) }
 
   if label.size > 0 and every byte in label { bare_bytes.has(byte) } {
     label

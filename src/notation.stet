@@ -2,8 +2,6 @@
 //
 // Users save these texts, so no later version may write a form differently.
 
-part proofs/notation
-
 import ./arrangements { Arrangement }
 import ./labels { label_bytes, read_label, starts_label, starts_with_label, write_label }
 import ./refusals { Problem }
@@ -111,7 +109,7 @@ pub spec fn bytes_from(pieces: [Piece], at: Int) -> [u8] {
   piece_bytes(pieces[at]) + gap_after(pieces, at) + bytes_from(pieces, at + 1)
 }
 
-spec fn gap_after(pieces: [Piece], at: Int) -> [u8] {
+pub spec fn gap_after(pieces: [Piece], at: Int) -> [u8] {
   if pieces.get(at) is some(piece)
       and pieces.get(at + 1) is some(next)
       and are_spaced(piece, next) {

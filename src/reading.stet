@@ -4,11 +4,12 @@
 part proofs/reading
 
 import ./arrangements { Arrangement }
-import ./counts { count_at, read_count }
+import ./copies { Counted }
+import ./counts { count_at, count_digits, past_count, read_count }
 import ./drafts { Draft, DraftNode, Script, drafted }
 import ./labels { starts_label }
 import ./notation {
-  Piece, bytes_from, closer, past_piece, read_head, skip_blanks, skip_mark, starts_with_piece,
+  Piece, closer, past_piece, read_head, skip_blanks, skip_mark, starts_with_piece,
 }
 import ./refusals { InvalidText, Problem, refusal }
 import ./trees { Tree }
@@ -18,8 +19,20 @@ pub fn read(text: Str, max_copies: Size) -> Tree<Text> fails InvalidText {
     if script.is_spelled(text) { succeeds and script.builds(result) }
   }
 
+  prove every script: Script {
+    if script.is_spelled(text) { copies.uncounted(script).is_spelled(text) }
+  } by {
+    copies.plain_text_is_spelled(script, 0)
+  }
+
   var has_counts = false
   tree = run_pass(text, (edit rest) => read_tree(edit rest, edit has_counts))
+  prove every script: Script {
+    if script.is_spelled(text) { not has_counts and script.builds(tree) }
+  } by {
+    copies.plain_text_is_spelled(script, 0)
+  }
+
   if not has_counts { return tree }
   long = run_pass(text, (edit rest) => counts.write_out(edit rest, max_copies))
   run_pass(long, (edit rest) => read_tree(edit rest, edit has_counts))
@@ -38,14 +51,18 @@ data OpenNode { node: Int, has_back: Bool = false }
 // Reads a counted node just once, and sets `has_counts` if there is one.
 fn read_tree(edit rest: Str, edit has_counts: Bool) -> Tree<Text> fails Problem {
   claim rest.size <= old rest.size
-  claim every script: Script {
-    if script.is_spelled(old rest) { succeeds and script.builds(result) }
+  claim every counted: Counted {
+    if counted.is_spelled(old rest) {
+      succeeds
+        and counted.script.builds(result)
+        and has_counts == (old has_counts or not counted.has_none(counted.size()))
+    }
   }
 
-  prove every script: Script {
-    if script.is_spelled(rest) { starts_well(script, rest) }
+  prove every counted: Counted {
+    if counted.is_spelled(rest) { starts_well(counted, rest) }
   } by {
-    script_starts(script, rest)
+    script_starts(counted, rest)
   }
 
   skip_blanks(edit rest)
@@ -55,31 +72,36 @@ fn read_tree(edit rest: Str, edit has_counts: Bool) -> Tree<Text> fails Problem 
   var tree = Tree<Text>.new(head.label, head.brackets else :list)
   if not has_root { tree = tree.without_root() }
   var open: List<OpenNode> = if head.brackets is none { [] } else { [OpenNode { node: 0 }] }
-  spec var count = 1
+  spec var done = 1
   while not open.is_empty() {
     decreases rest.size
 
     // This holds for any text, and is why reading can't panic.
     invariant are_in_tree(open, tree)
-    invariant every script: Script {
-      if script.is_spelled(old rest) { has_read(script, count, rest, draft_of(tree, open)) }
+    invariant every counted: Counted {
+      if counted.is_spelled(old rest) {
+        has_read(counted, done, rest, draft_of(tree, open))
+          and has_counts == (old has_counts or not counted.has_none(done))
+      }
     }
 
-    prove every script: Script {
-      if script.is_spelled(old rest) { goes_on(script, count, rest, draft_of(tree, open)) }
+    prove every counted: Counted {
+      if counted.is_spelled(old rest) { goes_on(counted, done, rest, draft_of(tree, open)) }
     } by {
-      script_goes_on(script, count, rest, draft_of(tree, open))
+      script_goes_on(counted, done, rest, draft_of(tree, open))
     }
 
     if skip_count(edit rest) { has_counts = true }
     read_piece(edit rest, edit tree, edit open)
-    spec count += 1
+    spec done += 1
   }
 
-  prove every script: Script {
-    if script.is_spelled(old rest) { rest.is_empty() and script.builds(tree) }
+  prove every counted: Counted {
+    if counted.is_spelled(old rest) {
+      rest.is_empty() and done == counted.size() and counted.script.builds(tree)
+    }
   } by {
-    script_ends(script, count, rest, tree)
+    script_ends(counted, done, rest, tree)
   }
 
   if not rest.is_empty() { fail :after_tree }
@@ -88,6 +110,14 @@ fn read_tree(edit rest: Str, edit has_counts: Bool) -> Tree<Text> fails Problem 
 
 // Moves past a count if one comes next, and checks that a node follows it.
 fn skip_count(edit rest: Str) -> Bool fails Problem {
+  spec after = past_count(old rest)
+
+  claim rest.size <= old rest.size
+  claim if count_digits(old rest).size == 0
+      or (after.get(0) is some(byte) and starts_label(byte) and count_digits(after).size == 0) {
+    succeeds and result == (count_digits(old rest).size > 0) and rest.bytes == after
+  }
+
   if read_count(edit rest) is none { return false }
   if not (rest.get(0) is some(byte) and starts_label(byte)) { fail :no_counted_node }
   refuse_count(edit rest, :count_twice)

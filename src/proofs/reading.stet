@@ -19,58 +19,59 @@ spec fn draft_of(tree: Tree<Text>, open: [OpenNode]) -> Draft {
   }
 }
 
-// The first `count` pieces have made the draft, and `rest` has the others.
-spec fn has_read(script: Script, count: Int, rest: [u8], draft: Draft) -> Bool {
-  1 <= count <= script.pieces.size
-    and rest == bytes_from(script.pieces, count)
-    and drafted(script.has_root, script.pieces[..count]) == draft
+// The first `done` pieces have made the draft, and `rest` has the others.
+spec fn has_read(counted: Counted, done: Int, rest: [u8], draft: Draft) -> Bool {
+  1 <= done <= counted.size()
+    and rest == counted.bytes_from(done)
+    and drafted(counted.script.has_root, counted.script.pieces[..done]) == draft
 }
 
 // There's another piece, which comes next in the text and fits the draft.
-spec fn goes_on(script: Script, count: Int, rest: [u8], draft: Draft) -> Bool {
-  script.pieces.get(count) is some(piece)
-    and starts_with_piece(rest, piece)
+spec fn goes_on(counted: Counted, done: Int, rest: [u8], draft: Draft) -> Bool {
+  after = counted.bytes_from(done + 1)
+  counted.script.pieces.get(done) is some(piece)
+    and copies.comes_next(rest, counted.digits(done), piece, after)
+    and (piece is :head(_) or counted.digits(done).size == 0)
     and draft.after(piece) is some(next)
-    and has_read(script, count + 1, past_piece(rest, piece), next)
+    and has_read(counted, done + 1, after, next)
 }
 
-spec fn starts_well(script: Script, text: [u8]) -> Bool {
-  rest = bytes_from(script.pieces, 0)
+spec fn starts_well(counted: Counted, text: [u8]) -> Bool {
   notation.past_blanks(text) == text
-    and notation.past_blanks(rest) == rest
-    and (text.get(0) == '~') != script.has_root
-    and script.pieces.get(0) is some(:head(_))
-    and goes_on(script, 0, rest, drafts.empty(script.has_root))
+    and (text.get(0) == '~') != counted.script.has_root
+    and counted.digits(0).size == 0
+    and counted.script.pieces.get(0) is some(:head(_))
+    and goes_on(counted, 0, counted.bytes_from(0), drafts.empty(counted.script.has_root))
 }
 
-proof fn piece_fits(script: Script, count: Int, draft: Draft) {
-  require script.is_complete(), 0 <= count < script.pieces.size
-  require drafted(script.has_root, script.pieces[..count]) == draft
-  claim goes_on(script, count, bytes_from(script.pieces, count), draft)
+proof fn piece_fits(counted: Counted, done: Int, draft: Draft) {
+  require counted.is_valid(), 0 <= done < counted.size()
+  require drafted(counted.script.has_root, counted.script.pieces[..done]) == draft
+  claim goes_on(counted, done, counted.bytes_from(done), draft)
 
-  drafts.beginning_is_drafted(script.has_root, script.pieces, count + 1)
-  notation.piece_comes_next(script.pieces, count)
+  drafts.beginning_is_drafted(counted.script.has_root, counted.script.pieces, done + 1)
+  copies.piece_comes_next(counted, done)
 }
 
-proof fn script_starts(script: Script, text: [u8]) {
-  require script.is_spelled(text)
-  claim starts_well(script, text)
+proof fn script_starts(counted: Counted, text: [u8]) {
+  require counted.is_spelled(text)
+  claim starts_well(counted, text)
 
-  piece_fits(script, 0, drafts.empty(script.has_root))
+  piece_fits(counted, 0, drafts.empty(counted.script.has_root))
 }
 
-proof fn script_goes_on(script: Script, count: Int, rest: [u8], draft: Draft) {
-  require script.is_complete(), has_read(script, count, rest, draft), draft.open.size > 0
-  claim goes_on(script, count, rest, draft)
+proof fn script_goes_on(counted: Counted, done: Int, rest: [u8], draft: Draft) {
+  require counted.is_valid(), has_read(counted, done, rest, draft), draft.open.size > 0
+  claim goes_on(counted, done, rest, draft)
 
-  piece_fits(script, count, draft)
+  piece_fits(counted, done, draft)
 }
 
-proof fn script_ends(script: Script, count: Int, rest: [u8], tree: Tree<Text>) {
-  require script.is_complete(),
-    has_read(script, count, rest, draft_of(tree, [])),
+proof fn script_ends(counted: Counted, done: Int, rest: [u8], tree: Tree<Text>) {
+  require counted.is_valid(),
+    has_read(counted, done, rest, draft_of(tree, [])),
     (tree.root else 0) == 0
-  claim rest.size == 0 and script.builds(tree)
+  claim rest.size == 0 and done == counted.size() and counted.script.builds(tree)
 
-  if count < script.pieces.size { piece_fits(script, count, draft_of(tree, [])) }
+  if done < counted.size() { piece_fits(counted, done, draft_of(tree, [])) }
 }

@@ -1,0 +1,51 @@
+// Shows that no count or piece of a text runs into the next.
+
+part of copies
+
+import ../counts { count_digits, past_count }
+
+// The text has a count with these digits, or none if they're empty, and then the piece.
+pub spec fn comes_next(text: [u8], digits: [u8], piece: Piece, after: [u8]) -> Bool {
+  body = past_count(text)
+  text.size > 0
+    and past_blanks(text) == text
+    and count_digits(text) == digits
+    and count_digits(body).size == 0
+    and starts_with_piece(body, piece)
+    and past_piece(body, piece) == after
+    and (piece is not :head(_) or (body.size > 0 and starts_label(body[0])))
+}
+
+proof fn piece_starts_plainly(counted: Counted, at: Int) {
+  require 0 <= at < counted.size(), counted.has_valid_count(at)
+
+  text = counted.bytes_from(at)
+  claim text.size > 0 and past_blanks(text) == text and match counted.script.pieces[at] {
+    :head(_) => starts_label(text[0])
+    :back => text[0] == '^'
+    :close(arrangement) => text[0] == closer(arrangement)
+  }
+}
+
+pub proof fn piece_comes_next(counted: Counted, at: Int) {
+  require 0 <= at < counted.size(), counted.is_valid()
+
+  piece = counted.script.pieces[at]
+  after = counted.bytes_from(at + 1)
+  claim comes_next(counted.bytes_from(at), counted.digits(at), piece, after)
+
+  piece_starts_plainly(counted, at)
+  if at + 1 < counted.size() { piece_starts_plainly(counted, at + 1) }
+  body = piece_bytes(piece) + gap_after(counted.script.pieces, at) + after
+  prove starts_with_piece(body, piece) and past_piece(body, piece) == after
+  prove count_digits(body).size == 0
+  prove count_digits(counted.bytes_from(at)) == counted.digits(at)
+  prove past_count(counted.bytes_from(at)) == body
+}
+
+pub proof fn plain_text_is_spelled(script: Script, at: Int) {
+  decreases script.pieces.size - at
+  claim uncounted(script).bytes_from(at) == notation.bytes_from(script.pieces, at)
+
+  if 0 <= at < script.pieces.size { plain_text_is_spelled(script, at + 1) }
+}
