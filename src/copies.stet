@@ -52,3 +52,52 @@ pub spec fn Counted.bytes_from(self, at: Int) -> [u8] {
 }
 
 pub spec fn uncounted(script: Script) -> Counted { Counted { script, counts: [] } }
+
+// The same text with its copies written out.
+pub spec fn Counted.written_out(self) -> Script {
+  Script { has_root: @script.has_root, pieces: @expansion(@size()).pieces }
+}
+
+// What the copies in the first `size` pieces weigh, beyond the nodes that are typed.
+pub spec fn Counted.added_weight(self, size: Int) -> Int {
+  total_weight(@expansion(size).pieces) - total_weight(@script.pieces[..size.clamp(0, @size())])
+}
+
+pub spec fn total_weight(pieces: [Piece]) -> Int {
+  pieces.sum(piece => if piece is :head(head) { 1 + head.label.size / 32 } else { 0 })
+}
+
+// Some pieces, where each node that has ended is followed by its copies.
+pub spec data Expansion { pieces: List<Piece>, unfinished: List<Begun> }
+
+// Where a node starts among an expansion's pieces, and its count.
+pub spec data Begun { start: Int, digits: List<u8> }
+
+pub spec fn Counted.expansion(self, size: Int) -> Expansion {
+  decreases size
+
+  if not 0 < size <= @size() { return Expansion { pieces: [], unfinished: [] } }
+  piece = @script.pieces[size - 1]
+  longer = @expansion(size - 1).with_piece(@digits(size - 1), piece)
+  if is_last_of_node(piece) { longer.with_copies() } else { longer }
+}
+
+pub spec fn is_last_of_node(piece: Piece) -> Bool {
+  piece is :close(_) or (piece is :head(head) and head.brackets is none)
+}
+
+pub spec fn Expansion.with_piece(self, digits: [u8], piece: Piece) -> Expansion {
+  begun = if piece is :head(_) { [Begun { start: @pieces.size, digits }] } else { [] }
+  Expansion { pieces: @pieces + [piece], unfinished: @unfinished + begun }
+}
+
+pub spec fn Expansion.with_copies(self) -> Expansion {
+  node = @unfinished.last() else return self
+  Expansion {
+    pieces: @pieces + @pieces[node.start.clamp(0, @pieces.size)..].repeat(copy_count(node.digits)),
+    unfinished: @unfinished[..@unfinished.size - 1],
+  }
+}
+
+// How many copies a count adds to the node that's typed.
+pub spec fn copy_count(digits: [u8]) -> Int { max((parsed_int(digits) else 1) - 1, 0) }

@@ -45,21 +45,67 @@ pub fn write_out(edit rest: Str, max_copies: Size) -> Text fails Problem {
   claim never panics
   claim terminates
   claim rest.size <= old rest.size
+  claim every counted: Counted {
+    if counted.is_spelled(old rest) {
+      succeeds == (counted.added_weight(counted.size()) <= max_copies)
+        and if succeeds {
+          result.bytes == notation.text_bytes(counted.script.has_root, counted.written_out().pieces)
+        }
+    }
+  }
+
+  prove every counted: Counted {
+    if counted.is_spelled(rest) { starts_plainly(counted, rest) }
+  } by {
+    copies.piece_comes_next(counted, 0)
+  }
 
   notation.skip_blanks(edit rest)
   var out = Output { text: if skip_mark(edit rest, '~') { "~" } else { "" }, room: max_copies }
+  spec var done = 0
   while not rest.is_empty() {
     decreases rest.size
     invariant out.is_in_range() and out.has_counts_within(old rest.size)
+    invariant every counted: Counted {
+      if counted.is_spelled(old rest) { has_written(counted, done, rest, out, max_copies) }
+    }
+
+    prove every counted: Counted {
+      if counted.is_spelled(old rest) { goes_on(counted, done, rest) }
+    } by {
+      copies.piece_comes_next(counted, done)
+    }
 
     count = read_count(edit rest)
     piece = read_any_piece(edit rest)
-    is_last = ends_node(piece)
+    spec before = out
     out.add(count, piece)
-    if is_last and out.finish_node() is some(too_many) {
+    spec between = out
+    refused = if ends_node(piece) { out.finish_node() } else { none }
+    prove every counted: Counted {
+      if counted.is_spelled(old rest) {
+        if refused is none {
+          has_written(counted, done + 1, rest, out, max_copies)
+        } else {
+          counted.added_weight(counted.size()) > max_copies
+        }
+      }
+    } by {
+      step_is_written(counted, done, max_copies, before, between, out, count, refused)
+    }
+
+    if refused is some(too_many) {
       rest = too_many.from_star
       fail :too_many_copies
     }
+
+    spec done += 1
+  }
+
+  prove every counted: Counted {
+    if counted.is_spelled(old rest) { done == counted.size() }
+  } by {
+    if done < counted.size() { copies.piece_comes_next(counted, done) }
   }
 
   out.text
@@ -77,7 +123,7 @@ type Output {
 // A node that hasn't ended yet, with the size and the weight of the text before it.
 data Unfinished { count: Count?, start: Int, weight_before: Int }
 
-fn Output.add(edit self, count: Count?, take piece: Piece) {
+fn Output.add(edit self, count: Count?, piece: Piece) {
   from count
 
   proved require @is_in_range()
@@ -118,13 +164,13 @@ fn Output.finish_node(edit self) -> Count? {
   none
 }
 
-// Adds copies of the text from `start` on, with a space before each.
-fn repeat_end(edit text: Text, start: Int, copies: Int) {
-  proved require 0 <= start <= text.size and text.is_boundary(start) and copies >= 0
-  claim text.bytes == (old text).bytes + ([' '] + (old text).bytes[start..]).repeat(copies)
+// Adds the text from `start` on again that many times, with a space before each.
+fn repeat_end(edit text: Text, start: Int, times: Int) {
+  proved require 0 <= start <= text.size and text.is_boundary(start) and times >= 0
+  claim text.bytes == (old text).bytes + ([' '] + (old text).bytes[start..]).repeat(times)
 
   end = copy text[start..]
-  for made in 0..copies {
+  for made in 0..times {
     invariant text.bytes == (old text).bytes + ([' '] + end.bytes).repeat(made)
 
     text.push(' ')
@@ -138,6 +184,11 @@ fn weight_of(label: Str) -> Int { 1 + label.size / 32 }
 fn read_any_piece(edit rest: Str) -> Piece fails Problem {
   claim rest.size <= old rest.size
   claim if succeeds { rest.size < old rest.size }
+  claim every piece: Piece {
+    if notation.starts_with_piece(old rest, piece) {
+      succeeds and result == piece and rest.bytes == notation.past_piece(old rest, piece)
+    }
+  }
 
   if skip_mark(edit rest, '^') { return :back }
   for arrangement in Arrangement.all {

@@ -49,3 +49,29 @@ pub proof fn plain_text_is_spelled(script: Script, at: Int) {
 
   if 0 <= at < script.pieces.size { plain_text_is_spelled(script, at + 1) }
 }
+
+pub proof fn uncounted_text_stays(counted: Counted, size: Int) {
+  require 0 <= size <= counted.size(), counted.has_none(size)
+  decreases size
+  claim counted.expansion(size).pieces == counted.script.pieces[..size]
+  claim every node in counted.expansion(size).unfinished { node.digits.size == 0 }
+
+  if size > 0 { uncounted_text_stays(counted, size - 1) }
+}
+
+pub proof fn copies_weigh(pieces: [Piece], node: [Piece], count: Int) {
+  require count >= 0
+  decreases count
+  claim total_weight(pieces + node.repeat(count))
+    == total_weight(pieces) + count * total_weight(node)
+
+  if count > 0 { copies_weigh(pieces, node, count - 1) }
+}
+
+pub proof fn added_weight_grows(counted: Counted, from: Int, to: Int) {
+  require 0 <= from <= to <= counted.size()
+  decreases to
+  claim counted.added_weight(from) <= counted.added_weight(to)
+
+  if from < to { added_weight_grows(counted, from, to - 1) }
+}
