@@ -8,6 +8,7 @@
 pub module
 
 import ./src/arrangements
+import ./src/copies { Counted }
 import ./src/distances { is_center }
 import ./src/forms
 import ./src/groups { are_groups }
@@ -146,6 +147,21 @@ pub fn read(text: Str, max_copies: Size = 10_000_000) -> Tree<Text> fails Invali
   claim terminates
 
   reading.read(text, max_copies)
+}
+
+// A text with counts gives the very tree that it gives with its copies written out, and is refused
+// exactly when they're over the limit. The written-out text is never refused for its size.
+pub proof fn counts_read_as_copies(short: Text, long: Text, max_copies: Size) {
+  claim every counted: Counted {
+    if counted.is_spelled(short) and counted.written_out().is_spelled(long) {
+      read(long, max_copies) succeeds
+        and if counted.added_weight(counted.size()) <= max_copies {
+          read(short, max_copies) == read(long, max_copies)
+        } else {
+          read(short, max_copies) fails
+        }
+    }
+  }
 }
 
 // Reading a form's text gives a tree with that same form.

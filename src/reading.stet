@@ -19,6 +19,13 @@ pub fn read(text: Str, max_copies: Size) -> Tree<Text> fails InvalidText {
     if script.is_spelled(text) { succeeds and script.builds(result) }
   }
 
+  claim every counted: Counted {
+    if counted.is_spelled(text) and counted.written_out().is_complete() {
+      succeeds == (counted.added_weight(counted.size()) <= max_copies)
+        and if succeeds { counted.written_out().builds(result) }
+    }
+  }
+
   prove every script: Script {
     if script.is_spelled(text) { copies.uncounted(script).is_spelled(text) }
   } by {
@@ -33,8 +40,24 @@ pub fn read(text: Str, max_copies: Size) -> Tree<Text> fails InvalidText {
     copies.plain_text_is_spelled(script, 0)
   }
 
+  prove every counted: Counted {
+    if counted.is_spelled(text) and not has_counts {
+      counted.written_out() == counted.script and counted.added_weight(counted.size()) == 0
+    }
+  } by {
+    copies.uncounted_text_stays(counted, counted.size())
+  }
+
   if not has_counts { return tree }
   long = run_pass(text, (edit rest) => counts.write_out(edit rest, max_copies))
+  prove every counted: Counted {
+    if counted.is_spelled(text) and counted.written_out().is_complete() {
+      copies.uncounted(counted.written_out()).is_spelled(long)
+    }
+  } by {
+    copies.plain_text_is_spelled(counted.written_out(), 0)
+  }
+
   run_pass(long, (edit rest) => read_tree(edit rest, edit has_counts))
 }
 

@@ -75,3 +75,25 @@ pub proof fn added_weight_grows(counted: Counted, from: Int, to: Int) {
 
   if from < to { added_weight_grows(counted, from, to - 1) }
 }
+
+// The definitions mean what they should for one text, so the claims that use them aren't empty.
+pub proof fn example_is_written_out() {
+  bag = Piece.head(notation.Head { label: "k", brackets: :bag })
+  leaf = Piece.head(notation.Head { label: "a", brackets: none })
+  script = Script { has_root: true, pieces: [bag, leaf, :close(:bag)] }
+  counted = Counted { script, counts: [[], ['2']] }
+  claim counted.is_spelled(`k{2*a}`) and counted.written_out().is_spelled(`k{a a}`)
+  claim counted.added_weight(3) == 1
+
+  prove counted.expansion(3).pieces == [bag, leaf, leaf, :close(:bag)] by {
+    unfold counted.expansion(3) 4
+  }
+
+  prove labels.label_bytes("k") == ['k'] and labels.label_bytes("a") == ['a']
+  prove script.is_complete()
+  prove counted.written_out().is_complete()
+  prove counted.bytes_from(0) == `k{2*a}`.bytes by { unfold counted.bytes_from(0) 4 }
+  prove notation.bytes_from([bag, leaf, leaf, :close(:bag)], 0) == `k{a a}`.bytes by {
+    unfold notation.bytes_from([bag, leaf, leaf, :close(:bag)], 0) 5
+  }
+}
