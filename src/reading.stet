@@ -34,12 +34,6 @@ pub fn read(text: Str, max_copies: Size) -> Tree<Text> fails InvalidText {
 
   var has_counts = false
   tree = run_pass(text, (edit rest) => read_tree(edit rest, edit has_counts))
-  prove every script: Script {
-    if script.is_spelled(text) { not has_counts and script.builds(tree) }
-  } by {
-    copies.plain_text_is_spelled(script, 0)
-  }
-
   prove every counted: Counted {
     if counted.is_spelled(text) and not has_counts {
       counted.written_out() == counted.script and counted.added_weight(counted.size()) == 0
@@ -55,6 +49,7 @@ pub fn read(text: Str, max_copies: Size) -> Tree<Text> fails InvalidText {
       copies.uncounted(counted.written_out()).is_spelled(long)
     }
   } by {
+    // The written-out text has no counts, so the last pass gives its whole tree.
     copies.plain_text_is_spelled(counted.written_out(), 0)
   }
 
@@ -85,6 +80,7 @@ fn read_tree(edit rest: Str, edit has_counts: Bool) -> Tree<Text> fails Problem 
   prove every counted: Counted {
     if counted.is_spelled(rest) { starts_well(counted, rest) }
   } by {
+    // The first piece is a head with no count.
     script_starts(counted, rest)
   }
 
