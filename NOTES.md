@@ -1,7 +1,7 @@
 # Notes
 
 ## Open questions about the spec
-- **How much may counts add?** Their ticket gives no limit, but a few characters such as `k{9999999999*a}` ask for more memory than a machine has, and rule 10 says that reading never crashes. So a text is refused if its copies would add over 10,000,000 nodes, which is about a gigabyte. A caller can set another limit, and nodes that are typed out have none. Is that the right default?
+- **How much may counts add?** Their ticket gives no limit, but a few characters such as `k{9999999999*a}` ask for more memory than a machine has, and rule 10 says that reading never crashes. So a text is refused if its copies would add over 10,000,000 nodes, which take 1 to 2.5 GB. A caller can set another limit, and nodes that are typed out have none. Is that the right default?
 
 ## Rules that must always hold
 1. Trees that differ never share a form. No hash decides it, and repeated children keep their counts.

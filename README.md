@@ -128,7 +128,7 @@ Saved texts have to match in later versions, so this order won't change. Branche
 A bag ascends, as in `k{10 9 Z b b{} b() a[z]}`, and a ring takes its least rotation. With two centers, each one's link to the other counts as toward the center, and the text starts from the lesser.
 
 ### Texts written by hand
-`read` takes links in any order, and a tree with no root may start from any node. It accepts needless quotes, an empty `[]` and a `^` that comes first. Spaces, tabs, carriage returns and line feeds may surround any label or mark, and are needed only after a bare label, before another or a count.
+`read` takes links in any order, and a tree with no root may start from any node. It accepts needless quotes, an empty `[]` and a `^` that comes first. Spaces, tabs, carriage returns and line feeds may surround any label or mark, and are needed only between two bare labels.
 
 Anything else but a count is refused. That includes a second tree, an escape that writing never makes, a raw character below the space within quotes, and a `^` in a rooted tree, on the starting node or twice in one node. A refusal's place is the first character that no valid text could have there, or just past the end if the text stops short. Its `line` and `column` count from 1, a line feed ends a line, and columns count code points. It prints as `line 1, column 4: expected a link or ]`.
 
@@ -141,7 +141,7 @@ Console.print(canontree.write(canontree.form(kit)))
 // kit{bolt bolt bolt bolt leg{foot screw screw} leg{foot screw screw}}
 ```
 
-A count is a whole number of 1 or more, in bare ASCII digits with no leading zero, and blanks may surround its `*`. Digits with no `*` after them are still a label, and so is `"2*a"`. These are refused, at a place in the text as it was typed:
+A count is a whole number of 1 or more, in bare ASCII digits with no leading zero, and blanks may surround its `*`. A blank has to part it from a bare label before it, as in `k[5 2*b]`. Digits with no `*` after them are still a label, and so is `"2*a"`. These are refused, at a place in the text as it was typed:
 
 | What's refused | Examples |
 |-|-|
@@ -176,6 +176,7 @@ Two trees are *equal* if renumbering the nodes, and rearranging each one's links
 - Two forms have the same text exactly when their trees are equal, whatever their labels contain.
 - Reading a form's text succeeds, and gives a tree with that same form.
 - `read` always finishes and never panics, so any text gives a tree or a refusal, however deep it is. `write` always finishes and never panics too.
+- If a text with counts and the same text with its copies written out are both valid, they give the very same tree. The one with counts is refused instead exactly when its copies are over the limit, and the other never is. This is proved for texts that are otherwise spelled as `write` would spell them, with links in any order and no blanks around a `*`. Other spellings are only tested.
 
 The calls that ask about a tree always finish and never panic, and so do `rooted`, `unrooted`, `from_edges`, `without_root` and `form.tree()`. `add` checks as it runs that the parent exists, and panics only if it doesn't.
 
@@ -183,7 +184,7 @@ The calls that ask about a tree always finish and never panic, and so do `rooted
 
 To rely on a claim in your own program, put one such as `claim never panics` on a function that calls the package. Stet then proves ours again for your label. slow/importer.sh tries that for each kind, and takes a few minutes. A file that says `must not panic` can make trees and call `centers` and `read`. It can't make the calls that compare labels, since Stet doesn't use our claims for all of their indexes there.
 
-The claims are in canontree.stet and src/trees.stet. Their terms are defined in src/pairings.stet (equal trees), src/shapes.stet (a tree), src/distances.stet (a center), src/groups.stet and src/symmetry.stet. src/proofs/ has the lemmas.
+The claims are in canontree.stet and src/trees.stet. Their terms are defined in src/pairings.stet (equal trees), src/shapes.stet (a tree), src/distances.stet (a center), src/copies.stet (writing out), src/groups.stet and src/symmetry.stet. src/proofs/ has the lemmas.
 
 ## What's only tested
 - Texts, tuples and records as labels give the answers that Ints do.
@@ -194,7 +195,8 @@ The claims are in canontree.stet and src/trees.stet. Their terms are defined in 
 - A refusal's `NotATree` is true of the links, and names the nodes at fault.
 - A form's text is one line, in just the notation and the order that are described above.
 - What `read` does with any other text: which it accepts, how it numbers the nodes and orders their links, and a refusal's words and place.
-- Counts: that they give the tree that their copies do, which are refused, and the limit.
+- Counts in texts with other blanks or needless quotes, that a valid text is still valid with its copies written out, and which counts are refused for their place or their digits.
+- Texts written by hand with no counts give the trees that they did before there were counts.
 - Size. test/large.stet runs the calls on deep, wide and bushy trees of 300,000 nodes, where recursion would overflow the stack, and fails if one takes over ten seconds. test/large_texts.stet does the same for reading and writing a million nodes, and for counts up to the limit. The O(n log n) bound itself isn't checked.
 
-The tests also check the proved rules, in case a definition is wrong. They compare the answers with slow models, on small trees, random ones, and wide ones that nearly repeat. They count the forms of up to ten nodes against the known numbers of trees, and try `rooted` and `unrooted` on every directed graph of four nodes. Writing is compared with a model that sorts whole branches by recursion. Reading is compared with one that finds a refusal's place by trying to complete each of the text's beginnings.
+The tests also check the proved rules, in case a definition is wrong. They compare the answers with slow models, on small trees, random ones, and wide ones that nearly repeat. They count the forms of up to ten nodes against the known numbers of trees, and try `rooted` and `unrooted` on every directed graph of four nodes. Writing is compared with a model that sorts whole branches by recursion. Reading is compared with one that finds a refusal's place by trying to complete each of the text's beginnings. Random texts with counts are compared with their copies written out.

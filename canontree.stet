@@ -141,7 +141,7 @@ pub fn write(form: Form<Text>) -> Text {
 //
 // A count, as in `k{4*bolt}`, reads as if its copies were written out. A text is refused if they'd
 // add over `max_copies` nodes, where a node counts once more for each 32 bytes of its label. The
-// default is about a gigabyte's worth.
+// default takes about a gigabyte with short labels.
 pub fn read(text: Str, max_copies: Size = 10_000_000) -> Tree<Text> fails InvalidText {
   claim never panics
   claim terminates
