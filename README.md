@@ -175,14 +175,22 @@ Two trees are *equal* if renumbering the nodes, and rearranging each one's links
 **Text**
 - Two forms have the same text exactly when their trees are equal, whatever their labels contain.
 - Reading a form's text succeeds, and gives a tree with that same form.
-- `read` always finishes and never panics, so any text gives a tree or a refusal, however deep it is. `write` always finishes and never panics too.
-- If a text with counts and the same text with its copies written out are both valid, they give the very same tree. The one with counts is refused instead exactly when its copies are over the limit, and the other never is. This is proved for texts that are otherwise spelled as `write` would spell them, with links in any order and no blanks around a `*`. Other spellings are only tested.
+- `read` and `write` always finish and never panic. So any text, however deep, gives a tree or a refusal, as long as memory lasts.
+
+**Counts**
+- A text with counts gives the very tree that it gives with its copies written out, unless they're over `max_copies`. Then it's refused.
+- A text with its copies written out is never refused for its size.
+
+Both rules are proved where the two texts are valid, are spaced and quoted as `write` does it, and have no blanks around a `*`. Their links may be in any order. Other spellings are only tested.
 
 The calls that ask about a tree always finish and never panic, and so do `rooted`, `unrooted`, `from_edges`, `without_root` and `form.tree()`. `add` checks as it runs that the parent exists, and panics only if it doesn't.
 
-**Where the proofs stop.** They're for the four kinds of label in proved.stet: Int, Text, a tuple of those, and a record of those. `map_labels` is proved for the functions that are passed to it there. The code is the same for other labels and functions, and Stet doesn't let a label's `<` and `==` disagree. The proofs suppose that memory doesn't run out, and that Stet's library, such as its sorts, works as it claims. They say nothing about speed.
+**Where the proofs stop**
+- They suppose that memory doesn't run out, and say nothing about speed. The limit on copies doesn't ensure that a text fits: `k{10000001*a}` is within the default, and takes about 800 MB. Lower `max_copies` for texts from strangers.
+- They cover the four kinds of label in proved.stet: Int, Text, a tuple of those, and a record of those. For `map_labels`, they cover just the functions that proved.stet passes to it. Other labels and functions run the same code, and Stet doesn't let a label's `<` and `==` disagree.
+- They suppose that Stet's library, such as its sorts, works as it claims.
 
-To rely on a claim in your own program, put one such as `claim never panics` on a function that calls the package. Stet then proves ours again for your label. slow/importer.sh tries that for each kind, and takes a few minutes. A file that says `must not panic` can make trees and call `centers` and `read`. It can't make the calls that compare labels, since Stet doesn't use our claims for all of their indexes there.
+To rely on a claim in your own program, put one such as `claim never panics` on a function that calls the package. Stet then proves ours again for your label. slow/importer.sh tries that for each kind, and takes a few minutes. A file that says `must not panic` can make trees and call `centers` and `read`. It can't call `form`, `standardize`, `correspondence` or the two calls that return groups, so use `claim never panics` for those.
 
 The claims are in canontree.stet and src/trees.stet. Their terms are defined in src/pairings.stet (equal trees), src/shapes.stet (a tree), src/distances.stet (a center), src/copies.stet (writing out), src/groups.stet and src/symmetry.stet. src/proofs/ has the lemmas.
 
@@ -194,7 +202,7 @@ The claims are in canontree.stet and src/trees.stet. Their terms are defined in 
 - Groups are in order of their first nodes.
 - A refusal's `NotATree` is true of the links, and names the nodes at fault.
 - A form's text is one line, in just the notation and the order that are described above.
-- What `read` does with any other text: which it accepts, how it numbers the nodes and orders their links, and a refusal's words and place.
+- What `read` does with a text that `write` didn't make: which it accepts, how it numbers the nodes and orders their links, and a refusal's words and place.
 - Counts in texts with other blanks or needless quotes, that a valid text is still valid with its copies written out, and which counts are refused for their place or their digits.
 - Texts written by hand with no counts give the trees that they did before there were counts.
 - Size. test/large.stet runs the calls on deep, wide and bushy trees of 300,000 nodes, where recursion would overflow the stack, and fails if one takes over ten seconds. test/large_texts.stet does the same for reading and writing a million nodes, and for counts up to the limit. The O(n log n) bound itself isn't checked.
