@@ -17,6 +17,7 @@
 11. A form's text is the same in every later version, since users save it. So neither the notation nor the order of branches may change. Branches compare by height, then label (texts by their bytes), then arrangement (list, bag, ring), then their arranged links in dictionary order, with a link toward the center least. A bag ascends, a ring takes its least rotation, and the lesser of two centers comes first. Writing never uses a count.
 12. A tree that's read from a text with counts is the very tree that the same text gives with its copies written out.
 13. Every text that read before there were counts still gives the same tree.
+14. A program that imports the package can rely on each of its public promises, and be proved and released.
 
 ## Other rules
 - A tree with a root never equals a tree without one.
