@@ -62,6 +62,13 @@ pub fn write_out(edit rest: Str, max_copies: Size) -> Text fails Problem {
 
   notation.skip_blanks(edit rest)
   var out = Output { text: if skip_mark(edit rest, '~') { "~" } else { "" }, room: max_copies }
+  prove every counted: Counted {
+    if counted.is_spelled(old rest) { has_written(counted, 0, rest, out, max_copies) }
+  } by {
+    // This spares importers a long search.
+    start_is_written(counted, max_copies, out)
+  }
+
   spec var done = 0
   while not rest.is_empty() {
     decreases rest.size

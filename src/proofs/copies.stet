@@ -68,12 +68,22 @@ pub proof fn copies_weigh(pieces: [Piece], node: [Piece], count: Int) {
   if count > 0 { copies_weigh(pieces, node, count - 1) }
 }
 
+proof fn copies_add_weight(expansion: Expansion) {
+  claim total_weight(expansion.with_copies().pieces) >= total_weight(expansion.pieces)
+}
+
 pub proof fn added_weight_grows(counted: Counted, from: Int, to: Int) {
   require 0 <= from <= to <= counted.size()
   decreases to
   claim counted.added_weight(from) <= counted.added_weight(to)
 
-  if from < to { added_weight_grows(counted, from, to - 1) }
+  if from == to { return }
+  added_weight_grows(counted, from, to - 1)
+  piece = counted.script.pieces[to - 1]
+  prove counted.script.pieces[..to] == counted.script.pieces[..to - 1] + [piece]
+
+  // This spares importers a long search.
+  copies_add_weight(counted.expansion(to - 1).with_piece(counted.digits(to - 1), piece))
 }
 
 // The definitions mean what they should for one text, so the claims that use them aren't empty.

@@ -68,17 +68,23 @@ spec fn lead_of(has_root: Bool, pieces: [Piece]) -> [u8] {
 }
 
 spec fn Output.spells(self, has_root: Bool, expansion: Expansion) -> Bool {
+  opaque
+
   @text.bytes == notation.text_bytes(has_root, expansion.pieces)
     and @last_piece == expansion.pieces.last()
     and @weight == total_weight(expansion.pieces)
-    and @unfinished.size == expansion.unfinished.size
-    and every at, node in @unfinished {
-      begun = expansion.unfinished[at]
-      expansion.pieces.get(begun.start) is some(:head(_))
-        and node.starts_after(has_root, expansion.pieces[..begun.start])
-        and has_digits(node.count, begun.digits)
-        and (begun.digits.size == 0 or not not_a_count(begun.digits))
-    }
+    and are_begun(@unfinished, has_root, expansion)
+}
+
+// The nodes that haven't ended are the expansion's.
+spec fn are_begun(nodes: [Unfinished], has_root: Bool, expansion: Expansion) -> Bool {
+  nodes.size == expansion.unfinished.size and every at, node in nodes {
+    begun = expansion.unfinished[at]
+    expansion.pieces.get(begun.start) is some(:head(_))
+      and node.starts_after(has_root, expansion.pieces[..begun.start])
+      and has_digits(node.count, begun.digits)
+      and (begun.digits.size == 0 or not not_a_count(begun.digits))
+  }
 }
 
 spec fn Unfinished.starts_after(self, has_root: Bool, pieces: [Piece]) -> Bool {
@@ -141,6 +147,12 @@ proof fn copies_are_spelled(pieces: [Piece], node: [Piece], count: Int) {
   }
 }
 
+proof fn start_is_written(counted: Counted, limit: Int, out: Output) {
+  require out.text.bytes == if counted.script.has_root { [] } else { ['~'] }
+  require out.last_piece is none, out.unfinished.size == 0, out.weight == 0, out.room == limit
+  claim has_written(counted, 0, counted.bytes_from(0), out, limit)
+}
+
 proof fn adding_spells(
   before: Output,
   after: Output,
@@ -157,6 +169,28 @@ proof fn adding_spells(
   bytes_join(expansion.pieces, [piece], 0)
   prove digits.size == 0 or not not_a_count(digits)
   prove notation.bytes_from([piece], 0) == notation.piece_bytes(piece)
+}
+
+proof fn outer_nodes_stay(nodes: [Unfinished], has_root: Bool, expansion: Expansion) {
+  require are_begun(nodes, has_root, expansion), nodes.size > 0
+  claim are_begun(nodes[..nodes.size - 1], has_root, expansion.with_copies())
+}
+
+// A node's text and weight are all that the output has gained since it began.
+proof fn node_is_at_end(out: Output, has_root: Bool, expansion: Expansion) {
+  require out.spells(has_root, expansion), out.unfinished.size > 0
+
+  node = out.unfinished[out.unfinished.size - 1]
+  start = expansion.unfinished[out.unfinished.size - 1].start
+  claim 0 <= node.start <= out.text.size
+    and out.text.bytes[node.start..] == notation.bytes_from(expansion.pieces[start..], 0)
+  claim out.weight - node.weight_before == total_weight(expansion.pieces[start..])
+
+  (earlier, pieces) = (expansion.pieces[..start], expansion.pieces[start..])
+  prove node.starts_after(has_root, earlier)
+  prove earlier + pieces == expansion.pieces
+  bytes_join(earlier, pieces, 0)
+  prove out.text.bytes == lead_of(has_root, earlier) + notation.bytes_from(pieces, 0)
 }
 
 proof fn finishing_spells(
@@ -177,13 +211,13 @@ proof fn finishing_spells(
   }
 
   begun = expansion.unfinished.last() else return
-  (earlier, node) = (expansion.pieces[..begun.start], expansion.pieces[begun.start..])
-  prove before.unfinished[before.unfinished.size - 1].starts_after(has_root, earlier)
-  prove earlier + node == expansion.pieces
-  bytes_join(earlier, node, 0)
-  prove before.text.bytes == lead_of(has_root, earlier) + notation.bytes_from(node, 0)
+  node = expansion.pieces[begun.start..]
   copies.copies_weigh(expansion.pieces, node, copy_count(begun.digits))
   copies_are_spelled(expansion.pieces, node, copy_count(begun.digits))
+
+  // Proving these two here takes a long search, which fails in a program that imports us.
+  node_is_at_end(before, has_root, expansion)
+  outer_nodes_stay(before.unfinished, has_root, expansion)
 }
 
 proof fn step_is_written(
