@@ -8,11 +8,13 @@
 pub module
 
 import ./src/arrangements
-import ./src/copies { Counted }
+import ./src/copies
 import ./src/distances { is_center }
+import ./src/drafts
 import ./src/forms
 import ./src/groups { are_groups }
 import ./src/hanging
+import ./src/notation
 import ./src/pairings { are_equal, are_inverses, is_correspondence, pairs_roots }
 import ./src/proofs/texts
 import ./src/reading
@@ -29,6 +31,12 @@ pub type NotATree = trees.NotATree
 pub type InvalidText = refusals.InvalidText
 pub type Form<Label> = forms.Form<Label>
 pub type Standardized<Label> = forms.Standardized<Label>
+
+// These describe a text with counts, for a proof that relies on `counts_read_as_copies`.
+pub type Counted = copies.Counted
+pub type Script = drafts.Script
+pub type Piece = notation.Piece
+pub type Head = notation.Head
 
 // Returns a value that two trees share exactly when the allowed rearrangements turn one into the
 // other.

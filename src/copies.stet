@@ -13,10 +13,10 @@ pub spec data Counted { script: Script, counts: List<List<u8>> }
 
 pub spec fn Counted.size(self) -> Int { @script.pieces.size }
 
-pub spec fn Counted.digits(self, at: Int) -> [u8] { @counts.get(at) else [] }
+internal spec fn Counted.digits(self, at: Int) -> [u8] { @counts.get(at) else [] }
 
 // A count is a number with no leading zero, before any node but the first.
-pub spec fn Counted.has_valid_count(self, at: Int) -> Bool {
+internal spec fn Counted.has_valid_count(self, at: Int) -> Bool {
   digits = @digits(at)
   digits.size == 0
     or (at > 0
@@ -26,7 +26,7 @@ pub spec fn Counted.has_valid_count(self, at: Int) -> Bool {
 }
 
 // None of the first `size` pieces has a count.
-pub spec fn Counted.has_none(self, size: Int) -> Bool {
+internal spec fn Counted.has_none(self, size: Int) -> Bool {
   every at in 0..size { @digits(at).size == 0 }
 }
 
@@ -39,7 +39,7 @@ pub spec fn Counted.is_spelled(self, text: [u8]) -> Bool {
   @is_valid() and text == if @script.has_root { @bytes_from(0) } else { ['~'] + @bytes_from(0) }
 }
 
-pub spec fn Counted.bytes_from(self, at: Int) -> [u8] {
+internal spec fn Counted.bytes_from(self, at: Int) -> [u8] {
   opaque
 
   decreases @size() - at
@@ -73,7 +73,7 @@ pub spec data Expansion { pieces: List<Piece>, unfinished: List<Begun> }
 // Where a node starts among an expansion's pieces, and its count.
 pub spec data Begun { start: Int, digits: List<u8> }
 
-pub spec fn Counted.expansion(self, size: Int) -> Expansion {
+internal spec fn Counted.expansion(self, size: Int) -> Expansion {
   decreases size
 
   if not 0 < size <= @size() { return Expansion { pieces: [], unfinished: [] } }
