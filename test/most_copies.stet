@@ -22,7 +22,35 @@ fn too_many_at(column: Int) -> Text {
 
 fn quoted(spelling: Str, times: Int) -> Text { `"` + spelling.repeat(times) + `"` }
 
+// Lowers a node's count until it's no longer refused, so this comes within a tenth of the limit,
+// whatever that is. The node has `size` nodes in it.
+fn expect_most_copies_fit(start: Str, node: Str, size: Int) {
+  var count = 1 << 40
+  while count > 1 {
+    text = "{start}[{count}*{node}]"
+    answer = answer_to(text)
+    if answer == "{1 + count * size} nodes" { return }
+    if answer != too_many_at(text.size - node.size - 1) { fail WrongAnswer { text, answer } }
+    count = count * 9 / 10
+  }
+
+  fail WrongAnswer { text: node, answer: "no copies are allowed" }
+}
+
+// A label of 31 bytes is the longest that weighs no more than a short one, and escapes make the
+// longest text of it.
+fn try_shapes() {
+  for label in ["a", quoted("é", 15), quoted(`\x00`, 31), "a".repeat(100_000)] {
+    expect_most_copies_fit("k", label, 1)
+    expect_most_copies_fit("~k", "{label}(".repeat(50) + "^)".repeat(50), 50)
+  }
+
+  expect_most_copies_fit("k", quoted(`\"`, 10_000), 1)
+  expect_most_copies_fit("~k", "a[2*".repeat(9) + "a" + "]".repeat(9), 1023)
+}
+
 fn main() {
+  try_shapes()
   expect_answer("k\{10000001*{quoted(`\x00`, 31)}}", too_many_at(11))
   expect_answer("k\{1000001*{quoted(`\x00`, 31)}}", "1000002 nodes")
   expect_answer(`k{1000001*a}`, "1000002 nodes")
