@@ -1,7 +1,7 @@
 # Notes
 
 ## Open questions about the spec
-- **How much may counts add?** Their ticket gives no limit, but a few characters such as `k{9999999999*a}` ask for more memory than a machine has, and rule 10 says that reading never crashes. So a text is refused if its copies would add over 10,000,000 nodes, which take 1 to 2.5 GB. A caller can set another limit, and nodes that are typed out have none. Is that the right default?
+None.
 
 ## Rules that must always hold
 1. Trees that differ never share a form. No hash decides it, and repeated children keep their counts.
@@ -18,6 +18,7 @@
 12. A tree that's read from a text with counts is the very tree that the same text gives with its copies written out.
 13. Every text that read before there were counts still gives the same tree.
 14. A program that imports the package can rely on each of its public promises, and be proved and released.
+15. With the default limit, no text's counts make reading crash, in any build. That limit is 1,000,000 added nodes, and nodes that are typed out have none.
 
 ## Other rules
 - A tree with a root never equals a tree without one.

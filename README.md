@@ -148,9 +148,16 @@ A count is a whole number of 1 or more, in bare ASCII digits with no leading zer
 | A count before the starting node, a `^` or another count | `2*a`, `~a[b[2*^]]`, `k{2*3*a}` |
 | A count with no node after it | `k{2*}` |
 | A `*` after anything but a count | `k{*a}`, `k{0*a}`, `k{02*a}`, `k{x2*a}`, `k{"2"*a}` |
-| Too many copies | `k{9999999999*a}`, `k{1000*a{1000*b{1000*c}}}` |
+| Too many copies | `k{1000002*a}`, `k{1000*a{1000*b}}` |
 
-**Copies have a limit,** since a few characters could ask for more memory than you have. A text's counts may add 10,000,000 nodes in all to those that are typed, where a node counts once more for each full 32 bytes of its label. That many took 0.6 seconds and about 1 GB, or 4 seconds and 2.5 GB with labels full of escapes. To allow more, or fewer for texts from strangers, call `read(text, max_copies: 100_000)`. Nodes that are typed out have no limit. The limit only applies to a text that's otherwise valid, and the refusal's place is the `*` of the count that goes over it, taking counts in the order that their nodes end.
+**Copies have a limit,** since a few characters could ask for more memory than you have. By default, a text's counts may add 1,000,000 nodes in all to those that are typed, where a node counts once more for each full 32 bytes of its label. Nodes that are typed out have no limit. The limit only applies to a text that's otherwise valid, and the refusal's place is the `*` of the count that goes over it, taking counts in the order that their nodes end.
+
+| Reading as many copies as the default allows | Native | `--lib wasm` | `--lib js` |
+|-|-|-|-|
+| With short labels | 0.1 s, 80 MB | 0.2 s, 150 MB | 0.7 s, 220 MB |
+| With labels full of escapes, which cost the most | 0.7 s, 260 MB | 1 s, 300 MB | 9 s, 750 MB |
+
+That's for each call, so lower the limit for texts from strangers, as in `read(text, max_copies: 100_000)`. You can raise it too, but **a raised limit can exhaust memory,** and does so sooner in JavaScript and Wasm. With a limit of 10,000,000, a text of 138 characters takes over 2 GB natively, and aborts both of those builds.
 
 ## What's proved
 Two trees are *equal* if renumbering the nodes, and rearranging each one's links as it allows, turns one into the other. The root, labels and arrangements have to match too.
@@ -186,7 +193,7 @@ Both rules are proved where the two texts are valid, are spaced and quoted as `w
 The calls that ask about a tree always finish and never panic, and so do `rooted`, `unrooted`, `from_edges`, `without_root` and `form.tree()`. `add` checks as it runs that the parent exists, and panics only if it doesn't.
 
 **Where the proofs stop**
-- They suppose that memory doesn't run out, and say nothing about speed. The limit on copies doesn't ensure that a text fits: `k{10000001*a}` is within the default, and takes about 800 MB. Lower `max_copies` for texts from strangers.
+- They suppose that memory doesn't run out, and say nothing about speed. That the default limit's copies fit in memory is only tested.
 - They cover the four kinds of label in proved.stet: Int, Text, a tuple of those, and a record of those. For `map_labels`, they cover just the functions that proved.stet passes to it. Other labels and functions run the same code, and Stet doesn't let a label's `<` and `==` disagree.
 - They suppose that Stet's library, such as its sorts, works as it claims.
 
@@ -207,6 +214,7 @@ The claims are in canontree.stet and src/trees.stet. Their terms are defined in 
 - What `read` does with a text that `write` didn't make: which it accepts, how it numbers the nodes and orders their links, and a refusal's words and place.
 - Counts in texts with other blanks or needless quotes, that a valid text is still valid with its copies written out, and which counts are refused for their place or their digits.
 - Texts written by hand with no counts give the trees that they did before there were counts.
-- Size. test/large.stet runs the calls on deep, wide and bushy trees of 300,000 nodes, where recursion would overflow the stack, and fails if one takes over ten seconds. test/large_texts.stet does the same for reading and writing a million nodes, and for counts up to the limit. The O(n log n) bound itself isn't checked.
+- Size. test/large.stet runs the calls on deep, wide and bushy trees of 300,000 nodes, where recursion would overflow the stack, and fails if one takes over ten seconds. test/large_texts.stet does the same for reading and writing a million nodes, and for counts. The O(n log n) bound itself isn't checked.
+- The most copies that the default limit allows fit in memory, in native, JavaScript and Wasm builds. test/most_copies.stet tries wide, deep and doubling counts, with short, long and escaped labels.
 
 The tests also check the proved rules, in case a definition is wrong. They compare the answers with slow models, on small trees, random ones, and wide ones that nearly repeat. They count the forms of up to ten nodes against the known numbers of trees, and try `rooted` and `unrooted` on every directed graph of four nodes. Writing is compared with a model that sorts whole branches by recursion. Reading is compared with one that finds a refusal's place by trying to complete each of the text's beginnings. Random texts with counts are compared with their copies written out.

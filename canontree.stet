@@ -148,9 +148,9 @@ pub fn write(form: Form<Text>) -> Text {
 // their labels appear, and its links are in the order written.
 //
 // A count, as in `k{4*bolt}`, reads as if its copies were written out. A text is refused if they'd
-// add over `max_copies` nodes, where a node counts once more for each 32 bytes of its label. The
-// default takes about a gigabyte with short labels.
-pub fn read(text: Str, max_copies: Size = 10_000_000) -> Tree<Text> fails InvalidText {
+// add over `max_copies` nodes, where a node counts once more for each 32 bytes of its label. Copies
+// within the default can take up to about 800 MB, and a raised limit can exhaust memory.
+pub fn read(text: Str, max_copies: Size = 1_000_000) -> Tree<Text> fails InvalidText {
   claim never panics
   claim terminates
 

@@ -44,9 +44,9 @@ fn expect_refused(sample: Str, text: Str, line: Int, column: Int) {
   fail WrongAnswer { sample }
 }
 
-fn expect_nodes(sample: Str, text: Str, count: Int) {
+fn expect_nodes(sample: Str, text: Str, max_copies: Size, count: Int) {
   start = Clock.monotonic()
-  if canontree.read(text).nodes.size != count { fail WrongAnswer { sample } }
+  if canontree.read(text, max_copies).nodes.size != count { fail WrongAnswer { sample } }
   Console.print("{sample}: read {time_since(start, sample).ms()} ms")
 }
 
@@ -87,11 +87,13 @@ fn try_counts() {
   expect_gives("chain of counts", chain(size, "a[1*", "]"), chain(size, "a[", "]"))
   half = chain(size / 2, "a[", "]")
   expect_gives("counted chain", "k[2*{half}]", "k[{half} {half}]")
-  expect_nodes("doubling", chain(20, "a[2*", "]"), (1 << 20) - 1)
-  expect_nodes("counted blanks", "k[{size}*a[{" ".repeat(size)}]]", size + 1)
-  expect_nodes("the most copies", "~k[10000001*a]", 10_000_002)
-  expect_refused("one copy too many", "~k[10000002*a]", 1, 12)
+  expect_nodes("doubling", chain(20, "a[2*", "]"), 1 << 20, (1 << 20) - 1)
+  expect_nodes("counted blanks", "k[{size}*a[{" ".repeat(size)}]]", size, size + 1)
+  expect_refused("one copy too many", "~k[1000002*a]", 1, 11)
+  expect_nodes("a limit of one more", `k{1000002*a}`, 1_000_001, 1_000_003)
+  expect_nodes("a raised limit", `k{10000001*a}`, 10_000_000, 10_000_002)
+  expect_nodes("a raised limit with no root", "~k[10000001*a]", 10_000_000, 10_000_002)
 
-  // The 23rd count from the inside would make 2^24 - 2 nodes.
-  expect_refused("endless doubling", chain(size, "a[2*", "]"), 1, 4 * (size - 23))
+  // The 19th count from the inside would make 2^20 - 2 nodes.
+  expect_refused("endless doubling", chain(size, "a[2*", "]"), 1, 4 * (size - 19))
 }

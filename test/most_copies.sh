@@ -3,4 +3,6 @@
 set -eu
 
 stet run test/most_copies.stet --wasm
-stet run test/most_copies.stet --js
+
+# All of the shapes take over a minute in JavaScript, so slow/most_copies.sh tries those.
+stet run test/most_copies.stet --js -- quick

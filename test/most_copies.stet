@@ -49,8 +49,9 @@ fn try_shapes() {
   expect_most_copies_fit("~k", "a[2*".repeat(9) + "a" + "]".repeat(9), 1023)
 }
 
+// With any argument, such as `quick`, this tries only the fixed texts.
 fn main() {
-  try_shapes()
+  if Env.args().is_empty() { try_shapes() }
   expect_answer("k\{10000001*{quoted(`\x00`, 31)}}", too_many_at(11))
   expect_answer("k\{1000001*{quoted(`\x00`, 31)}}", "1000002 nodes")
   expect_answer(`k{1000001*a}`, "1000002 nodes")

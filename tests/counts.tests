@@ -81,11 +81,17 @@ fn too_many_at(column: Int) -> Text {
 }
 
 test "counts that would exhaust memory are refused" {
-  for digits in ["10000002", "9223372036854775807", "9223372036854775808", "9".repeat(500)] {
+  for digits in [
+    "1000002",
+    "10000002",
+    "9223372036854775807",
+    "9223372036854775808",
+    "9".repeat(500),
+  ] {
     expect refusal("k\{{digits}*a}") == too_many_at(3 + digits.size)
   }
 
-  expect refusal(`k{1000*a{1000*b{1000*c{1000*d}}}}`) == too_many_at(14)
+  expect refusal(`k{1000*a{1000*b{1000*c{1000*d}}}}`) == too_many_at(21)
   expect refusal(`k{4294967296*a{4294967296*b}}`) == too_many_at(26)
   expect refusal(`k{1000000*` + "a".repeat(1_000_000) + `}`) == too_many_at(10)
 }
