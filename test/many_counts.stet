@@ -3,6 +3,9 @@
 
 import canontree
 
+// This allows for a busy machine. Quadratic work on the large samples takes far longer.
+const slack = 3s
+
 data WrongAnswer { sample: Text }
 data TooSlow { sample: Text, elapsed: Duration, limit: Duration }
 
@@ -14,10 +17,70 @@ fn time_to_read(sample: Str, text: Str, node_count: Int) -> Duration {
 
 fn expect_within(sample: Str, elapsed: Duration, limit: Duration) {
   if elapsed > limit { fail TooSlow { sample, elapsed, limit } }
-  Console.print("{sample}: {elapsed.ms()} ms")
+}
+
+// A text with counts, the same with its copies typed out, and how many nodes both have.
+data Sample { name: Text, counted: Text, typed: Text, node_count: Int }
+
+// A list of `size` parts, which each give `nodes_each` nodes.
+fn wide(counted: Str, typed: Str, nodes_each: Int, size: Int) -> Sample {
+  Sample {
+    name: "a list of {counted}",
+    counted: "k[{"{counted} ".repeat(size)}]",
+    typed: "k[{"{typed} ".repeat(size)}]",
+    node_count: 1 + nodes_each * size,
+  }
+}
+
+// A chain with no root, in which each of `size` levels opens a bracket.
+fn deep(counted: Str, typed: Str, nodes_each: Int, size: Int) -> Sample {
+  end = "end" + "^]".repeat(size) + "]"
+  Sample {
+    name: "a chain of {counted}",
+    counted: "~k[{counted.repeat(size)}{end}",
+    typed: "~k[{typed.repeat(size)}{end}",
+    node_count: 2 + nodes_each * size,
+  }
+}
+
+fn Sample.doubled(self) -> Sample {
+  Sample {
+    name: "two of {@name}",
+    counted: "top[2*{@counted}]",
+    typed: "top[{@typed} {@typed}]",
+    node_count: 1 + 2 * @node_count,
+  }
+}
+
+fn samples(size: Int) -> List<Sample> {
+  [
+    wide(`4*bolt`, `bolt bolt bolt bolt`, 4, size),
+    wide(`2 * "é\x0a"`, `"é\x0a" "é\x0a"`, 2, size),
+    wide(`2*leg{2*screw}`, `leg{screw screw} leg{screw screw}`, 6, size),
+    wide(`10 1*20`, `10 20`, 2, size),
+    wide(`2*a`, `a a`, 2, size).doubled(),
+    deep(`1*a[`, `a[`, 1, size),
+    deep(`2*b a[`, `b b a[`, 3, size),
+  ]
+}
+
+// Returns the time for the text with counts, which mustn't be far from that for the other.
+fn time_both(sample: Sample) -> Duration {
+  typed = time_to_read(sample.name, sample.typed, sample.node_count)
+  counted = time_to_read(sample.name, sample.counted, sample.node_count)
+  Console.print("{sample.name}: {counted.ms()} ms, or {typed.ms()} ms typed out")
+  expect_within(sample.name, counted, typed * 5 + slack)
+  counted
 }
 
 fn main() {
+  // A text that's 8 times as long would take 64 times as long if reading were quadratic.
+  large = samples(80_000)
+  for at, small in samples(10_000) {
+    limit = time_both(small) * 16 + slack
+    expect_within("{small.name}, grown", time_both(large[at]), limit)
+  }
+
   parts = `k{` + `4*"bolt M3 x 8" `.repeat(80_000) + `}`
   expect_within("80,000 parts", time_to_read("80,000 parts", parts, 320_001), 5s)
 }
