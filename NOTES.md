@@ -19,6 +19,7 @@ None.
 13. Every text that read before there were counts still gives the same tree.
 14. A program that imports the package can rely on each of its public promises, and be proved and released.
 15. With the default limit, no text's counts make reading crash, in any build. That limit is 1,000,000 added nodes, and nodes that are typed out have none.
+16. In every build, the time to read a text grows about in step with the text and its copies.
 
 ## Other rules
 - A tree with a root never equals a tree without one.

@@ -111,7 +111,7 @@ text = canontree.write(canontree.form(tree.map_labels(number => "{number}")))
 again = canontree.read(text).map_labels(label => label.to_int() else fail NotANumber {})
 ```
 
-Neither call recurses. A million nodes, deep or wide, took about 0.1 seconds to write or to read.
+Neither call recurses. A million nodes, deep or wide, took about 0.1 seconds to write or to read. In every build, the time to read a text grows in step with the text and its copies. One with counts is read in three passes, and took 1.5 to 4 times as long as its copies typed out.
 
 ### The notation
 - A node is its label and then its links, with one space between links: in `[ ]` for a list, `{ }` for a bag and `( )` for a ring. A list with nothing between its brackets is written without them. So a fan may be `fan[rotor(long short long short) screws{M3 M4 M4}]`.
@@ -216,5 +216,6 @@ The claims are in canontree.stet and src/trees.stet. Their terms are defined in 
 - Texts written by hand with no counts give the trees that they did before there were counts.
 - Size. test/large.stet runs the calls on deep, wide and bushy trees of 300,000 nodes, where recursion would overflow the stack, and fails if one takes over ten seconds. test/large_texts.stet does the same for reading and writing a million nodes, and for counts. The O(n log n) bound itself isn't checked.
 - The most copies that the default limit allows fit in memory, in native, JavaScript and Wasm builds. test/most_copies.stet tries wide, deep and doubling counts, with short, long and escaped labels.
+- Texts with many counts read in about the time of their copies, in those three builds. test/many_counts.stet times them at two sizes.
 
 The tests also check the proved rules, in case a definition is wrong. They compare the answers with slow models, on small trees, random ones, and wide ones that nearly repeat. They count the forms of up to ten nodes against the known numbers of trees, and try `rooted` and `unrooted` on every directed graph of four nodes. Writing is compared with a model that sorts whole branches by recursion. Reading is compared with one that finds a refusal's place by trying to complete each of the text's beginnings. Random texts with counts are compared with their copies written out.

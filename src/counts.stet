@@ -61,7 +61,7 @@ pub fn write_out(edit rest: Str, max_copies: Size) -> Text fails Problem {
   }
 
   notation.skip_blanks(edit rest)
-  var out = Output { text: if skip_mark(edit rest, '~') { "~" } else { "" }, room: max_copies }
+  var out = Output { bytes: if skip_mark(edit rest, '~') { ['~'] } else { [] }, room: max_copies }
   prove every counted: Counted {
     if counted.is_spelled(old rest) { has_written(counted, 0, rest, out, max_copies) }
   } by {
@@ -115,12 +115,14 @@ pub fn write_out(edit rest: Str, max_copies: Size) -> Text fails Problem {
     if done < counted.size() { copies.piece_comes_next(counted, done) }
   }
 
-  out.text
+  out.bytes.into_text() else panic("only whole pieces are written and copied")
 }
 
-// `weight` is that of all the nodes in `text`, and `room` is how much more copies may add to it.
+// `weight` is that of all the nodes in `bytes`, and `room` is how much more copies may add to it.
+//
+// The bytes aren't a Text, since JavaScript copies all of a growing Text to read its end.
 type Output {
-  text: Text,
+  bytes: List<u8>,
   last_piece: Piece? = none,
   unfinished: List<Unfinished> = [],
   weight: Int = 0,
@@ -138,9 +140,11 @@ fn Output.add(edit self, count: Count?, piece: Piece) {
   claim @is_in_range()
   claim has_added(old self, self, count, piece)
 
-  if @last_piece is some(last) and are_spaced(last, piece) { @text.push(' ') }
-  start = @text.size
-  write_piece(edit @text, piece)
+  if @last_piece is some(last) and are_spaced(last, piece) { @bytes.push(' ') }
+  start = @bytes.size
+  var spelling = ""
+  write_piece(edit spelling, piece)
+  @bytes.extend(spelling)
   if piece is :head(head) {
     @unfinished.push(Unfinished { count, start, weight_before: @weight })
     @weight += weight_of(head.label)
@@ -167,21 +171,24 @@ fn Output.finish_node(edit self) -> Count? {
   if times - 1 > @room / weight { return count }
   @weight += (times - 1) * weight
   @room -= (times - 1) * weight
-  repeat_end(edit @text, node.start, times - 1)
+  repeat_end(edit @bytes, node.start, times - 1)
   none
 }
 
-// Adds the text from `start` on again that many times, with a space before each.
-fn repeat_end(edit text: Text, start: Int, times: Int) {
-  proved require 0 <= start <= text.size and text.is_boundary(start) and times >= 0
-  claim text.bytes == (old text).bytes + ([' '] + (old text).bytes[start..]).repeat(times)
+// Adds the bytes from `start` on again that many times, with a space before each.
+fn repeat_end(edit bytes: List<u8>, start: Int, times: Int) {
+  proved require 0 <= start < bytes.size and times >= 0
+  proved require is_utf8(bytes) and bytes[start] < 0x80
+  claim bytes == old bytes + ([' '] + (old bytes)[start..]).repeat(times)
+  claim is_utf8(bytes)
 
-  end = copy text[start..]
+  end = copy bytes[start..]
   for made in 0..times {
-    invariant text.bytes == (old text).bytes + ([' '] + end.bytes).repeat(made)
+    invariant bytes == old bytes + ([' '] + end).repeat(made)
+    invariant is_utf8(bytes)
 
-    text.push(' ')
-    text.add(end)
+    bytes.push(' ')
+    bytes.extend(end)
   }
 }
 

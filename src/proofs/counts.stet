@@ -5,13 +5,17 @@ part of counts
 
 import ../copies { Counted, Expansion, copy_count, total_weight }
 
-// A node weighs no more than its text has bytes, so no weight can overflow.
+// A node weighs no more than its text has bytes, so no weight can overflow. Each starts at an ASCII
+// character, so the text stays UTF-8 when one is copied.
 spec fn Output.is_in_range(self) -> Bool {
-  @room >= 0 and 0 <= @weight <= @text.size + (1 << 56) - @room and every node in @unfinished {
-    0 <= node.weight_before < @weight
-      and 0 <= node.start < @text.size
-      and @text.bytes[node.start] < 0x80
-  }
+  is_utf8(@bytes)
+    and @room >= 0
+    and 0 <= @weight <= @bytes.size + (1 << 56) - @room
+    and every node in @unfinished {
+      0 <= node.weight_before < @weight
+        and 0 <= node.start < @bytes.size
+        and @bytes[node.start] < 0x80
+    }
 }
 
 spec fn Output.has_counts_within(self, size: Int) -> Bool {
@@ -24,8 +28,8 @@ spec fn Output.has_counts_within(self, size: Int) -> Bool {
 
 spec fn has_added(before: Output, after: Output, count: Count?, piece: Piece) -> Bool {
   is_spaced = before.last_piece is some(last) and are_spaced(last, piece)
-  lead = before.text.bytes + if is_spaced { [' '] } else { [] }
-  after.text.bytes == lead + notation.piece_bytes(piece)
+  lead = before.bytes + if is_spaced { [' '] } else { [] }
+  after.bytes == lead + notation.piece_bytes(piece)
     and after.last_piece == piece
     and after.room == before.room
     and if piece is :head(head) {
@@ -49,9 +53,8 @@ spec fn has_finished(before: Output, after: Output, refused: Count?) -> Bool {
       and (weight > before.room or node.count is some(count) and not_a_count(count.digits))
   }
 
-  0 <= node.start <= before.text.size
-    and after.text.bytes
-      == before.text.bytes + ([' '] + before.text.bytes[node.start..]).repeat(extra)
+  0 <= node.start <= before.bytes.size
+    and after.bytes == before.bytes + ([' '] + before.bytes[node.start..]).repeat(extra)
     and after.last_piece == before.last_piece
     and after.unfinished == before.unfinished[..before.unfinished.size - 1]
     and after.weight == before.weight + weight
@@ -70,7 +73,7 @@ spec fn lead_of(has_root: Bool, pieces: [Piece]) -> [u8] {
 spec fn Output.spells(self, has_root: Bool, expansion: Expansion) -> Bool {
   opaque
 
-  @text.bytes == notation.text_bytes(has_root, expansion.pieces)
+  @bytes == notation.text_bytes(has_root, expansion.pieces)
     and @last_piece == expansion.pieces.last()
     and @weight == total_weight(expansion.pieces)
     and are_begun(@unfinished, has_root, expansion)
@@ -148,7 +151,7 @@ proof fn copies_are_spelled(pieces: [Piece], node: [Piece], count: Int) {
 }
 
 proof fn start_is_written(counted: Counted, limit: Int, out: Output) {
-  require out.text.bytes == if counted.script.has_root { [] } else { ['~'] }
+  require out.bytes == if counted.script.has_root { [] } else { ['~'] }
   require out.last_piece is none, out.unfinished.size == 0, out.weight == 0, out.room == limit
   claim has_written(counted, 0, counted.bytes_from(0), out, limit)
 }
@@ -182,15 +185,15 @@ proof fn node_is_at_end(out: Output, has_root: Bool, expansion: Expansion) {
 
   node = out.unfinished[out.unfinished.size - 1]
   start = expansion.unfinished[out.unfinished.size - 1].start
-  claim 0 <= node.start <= out.text.size
-    and out.text.bytes[node.start..] == notation.bytes_from(expansion.pieces[start..], 0)
+  claim 0 <= node.start <= out.bytes.size
+    and out.bytes[node.start..] == notation.bytes_from(expansion.pieces[start..], 0)
   claim out.weight - node.weight_before == total_weight(expansion.pieces[start..])
 
   (earlier, pieces) = (expansion.pieces[..start], expansion.pieces[start..])
   prove node.starts_after(has_root, earlier)
   prove earlier + pieces == expansion.pieces
   bytes_join(earlier, pieces, 0)
-  prove out.text.bytes == lead_of(has_root, earlier) + notation.bytes_from(pieces, 0)
+  prove out.bytes == lead_of(has_root, earlier) + notation.bytes_from(pieces, 0)
 }
 
 proof fn finishing_spells(
