@@ -82,15 +82,34 @@ This program, which is demo/catalog.stet, saves a catalog and loads it. Its limi
 
 ```stet
 import io
-import trees/canontree { Form }
+import trees/canontree { Form, InvalidText }
 
 fn save(catalog: Set<Form<Text>>, file: Path) {
   lines = catalog.map(design => canontree.write(design) + "\n")
   io.save(file, lines.sorted().join(""))
 }
 
+data CutOff {}
+
+CutOff is Shown {
+  fn text(self) -> Text {
+    "the catalog doesn't end in a line feed, so it may have been cut off"
+  }
+}
+
 fn load(file: Path) -> Set<Form<Text>> {
-  Set.of(io.read_text(file).lines().map(line => canontree.form(canontree.read(line))))
+  // This looks at bytes, since a file can be cut within a character.
+  bytes = io.read(file)
+  if bytes.last() is some(last) and last != '\n' { fail CutOff {} }
+  text = bytes.utf8() else fail io.Error { path: file.display(), reason: :not_utf8 }
+
+  var catalog = Set<Form<Text>>()
+  for index, line in text.lines() {
+    tree = canontree.read(line) catch problem { fail InvalidText { ..problem, line: index + 1 } }
+    catalog.add(canontree.form(tree))
+  }
+
+  catalog
 }
 
 fn main() {
@@ -103,6 +122,8 @@ fn main() {
   Console.print("{load("catalog.txt") == catalog}")  // true
 }
 ```
+
+`load` refuses a file that isn't empty and doesn't end in a line feed, since the start of a line can be another design: `rot` is a leaf. Otherwise it reports the first bad line by its number in the file. **A file that's cut just after a line feed can't be told from a shorter catalog,** so it loads without the designs that were lost.
 
 For other labels, convert the tree with `map_labels` before you take its form, and again after reading. Your function has to give different labels different texts, or it can merge designs.
 

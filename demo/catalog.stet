@@ -1,6 +1,6 @@
 // Saves a catalog of designs, one on each line, and loads it again. The README shows this program.
 
-import canontree { Form }
+import canontree { Form, InvalidText }
 import io
 
 fn save(catalog: Set<Form<Text>>, file: Path) {
@@ -8,8 +8,27 @@ fn save(catalog: Set<Form<Text>>, file: Path) {
   io.save(file, lines.sorted().join(""))
 }
 
+data CutOff {}
+
+CutOff is Shown {
+  fn text(self) -> Text {
+    "the catalog doesn't end in a line feed, so it may have been cut off"
+  }
+}
+
 fn load(file: Path) -> Set<Form<Text>> {
-  Set.of(io.read_text(file).lines().map(line => canontree.form(canontree.read(line))))
+  // This looks at bytes, since a file can be cut within a character.
+  bytes = io.read(file)
+  if bytes.last() is some(last) and last != '\n' { fail CutOff {} }
+  text = bytes.utf8() else fail io.Error { path: file.display(), reason: :not_utf8 }
+
+  var catalog = Set<Form<Text>>()
+  for index, line in text.lines() {
+    tree = canontree.read(line) catch problem { fail InvalidText { ..problem, line: index + 1 } }
+    catalog.add(canontree.form(tree))
+  }
+
+  catalog
 }
 
 fn main() {

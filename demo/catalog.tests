@@ -1,4 +1,4 @@
-import canontree { Arrangement, InvalidText, Tree }
+import canontree { Arrangement, Tree }
 import random
 import system { FakeDisk, FakeLog, FakeStdout }
 
@@ -28,6 +28,10 @@ test "a file that stops partway through a line is refused as cut off" {
   expect refusal(kit + "rot") == cut_off
   expect load_from(kit + "rot\n").size == 2
   expect load_from("").is_empty()
+}
+
+test "a whole file that isn't UTF-8 is refused for that" {
+  expect load_from(['"', 0xe9, '"', '\n']) fails io.Error { reason: :not_utf8, .. }
 }
 
 test "a mistake is reported by its line in the file" {
