@@ -171,6 +171,8 @@ A count is a whole number of 1 or more, in bare ASCII digits with no leading zer
 | A `*` after anything but a count | `k{*a}`, `k{0*a}`, `k{02*a}`, `k{x2*a}`, `k{"2"*a}` |
 | Too many copies | `k{1000002*a}`, `k{1000*a{1000*b}}` |
 
+**A count has no separator for thousands.** `k{1 200*a}` is a part labeled `1` and 200 of `a`, and it isn't refused. Write `k{1200*a}`.
+
 **Copies have a limit,** since a few characters could ask for more memory than you have. By default, a text's counts may add 1,000,000 nodes in all to those that are typed, where a node counts once more for each full 32 bytes of its label. Nodes that are typed out have no limit. The limit only applies to a text that's otherwise valid, and the refusal's place is the `*` of the count that goes over it, taking counts in the order that their nodes end.
 
 | Reading as many copies as the default allows | Native | `--lib wasm` | `--lib js` |

@@ -35,6 +35,10 @@ test "digits with no * after them are a label, and so is a * within quotes" {
   expect gives(`2[2*"2*a]" "b"2*007]`) == `2["2*a]" "2*a]" b 007 007]`
 }
 
+test "a count has no separator for thousands" {
+  expect read(`k{1 200*a}`) == read(`k{1 ` + "a ".repeat(200) + `}`)
+}
+
 test "blanks may surround the *" {
   blank = each(" ", "\n", "\t", "\r", " \r\n")
   expect gives("k\{2{blank}*{blank}\"M3 x 8\"}") == `k{"M3 x 8" "M3 x 8"}`
