@@ -1,7 +1,7 @@
 // Times reading texts that have many counts. test/many_counts.sh runs this as JavaScript and as
 // Wasm, since a step that's quick in one build may copy a whole text in another.
 
-import canontree
+import canontree { Form }
 
 // This allows for a busy machine. Quadratic work on the large samples takes far longer.
 const slack = 3s
@@ -73,7 +73,13 @@ fn time_both(sample: Sample) -> Duration {
   counted
 }
 
+fn form_of(text: Str) -> Form<Text> { canontree.form(canontree.read(text)) }
+
 fn main() {
+  for sample in samples(1000) {
+    if form_of(sample.counted) != form_of(sample.typed) { fail WrongAnswer { sample: sample.name } }
+  }
+
   // A text that's 8 times as long would take 64 times as long if reading were quadratic.
   large = samples(80_000)
   for at, small in samples(10_000) {

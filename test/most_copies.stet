@@ -1,7 +1,7 @@
 // Reads texts whose counts ask for as much as the default limit allows, and for more.
 // test/most_copies.sh runs this as JavaScript and as Wasm, where memory runs out sooner.
 
-import canontree
+import canontree { Form }
 
 data WrongAnswer { text: Text, answer: Text }
 
@@ -22,9 +22,15 @@ fn too_many_at(column: Int) -> Text {
 
 fn quoted(spelling: Str, times: Int) -> Text { `"` + spelling.repeat(times) + `"` }
 
+fn form_of(text: Str) -> Form<Text> { canontree.form(canontree.read(text)) }
+
 // Lowers a node's count until it's no longer refused, so this comes within a tenth of the limit,
 // whatever that is. The node has `size` nodes in it.
 fn expect_most_copies_fit(start: Str, node: Str, size: Int) {
+  if form_of("{start}[2*{node}]") != form_of("{start}[{node} {node}]") {
+    fail WrongAnswer { text: node, answer: "its copies differ" }
+  }
+
   var count = 1 << 40
   while count > 1 {
     text = "{start}[{count}*{node}]"
