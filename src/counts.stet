@@ -112,6 +112,7 @@ pub fn write_out(edit rest: Str, max_copies: Size) -> Text fails Problem {
   prove every counted: Counted {
     if counted.is_spelled(old rest) { done == counted.size() }
   } by {
+    // If a piece were left, the text wouldn't have ended.
     if done < counted.size() { copies.piece_comes_next(counted, done) }
   }
 
@@ -185,7 +186,6 @@ fn repeat_end(edit bytes: List<u8>, start: Int, times: Int) {
   end = copy bytes[start..]
   for made in 0..times {
     invariant bytes == old bytes + ([' '] + end).repeat(made)
-    invariant is_utf8(bytes)
 
     bytes.push(' ')
     bytes.extend(end)

@@ -91,6 +91,8 @@ fn hang_from<Label: Owned>(tree: Tree<Label>, take tops: List<Int>) -> Hanging {
   }
 
   spec var places = first_places(tree.nodes.size, tops)
+
+  // At first, just the tops are hung.
   proof hanging_starts(tree, tops, parents)
   for visited in 0..tree.nodes.size {
     invariant places.size == tree.nodes.size and visited <= top_down.size

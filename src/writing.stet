@@ -19,6 +19,8 @@ pub fn write(form: Form<Text>) -> Text {
   proof form_hangs(form)
   spec unstarted = walk
   walk.enter(form, 0)
+
+  // Entering node 0 puts the walk on track.
   proof walk_starts(unstarted, walk, form)
   while not walk.path.is_empty() {
     decreases walk.work_left(form)

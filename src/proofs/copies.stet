@@ -96,6 +96,5 @@ pub proof fn example_is_written_out() {
   claim counted.added_weight(3) == 1
 
   prove counted.expansion(3).pieces == [bag, leaf, leaf, :close(:bag)]
-  prove labels.label_bytes("k") == ['k'] and labels.label_bytes("a") == ['a']
   prove notation.bytes_from([bag, leaf, leaf, :close(:bag)], 0) == `k{a a}`.bytes
 }

@@ -191,7 +191,6 @@ proof fn node_is_at_end(out: Output, has_root: Bool, expansion: Expansion) {
 
   (earlier, pieces) = (expansion.pieces[..start], expansion.pieces[start..])
   prove node.starts_after(has_root, earlier)
-  prove earlier + pieces == expansion.pieces
   bytes_join(earlier, pieces, 0)
   prove out.bytes == lead_of(has_root, earlier) + notation.bytes_from(pieces, 0)
 }

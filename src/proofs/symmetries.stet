@@ -48,7 +48,6 @@ proof fn symmetry_moves_links<Label: Owned + Ordered>(
   prove every slot in 0..links.size {
     ranked.link_rank(partner, moved[slot]) == ranked.link_rank(node, links[slot])
   } by {
-    link_is_valid(layout, node, links[slot])
     partners_rank_alike(tree, tree, ranked, ranked, partners, links[slot])
   }
 }
