@@ -1,7 +1,7 @@
 # Notes
 
 ## Open questions about the spec
-None.
+- **Should a text that's already huge be refused for its counts?** Rule 15 says that counts never make reading crash by default, but what's typed out has no limit, and the copies come on top of it. In JavaScript, a string holds about 500 MB, and the copies can add 130 MB. So a text of 450 MB that reads without its counts can abort with them. Refusing it would take a limit on typed text, so for now it isn't refused, and README.md says so.
 
 ## Rules that must always hold
 1. Trees that differ never share a form. No hash decides it, and repeated children keep their counts.

@@ -182,6 +182,8 @@ A count is a whole number of 1 or more, in bare ASCII digits with no leading zer
 
 That's for each call, so lower the limit for texts from strangers, as in `read(text, max_copies: 100_000)`. You can raise it too, but **a raised limit can exhaust memory,** and does so sooner in JavaScript and Wasm. With a limit of 10,000,000, a text of 138 characters takes over 2 GB natively, and aborts both of those builds.
 
+Those costs come on top of what's typed, and a text with counts is held a second time, written out. So one of hundreds of megabytes can exhaust memory with counts that are within the limit. In JavaScript, the written-out text has to fit in a string, which on node is about 500 MB.
+
 ## What's proved
 Two trees are *equal* if renumbering the nodes, and rearranging each one's links as it allows, turns one into the other. The root, labels and arrangements have to match too.
 
@@ -220,7 +222,7 @@ The calls that ask about a tree always finish and never panic, and so do `rooted
 - They cover the four kinds of label in proved.stet: Int, Text, a tuple of those, and a record of those. For `map_labels`, they cover just the functions that proved.stet passes to it. Other labels and functions run the same code, and Stet doesn't let a label's `<` and `==` disagree.
 - They suppose that Stet's library, such as its sorts, works as it claims.
 
-To rely on a claim in your own program, put one such as `claim never panics` on a function that calls the package. Stet then proves ours again for your label. A rule that compares calls is a lemma, which you cite as in `proof canontree.text_reads_back(tree)`. The others are `form_is_canonical`, `text_is_canonical` and `counts_read_as_copies`, which takes a text to be spelled by a `Counted`. slow/promises.sh proves and releases programs that rely on each call and lemma, so it has examples to copy, and slow/importer.sh tries each kind of label. Both take minutes.
+To rely on a claim in your own program, put one such as `claim never panics` on a function that calls the package. Stet then proves ours again for your label. A rule that compares calls is a lemma, which you cite as in `proof canontree.text_reads_back(tree)`. The others are `form_is_canonical`, `text_is_canonical` and `counts_read_as_copies`. That one describes its texts by a `Counted`, a type that only proofs use. slow/promises.sh proves and releases programs that rely on each call and lemma, so it has examples to copy, and slow/importer.sh tries each kind of label. Both take minutes.
 
 A file that says `must not panic` can make trees and call `centers` and `read`. It can't call `form`, `standardize`, `correspondence` or the two calls that return groups, so use `claim never panics` for those.
 
