@@ -16,6 +16,13 @@ fn load_from(contents: [u8]) -> Set<Form<Text>> {
   load("catalog.txt")
 }
 
+test "lines may end in a carriage return and a line feed, and are saved with just a line feed" {
+  catalog = load_from([`kit{2*M3}`, `kit{M3 M3}`, `rotor(b a)`].join("\r\n") + "\r\n")
+  expect catalog.size == 2
+  save(catalog, "catalog.txt")
+  expect io.read_text("catalog.txt") == "kit\{M3 M3}\nrotor(a b)\n"
+}
+
 fn refusal(contents: [u8]) -> Text {
   _ = load_from(contents) catch problem { return "{problem}" }
   "loaded"

@@ -1,4 +1,4 @@
-import canontree { correspondence, standardize }
+import canontree { correspondence, read, standardize }
 import random
 
 import ./model { all_correspondences, is_correspondence }
@@ -10,6 +10,11 @@ test "nodes are paired through bags and rings" {
 
 test "repeated children each get a partner of their own" {
   expect correspondence(parse(`r{aab}`), parse(`r{baa}`)) == [0, 2, 3, 1]
+}
+
+test "a count's copies are paired like any other nodes" {
+  expect correspondence(read(`r(2*a b)`), read(`r(a b a)`)) == [0, 3, 1, 2]
+  expect correspondence(read(`r(2*a b)`), read(`~r(a b a)`)) is none
 }
 
 test "trees with no root are paired from their centers" {

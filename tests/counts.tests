@@ -113,6 +113,21 @@ test "max_copies is how many nodes the counts may add in all" {
   _ = read(text, max_copies: added - 1) catch problem { expect "{problem}" == too_many_at(column) }
 }
 
+test "a copy is weighed by its label's bytes, and not by its characters or its spelling" {
+  (spelling, weight) = each(("é".repeat(16), 4), (`\x00`.repeat(31), 2))
+  text = `k{3*"` + spelling + `"}`
+  expect read(text, max_copies: weight).nodes.size == 4
+  expect read(text, max_copies: weight - 1) fails InvalidText { line: 1, column: 4, .. }
+}
+
+test "the count that goes over the limit is found in the order that their nodes end" {
+  text = [`k{`, `"é" 2*a{3*b}`, `4*c}`].join("\n")
+  expect read(text, max_copies: 1) fails InvalidText { line: 2, column: 10, .. }
+  expect read(text, max_copies: 5) fails InvalidText { line: 2, column: 6, .. }
+  expect read(text, max_copies: 8) fails InvalidText { line: 3, column: 2, .. }
+  expect read(text, max_copies: 9).nodes.size == 14
+}
+
 test "nodes that are typed out have no limit" {
   expect read(`k{a a 1*b[c c]}`, max_copies: 0) == read(`k{a a b[c c]}`, max_copies: 0)
 }

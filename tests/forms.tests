@@ -1,4 +1,4 @@
-import canontree { Form, Node, Tree, form, standardize }
+import canontree { Form, Node, Tree, centers, form, read, standardize, write }
 import random
 
 import ./samples { any_tree, disguised, from_parents, parse, patterned_tree, random_tree }
@@ -77,6 +77,14 @@ test "a form is numbered breadth first, and says where each node went" {
 
 test "the centers come first in a form with no root" {
   expect standardize(from_parents([0, 1, 2], :bag).without_root()).originals == [1, 2, 0, 3]
+}
+
+test "the lesser of two centers comes first, whichever has the lower number" {
+  tree = read(`~d[c[b[a]]]`)
+  standardized = standardize(tree)
+  expect centers(tree) == [1, 2]
+  expect standardized.positions == [3, 1, 0, 2] and standardized.originals == [2, 1, 3, 0]
+  expect write(standardized.form) == `~b[c[d ^] a]`
 }
 
 test "no renumbering or rearranging changes a form" (seed: u64) {

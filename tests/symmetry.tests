@@ -1,4 +1,6 @@
-import canontree { Arrangement, Tree, centers, form, interchangeable_branches, symmetric_positions }
+import canontree {
+  Arrangement, Tree, centers, form, interchangeable_branches, read, symmetric_positions,
+}
 import random
 
 import ./model
@@ -17,6 +19,13 @@ test "equal children of a list are interchangeable, and not symmetric" {
 test "children of a ring are only symmetric if a turn keeps the whole pattern" {
   expect symmetric_positions(parse(`r(aabaab)`)) == [[0], [1, 4], [2, 5], [3, 6]]
   expect symmetric_positions(parse(`r(aba)`)) == [[0], [1], [2], [3]]
+}
+
+test "with no root, a ring's link back keeps its children from being symmetric" {
+  (rooted, unrooted) = (read(`m{2*w(2*a)}`), read(`~m{2*w(2*a)}`))
+  expect symmetric_positions(rooted) == [[0], [1, 4], [2, 3, 5, 6]]
+  expect symmetric_positions(unrooted) == [[0], [1, 4], [2, 5], [3, 6]]
+  expect interchangeable_branches(each(rooted, unrooted)) == [[0], [1, 4], [2, 3, 5, 6]]
 }
 
 test "a long pattern repeats around a ring" {
