@@ -61,7 +61,7 @@ const blanks = ascii_set(" \t\r\n")
 pub fn skip_blanks(edit rest: Str) {
   claim rest.bytes == past_blanks(old rest)
 
-  rest = rest[rest.bytes.skip(0, blanks)..]
+  if rest.get(0) is some(byte) and byte <= ' ' { rest = rest[rest.bytes.skip(0, blanks)..] }
 }
 
 // If `rest` starts with the mark, moves past it and the blanks that follow.

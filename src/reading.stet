@@ -1,16 +1,13 @@
-// Reads a tree from text, in one pass that doesn't recurse. If the text has counts, that pass only
-// checks it, and the tree is read from the text with its copies written out.
+// Reads a tree from text. It goes through the text once, and doesn't recurse.
+//
+// Each piece goes straight into the tree, until there's a count. From there on the pieces are held
+// back, so that no copy is made unless the whole text is valid and within the limit.
 
-part proofs/reading
-
-import ./arrangements { Arrangement }
 import ./copies { Counted }
-import ./counts { count_at, count_digits, past_count, read_count }
-import ./drafts { Draft, DraftNode, Script, drafted }
-import ./labels { starts_label }
-import ./notation {
-  Piece, closer, past_piece, read_head, skip_blanks, skip_mark, starts_with_piece,
-}
+import ./copying { first_count_over, order_with_copies }
+import ./drafts { Script }
+import ./notation { Head, Piece }
+import ./parsing { Parser, check_end, read_start, starts_with_count }
 import ./refusals { InvalidText, Problem, refusal }
 import ./trees { Tree }
 
@@ -26,168 +23,60 @@ pub fn read(text: Str, max_copies: Size) -> Tree<Text> fails InvalidText {
     }
   }
 
-  prove every script: Script {
-    if script.is_spelled(text) { copies.uncounted(script).is_spelled(text) }
-  } by {
-    copies.plain_text_is_spelled(script, 0)
-  }
-
-  var has_counts = false
-  tree = run_pass(text, (edit rest) => read_tree(edit rest, edit has_counts))
-  prove every counted: Counted {
-    if counted.is_spelled(text) and not has_counts {
-      counted.written_out() == counted.script and counted.added_weight(counted.size()) == 0
-    }
-  } by {
-    copies.uncounted_text_stays(counted, counted.size())
-  }
-
-  if not has_counts { return tree }
-  long = run_pass(text, (edit rest) => counts.write_out(edit rest, max_copies))
-  prove every counted: Counted {
-    if counted.is_spelled(text) and counted.written_out().is_complete() {
-      copies.uncounted(counted.written_out()).is_spelled(long)
-    }
-  } by {
-    // The written-out text has no counts, so the last pass gives its whole tree.
-    copies.plain_text_is_spelled(counted.written_out(), 0)
-  }
-
-  run_pass(long, (edit rest) => read_tree(edit rest, edit has_counts))
-}
-
-// Runs a pass over a text, and turns its problem into a refusal at the place where it stopped.
-inline fn run_pass<T: Owned>(text: Str, pass: fn(edit Str) -> T fails Problem) -> T
-    fails InvalidText {
   var rest = text
-  pass(edit rest) catch problem { fail refusal(problem, text.bytes[..text.size - rest.size]) }
+  read_tree(edit rest, max_copies) catch problem {
+    fail refusal(problem, text.bytes[..text.size - rest.size])
+  }
 }
 
-// A node whose closing bracket is still to come, and whether it has had its `^`.
-data OpenNode { node: Int, has_back: Bool = false }
-
-// Reads a counted node just once, and sets `has_counts` if there is one.
-fn read_tree(edit rest: Str, edit has_counts: Bool) -> Tree<Text> fails Problem {
-  claim rest.size <= old rest.size
-  claim every counted: Counted {
-    if counted.is_spelled(old rest) {
-      succeeds
-        and counted.script.builds(result)
-        and has_counts == (old has_counts or not counted.has_none(counted.size()))
-    }
+fn read_tree(edit rest: Str, max_copies: Size) -> Tree<Text> fails Problem {
+  (has_root, head) = read_start(edit rest)
+  var parser = Parser.new(has_root, head.brackets), builder = Builder.new(has_root, head)
+  while not parser.is_done() and not starts_with_count(rest) {
+    builder.add(parser.read_piece(edit rest))
   }
 
-  prove every counted: Counted {
-    if counted.is_spelled(rest) { starts_well(counted, rest) }
-  } by {
-    // The first piece is a head with no count.
-    script_starts(counted, rest)
-  }
-
-  skip_blanks(edit rest)
-  has_root = not skip_mark(edit rest, '~')
-  refuse_count(edit rest, :count_at_start)
-  head = read_head(edit rest) else fail :no_label
-  var tree = Tree<Text>.new(head.label, head.brackets else :list)
-  if not has_root { tree = tree.without_root() }
-  var open: List<OpenNode> = if head.brackets is none { [] } else { [OpenNode { node: 0 }] }
-  spec var done = 1
-  while not open.is_empty() {
-    decreases rest.size
-
-    // This holds for any text, and is why reading can't panic.
-    invariant are_in_tree(open, tree)
-    invariant every counted: Counted {
-      if counted.is_spelled(old rest) {
-        has_read(counted, done, rest, draft_of(tree, open))
-          and has_counts == (old has_counts or not counted.has_none(done))
-      }
-    }
-
-    prove every counted: Counted {
-      if counted.is_spelled(old rest) { goes_on(counted, done, rest, draft_of(tree, open)) }
-    } by {
-      script_goes_on(counted, done, rest, draft_of(tree, open))
-    }
-
-    if skip_count(edit rest) { has_counts = true }
-    read_piece(edit rest, edit tree, edit open)
-    spec done += 1
-  }
-
-  prove every counted: Counted {
-    if counted.is_spelled(old rest) {
-      rest.is_empty() and done == counted.size() and counted.script.builds(tree)
-    }
-  } by {
-    script_ends(counted, done, rest, tree)
-  }
-
-  if not rest.is_empty() { fail :after_tree }
-  tree
-}
-
-// Moves past a count if one comes next, and checks that a node follows it.
-fn skip_count(edit rest: Str) -> Bool fails Problem {
-  spec after = past_count(old rest)
-
-  claim rest.size <= old rest.size
-  claim if count_digits(old rest).size == 0
-      or (after.get(0) is some(byte) and starts_label(byte) and count_digits(after).size == 0) {
-    succeeds and result == (count_digits(old rest).size > 0) and rest.bytes == after
-  }
-
-  if read_count(edit rest) is none { return false }
-  if not (rest.get(0) is some(byte) and starts_label(byte)) { fail :no_counted_node }
-  refuse_count(edit rest, :count_twice)
-  true
-}
-
-// Fails if a count comes next. The place is its `*`, since its digits could have been a label.
-fn refuse_count(edit rest: Str, problem: Problem) fails Problem {
-  count = count_at(rest) else return
-  rest = count.from_star
-  fail problem
-}
-
-// Reads the next link of the innermost open node, or else its closing bracket.
-fn read_piece(edit rest: Str, edit tree: Tree<Text>, edit open: List<OpenNode>) fails Problem {
-  proved require not open.is_empty() and are_in_tree(open, tree)
-  claim rest.size <= old rest.size
-  claim if succeeds { rest.size < old rest.size and are_in_tree(open, tree) }
-  claim every piece: Piece {
-    if starts_with_piece(old rest, piece)
-        and draft_of(old tree, old open).after(piece) is some(next) {
-      succeeds and rest.bytes == past_piece(old rest, piece) and draft_of(tree, open) == next
-    }
-  }
-
-  OpenNode { node, has_back } = open[open.size - 1]
-  arrangement = tree.nodes[node].arrangement
-  if rest.get(0) == '^' {
-    if tree.root is not none { fail :back_with_root }
-    if node == 0 { fail :back_at_start }
-    if has_back { fail :back_twice }
-  }
-
-  if skip_mark(edit rest, '^') {
-    // `add` put the link back first, which is its place if no `^` says otherwise.
-    tree.move_first_link_last(node)
-    open[open.size - 1].has_back = true
-  } else if skip_mark(edit rest, closer(arrangement)) {
-    _ = open.pop()
+  if parser.is_done() {
+    check_end(rest)
   } else {
-    head = read_head(edit rest) else {
-      fail if rest.get(0) == '*' { :no_count } else { unclosed(arrangement) }
-    }
-
-    child = tree.add(node, head.label, head.brackets else :list)
-    if head.brackets is not none { open.push(OpenNode { node: child }) }
+    read_with_copies(edit rest, edit parser, edit builder, max_copies)
   }
+
+  builder.tree
 }
 
-table unclosed(arrangement: Arrangement) -> Problem {
-  :list => :unclosed_list
-  :bag  => :unclosed_bag
-  :ring => :unclosed_ring
+// Reads the rest of a text, from its first count on.
+fn read_with_copies(edit rest: Str, edit parser: Parser, edit builder: Builder, max_copies: Size)
+    fails Problem {
+  from_first_count = rest
+  pieces = parser.read_to_end(edit rest)
+  if first_count_over(max_copies, pieces) is some(count) {
+    rest = from_first_count.last_bytes(count.unread)
+    fail :too_many_copies
+  }
+
+  for at in order_with_copies(pieces) { builder.add(pieces[at].piece) }
+}
+
+// Grows a tree from pieces that are in their places. `open` has the nodes whose closing brackets
+// are still to come, apart from node 0, which all others are within.
+type Builder { tree: Tree<Text>, open: List<Int> = [] }
+
+fn Builder.new(has_root: Bool, take head: Head) -> Builder {
+  tree = Tree<Text>.new(head.label, head.brackets else :list)
+  Builder { tree: if has_root { tree } else { tree.without_root() } }
+}
+
+inline fn Builder.add(edit self, take piece: Piece) {
+  node = @open.last() else 0
+  match take piece {
+    :head(head) => {
+      child = @tree.add(node, head.label, head.brackets else :list)
+      if head.brackets is not none { @open.push(child) }
+    }
+
+    // `add` put the link back first, which is its place if no `^` says otherwise.
+    :back => @tree.move_first_link_last(node)
+    :close(_) => _ = @open.pop()
+  }
 }

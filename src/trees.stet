@@ -82,19 +82,24 @@ pub fn Tree.add(
   leaf
 }
 
-// Moves a node's first link after its others.
+// Moves a node's first link, if it has any, after its others.
 internal fn Tree.move_first_link_last(edit self, node: Int) {
-  require 0 <= node < @nodes.size, @nodes[node].links.size > 0
+  require 0 <= node < @nodes.size
   claim @nodes.size == old @nodes.size and @root == old @root
   claim every n, before in old @nodes {
     is_node(
       @nodes[n],
       before.label,
       before.arrangement,
-      if n == node { before.links[1..] + before.links[..1] } else { before.links },
+      if n == node and before.links.size > 0 {
+        before.links[1..] + before.links[..1]
+      } else {
+        before.links
+      },
     )
   }
 
+  if @nodes[node].links.is_empty() { return }
   @nodes[node].links.rotate_left(1)
   proof reordering_keeps_tree(old @nodes, @nodes, @root)
 }

@@ -2,7 +2,7 @@
 
 part of copies
 
-import ../counts { count_digits, past_count }
+import ../parsing { count_digits, past_count }
 
 // The text has a count with these digits, or none if they're empty, and then the piece.
 pub spec fn comes_next(text: [u8], digits: [u8], piece: Piece, after: [u8]) -> Bool {
