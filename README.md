@@ -226,7 +226,7 @@ To rely on a claim in your own program, put one such as `claim never panics` on 
 
 A file that says `must not panic` can make trees and call `centers` and `read`. It can't call `form`, `standardize`, `correspondence` or the two calls that return groups, so use `claim never panics` for those.
 
-The claims are in canontree.stet and src/trees.stet. Their terms are defined in src/pairings.stet (equal trees), src/shapes.stet (a tree), src/distances.stet (a center), src/copies.stet (writing out), src/groups.stet and src/symmetry.stet. src/proofs/ has the lemmas.
+The claims are in canontree.stet and src/trees.stet. Their terms are defined in src/specs/pairings.stet (equal trees), src/specs/shapes.stet (a tree), src/specs/distances.stet (a center), src/specs/counted_texts.stet (writing out), src/groups.stet and src/symmetry.stet. src/proofs/ has the lemmas.
 
 ## What's only tested
 - Texts, tuples and records as labels give the answers that Ints do.

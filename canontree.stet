@@ -8,18 +8,18 @@
 pub module
 
 import ./src/arrangements
-import ./src/copies
-import ./src/distances { is_center }
-import ./src/drafts
 import ./src/forms
 import ./src/groups { are_groups }
 import ./src/hanging
 import ./src/notation
-import ./src/pairings { are_equal, are_inverses, is_correspondence, pairs_roots }
 import ./src/proofs/texts
 import ./src/reading
 import ./src/refusals
-import ./src/shapes { links_in }
+import ./src/specs/counted_texts
+import ./src/specs/distances { is_center }
+import ./src/specs/drafts
+import ./src/specs/pairings { are_equal, are_inverses, is_correspondence, pairs_roots }
+import ./src/specs/shapes { links_in }
 import ./src/symmetry { groups_equal_branches, groups_symmetric_nodes }
 import ./src/trees
 import ./src/writing
@@ -33,7 +33,7 @@ pub type Form<Label> = forms.Form<Label>
 pub type Standardized<Label> = forms.Standardized<Label>
 
 // These describe a text with counts, for a proof that relies on `counts_read_as_copies`.
-pub type Counted = copies.Counted
+pub type Counted = counted_texts.Counted
 pub type Script = drafts.Script
 pub type Piece = notation.Piece
 pub type Head = notation.Head

@@ -2,8 +2,8 @@
 
 part proofs/arrangements
 
-import ./pairings
 import ./rotations { LeastRotation, least_rotation, least_turned, reads_alike, turned }
+import ./specs/pairings
 
 // A list's order is fixed. A bag may be put in any order. A ring may be rotated, but not flipped.
 pub type Arrangement = list | bag | ring

@@ -2,16 +2,16 @@
 
 part proofs/forms
 
-import ./pairings {
-  Pairing, are_equal, are_inverses, correspondences_meet, is_correspondence, is_partner,
-  pairs_roots, renumbered, renumbering_keeps_order_allowed, turns_into,
-}
 import ./proofs/layouts { is_layout, sketch_tells_child, sketch_tells_link }
 import ./proofs/matching { is_ranking_of, partners_rank_alike }
 import ./proofs/walks { agree, has_walked, is_breadth_first, unplaced }
 import ./ranking { Ranking, parent_rank }
-import ./ranks { Ranked, ranks_follow_sketches }
-import ./shapes { Shape, is_tree, tops_are_valid }
+import ./specs/pairings {
+  Pairing, are_equal, are_inverses, correspondences_meet, is_correspondence, is_partner,
+  pairs_roots, renumbered, renumbering_keeps_order_allowed, turns_into,
+}
+import ./specs/ranked_trees { Ranked, ranks_follow_sketches }
+import ./specs/shapes { Shape, is_tree, tops_are_valid }
 import ./trees { Node, Tree }
 
 // A tree in its standard arrangement, to compare with `==` or use as a key. It holds the whole tree

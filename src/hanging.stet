@@ -3,10 +3,10 @@
 
 part proofs/hanging
 
-import ./distances { is_center, is_path_up }
 import ./proofs/rehanging { rehung, rehung_is_valid, twin_keeps_valid }
 import ./proofs/walks { has_walked, is_breadth_first, unplaced }
-import ./shapes { Shape, no_parent, parent_is_valid }
+import ./specs/distances { is_center, is_path_up }
+import ./specs/shapes { Shape, no_parent, parent_is_valid }
 import ./trees { Tree }
 
 // `tops` has the root, the one center, or two centers. Two centers hang side by side, each as the

@@ -10,8 +10,8 @@ part proofs/ranking
 
 import ./arrangements { arranged, is_allowed_order }
 import ./hanging { Hanging, hang, is_hung_by_rule }
-import ./ranks { Ranked, Sketch, are_heights, sketches_are_ordered }
-import ./shapes
+import ./specs/ranked_trees { Ranked, Sketch, are_heights, sketches_are_ordered }
+import ./specs/shapes
 import ./trees { Tree }
 
 // In a tree with no root, a node's links include the one to its parent. No branch has this rank, so

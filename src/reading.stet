@@ -3,12 +3,12 @@
 // Each piece goes straight into the tree, until there's a count. From there on the pieces are held
 // back, so that no copy is made unless the whole text is valid and within the limit.
 
-import ./copies { Counted }
 import ./copying { first_count_over, order_with_copies }
-import ./drafts { Script }
 import ./notation { Head, Piece }
 import ./parsing { Parser, check_end, read_start, starts_with_count }
 import ./refusals { InvalidText, Problem, refusal }
+import ./specs/counted_texts { Counted }
+import ./specs/drafts { Script }
 import ./trees { Tree }
 
 pub fn read(text: Str, max_copies: Size) -> Tree<Text> fails InvalidText {

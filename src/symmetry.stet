@@ -7,14 +7,14 @@ import ./arrangements {
 }
 import ./groups { are_groups, follow_classes, group_of, nodes_by_class }
 import ./hanging { is_hung_by_rule }
-import ./pairings { Pairing, renumbered, turns_into }
 import ./proofs/layouts { are_standard, is_layout, sketch_tells_child }
 import ./proofs/matching { is_ranking_of, partners_rank_alike }
 import ./proofs/walks { is_breadth_first }
 import ./ranking { Ranking, parent_rank }
-import ./ranks { Ranked, height_is_valid, ranks_follow_sketches }
 import ./rotations
-import ./shapes { Shape, link_is_valid }
+import ./specs/pairings { Pairing, renumbered, turns_into }
+import ./specs/ranked_trees { Ranked, height_is_valid, ranks_follow_sketches }
+import ./specs/shapes { Shape, link_is_valid }
 import ./trees { Node, Tree }
 
 pub fn interchangeable_branches<Label: Owned + Ordered>(tree: Tree<Label>) -> List<List<Int>> {

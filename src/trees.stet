@@ -6,7 +6,7 @@ part proofs/trees, proofs/accepting
 import ./arrangements { Arrangement }
 import ./proofs/layouts
 import ./proofs/rehanging
-import ./shapes { Shape, is_tree, links_in, no_parent }
+import ./specs/shapes { Shape, is_tree, links_in, no_parent }
 
 // In a tree with a root, a node's links are its children. In a tree with none, they're all of its
 // neighbors, so each link is listed at both of its ends.

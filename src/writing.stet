@@ -2,12 +2,12 @@
 
 part proofs/writing
 
-import ./drafts { Draft, Script, drafted }
 import ./forms { Form }
 import ./notation { Head, Piece, write_pieces }
-import ./pairings { is_correspondence, renumbered }
 import ./proofs/rehanging
-import ./shapes { Shape, links_in, no_parent }
+import ./specs/drafts { Draft, Script, drafted }
+import ./specs/pairings { is_correspondence, renumbered }
+import ./specs/shapes { Shape, links_in, no_parent }
 import ./trees { Node, Tree }
 
 pub fn write(form: Form<Text>) -> Text {

@@ -2,8 +2,8 @@
 
 import ../arrangements { is_allowed_order }
 import ../ranking { parent_rank }
-import ../ranks { Ranked }
-import ../shapes { Shape }
+import ../specs/ranked_trees { Ranked }
+import ../specs/shapes { Shape }
 
 pub spec fn is_layout<Label: Owned + Ordered>(layout: Shape, ranked: Ranked<Label>) -> Bool {
   ranked.is_valid()

@@ -2,11 +2,11 @@
 // are partners, and so their heights and sketches are the same.
 
 import ../arrangements
-import ../distances { is_center, is_within, reaches_all }
 import ../hanging { is_hung_by_rule }
-import ../pairings { are_inverses, inverse, is_correspondence, pairs_roots, renumbered }
-import ../ranks { Ranked, height_is_valid, ranks_follow_sketches, ranks_have_no_gap }
-import ../shapes { link_is_valid, links_in, parent_is_valid }
+import ../specs/distances { is_center, is_within, reaches_all }
+import ../specs/pairings { are_inverses, inverse, is_correspondence, pairs_roots, renumbered }
+import ../specs/ranked_trees { Ranked, height_is_valid, ranks_follow_sketches, ranks_have_no_gap }
+import ../specs/shapes { link_is_valid, links_in, parent_is_valid }
 import ../trees { Node, Tree, links_exist }
 
 // A correspondence and its inverse.

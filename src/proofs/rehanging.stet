@@ -1,6 +1,6 @@
 // Shows that a tree with no root can be hung from any node, or from any two neighbors.
 
-import ../shapes { Shape, no_parent }
+import ../specs/shapes { Shape, no_parent }
 
 // Hangs a shape from one of its top's neighbors.
 spec fn stepped(shape: Shape, node: Int) -> Shape {

@@ -1,8 +1,8 @@
 // Joins the proofs of writing and reading.
 
-import ../drafts { Script }
 import ../forms { Form, Standardized, is_standardized }
-import ../pairings {
+import ../specs/drafts { Script }
+import ../specs/pairings {
   Pairing, are_equal, correspondences_meet, is_correspondence, renumbered, turns_into,
 }
 import ../trees { Tree }

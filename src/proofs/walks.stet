@@ -1,8 +1,8 @@
 // Follows a breadth-first walk down a shape, one link at a time. A walk lists the nodes in `order`,
 // and `places` has each node's index there.
 
-import ../pairings { are_inverses }
-import ../shapes { Shape, links_are_valid }
+import ../specs/pairings { are_inverses }
+import ../specs/shapes { Shape, links_are_valid }
 
 pub const unplaced = -1
 

@@ -1,7 +1,7 @@
 // Says what it means for the nodes of two trees to correspond. Only proofs use this.
 
-import ./arrangements { Arrangement, is_allowed_order }
-import ./trees { Node, Tree, links_exist }
+import ../arrangements { Arrangement, is_allowed_order }
+import ../trees { Node, Tree, links_exist }
 
 // Each list undoes the other, so they pair the numbers below their size one to one.
 pub spec fn are_inverses(forward: [Int], back: [Int]) -> Bool {

@@ -3,7 +3,7 @@
 
 part proofs/distances, proofs/centers
 
-import ./proofs/walks { is_breadth_first }
+import ../proofs/walks { is_breadth_first }
 import ./shapes { Shape }
 
 // No other node reaches the whole tree in fewer steps.

@@ -1,9 +1,9 @@
 // Says which tree some pieces stand for, so that writing and reading can be proved apart. Only
 // proofs use this.
 
-import ./arrangements { Arrangement }
-import ./notation { Head, Piece, text_bytes }
-import ./trees { Tree }
+import ../arrangements { Arrangement }
+import ../notation { Head, Piece, text_bytes }
+import ../trees { Tree }
 
 // All that a text says.
 pub spec data Script { has_root: Bool, pieces: List<Piece> }

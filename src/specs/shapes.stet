@@ -1,6 +1,6 @@
 // Says what it means for links to make a tree. Only proofs use this.
 
-import ./trees { Node, Tree }
+import ../trees { Node, Tree }
 
 pub const no_parent = -1
 

@@ -1,8 +1,8 @@
 // Shows that no count or piece of a text runs into the next, and what its copies add.
 
-part of copies
+part of counted_texts
 
-import ../parsing { count_digits, past_count }
+import ../../parsing { count_digits, past_count }
 
 // The text has a count with these digits, or none if they're empty, and then the piece.
 pub spec fn comes_next(text: [u8], digits: [u8], piece: Piece, after: [u8]) -> Bool {
@@ -17,9 +17,9 @@ pub spec fn comes_next(text: [u8], digits: [u8], piece: Piece, after: [u8]) -> B
 }
 
 proof fn piece_starts_plainly(counted: Counted, at: Int) {
-  require 0 <= at < counted.size(), counted.has_valid_count(at)
+  require 0 <= at < counted.size(), has_valid_count(counted, at)
 
-  text = counted.bytes_from(at)
+  text = typed_from(counted, at)
   claim text.size > 0 and past_blanks(text) == text and match counted.script.pieces[at] {
     :head(_) => starts_label(text[0])
     :back => text[0] == '^'
@@ -31,30 +31,30 @@ pub proof fn piece_comes_next(counted: Counted, at: Int) {
   require 0 <= at < counted.size(), counted.is_valid()
 
   piece = counted.script.pieces[at]
-  after = counted.bytes_from(at + 1)
-  claim comes_next(counted.bytes_from(at), counted.digits(at), piece, after)
+  after = typed_from(counted, at + 1)
+  claim comes_next(typed_from(counted, at), digits_at(counted, at), piece, after)
 
   piece_starts_plainly(counted, at)
   if at + 1 < counted.size() { piece_starts_plainly(counted, at + 1) }
   body = piece_bytes(piece) + gap_after(counted.script.pieces, at) + after
   prove starts_with_piece(body, piece) and past_piece(body, piece) == after
   prove count_digits(body).size == 0
-  prove count_digits(counted.bytes_from(at)) == counted.digits(at)
-  prove past_count(counted.bytes_from(at)) == body
+  prove count_digits(typed_from(counted, at)) == digits_at(counted, at)
+  prove past_count(typed_from(counted, at)) == body
 }
 
 pub proof fn plain_text_is_spelled(script: Script, at: Int) {
   decreases script.pieces.size - at
-  claim uncounted(script).bytes_from(at) == notation.bytes_from(script.pieces, at)
+  claim typed_from(uncounted(script), at) == notation.bytes_from(script.pieces, at)
 
   if 0 <= at < script.pieces.size { plain_text_is_spelled(script, at + 1) }
 }
 
 pub proof fn uncounted_text_stays(counted: Counted, size: Int) {
-  require 0 <= size <= counted.size(), counted.has_none(size)
+  require 0 <= size <= counted.size(), has_no_counts(counted, size)
   decreases size
-  claim counted.expansion(size).pieces == counted.script.pieces[..size]
-  claim every node in counted.expansion(size).unfinished { node.digits.size == 0 }
+  claim expansion(counted, size).pieces == counted.script.pieces[..size]
+  claim every node in expansion(counted, size).unfinished { node.digits.size == 0 }
 
   if size > 0 { uncounted_text_stays(counted, size - 1) }
 }
@@ -83,7 +83,7 @@ pub proof fn added_weight_grows(counted: Counted, from: Int, to: Int) {
   prove counted.script.pieces[..to] == counted.script.pieces[..to - 1] + [piece]
 
   // This spares importers a long search.
-  copies_add_weight(counted.expansion(to - 1).with_piece(counted.digits(to - 1), piece))
+  copies_add_weight(expansion(counted, to - 1).with_piece(digits_at(counted, to - 1), piece))
 }
 
 // The definitions mean what they should for one text, so the claims that use them aren't empty.
@@ -95,6 +95,6 @@ pub proof fn example_is_written_out() {
   claim counted.is_spelled(`k{2*a}`) and counted.written_out().is_spelled(`k{a a}`)
   claim counted.added_weight(3) == 1
 
-  prove counted.expansion(3).pieces == [bag, leaf, leaf, :close(:bag)]
+  prove expansion(counted, 3).pieces == [bag, leaf, leaf, :close(:bag)]
   prove notation.bytes_from([bag, leaf, leaf, :close(:bag)], 0) == `k{a a}`.bytes
 }

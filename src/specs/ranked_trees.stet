@@ -1,9 +1,9 @@
 // Says what it means for a tree's branches to be ranked. Only proofs use this.
 
-import ./arrangements { Arrangement, standard_order }
-import ./ranking { parent_rank }
+import ../arrangements { Arrangement, standard_order }
+import ../ranking { parent_rank }
+import ../trees { Node }
 import ./shapes { Shape, links_in }
-import ./trees { Node }
 
 pub spec data Ranked<Label: Owned> {
   nodes: List<Node<Label>>,
