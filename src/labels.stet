@@ -54,6 +54,7 @@ pub fn starts_label(byte: u8) -> Bool { byte == '"' or bare_bytes.has(byte) }
 
 // Moves past the label that `rest` starts with. Returns none if it doesn't start with one.
 pub fn read_label(edit rest: Str) -> Text? fails Problem {
+  claim if succeeds and result is some(label) { label.size <= old rest.size - rest.size }
   claim every wanted: Text {
     if starts_with_label(old rest, wanted) {
       succeeds and result == wanted and (old rest).bytes == label_bytes(wanted) + rest.bytes
@@ -70,6 +71,7 @@ pub fn read_label(edit rest: Str) -> Text? fails Problem {
 
 fn read_quoted(edit rest: Str) -> Text fails Problem {
   proved require rest.get(0) == '"'
+  claim if succeeds { result.size <= old rest.size - rest.size }
   claim every wanted: Text {
     if quoted_bytes(wanted).is_prefix_of((old rest).bytes[1..]) {
       succeeds
@@ -82,6 +84,7 @@ fn read_quoted(edit rest: Str) -> Text fails Problem {
   rest = rest[1..]
   spec inside = rest.bytes
   loop {
+    invariant label.size <= old rest.size - rest.size
     invariant every wanted: Text {
       if quoted_bytes(wanted).is_prefix_of(inside) {
         is_partway(wanted, inside[quoted_bytes(wanted).size..], label, rest)

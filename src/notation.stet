@@ -78,7 +78,10 @@ pub fn skip_mark(edit rest: Str, mark: Ascii) -> Bool {
 // Moves past a head and the blanks that follow. Returns none if `rest` doesn't start with one.
 pub fn read_head(edit rest: Str) -> Head? fails Problem {
   claim rest.size <= old rest.size
-  claim if succeeds and result is not none { rest.size < old rest.size }
+  claim if succeeds and result is some(head) {
+    rest.size < old rest.size and head.label.size <= old rest.size - rest.size
+  }
+
   claim every head: Head {
     if starts_with_head(old rest, head) {
       succeeds and result == head and rest.bytes == past_piece(old rest, :head(head))

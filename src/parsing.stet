@@ -1,22 +1,49 @@
 // Takes a text apart into its pieces and their counts, and refuses any that's out of place.
 
+part proofs/parsing
+
 import ./arrangements { Arrangement }
 import ./labels { starts_label }
-import ./notation { Head, Piece, closer, past_blanks, read_head, skip_blanks, skip_mark }
+import ./notation {
+  Head, Piece, closer, past_blanks, past_piece, read_head, skip_blanks, skip_mark,
+  starts_with_piece,
+}
 import ./refusals { Problem }
+import ./specs/counted_texts {
+  Counted, copy_count, digits_at, has_no_counts, total_weight, typed_from,
+}
+import ./specs/drafts { Draft, drafted }
 
 // A piece as it was typed. Only a head can have a count.
 pub data TypedPiece { piece: Piece, count: Count? }
 
 // `copies` is how many a count adds to the node that's typed, so it's 3 in `k{4*bolt}`. `unread` is
 // the size of the text from its `*` on.
-pub data Count { copies: Int, unread: Size }
+pub data Count { copies: Copies, unread: Size }
+
+pub type Copies = Int where it >= 0
 
 // A count that doesn't fit in an Int is read as this, since both are over any limit on copies.
 const largest_count = Int.max_value()
 
 // Reads whether the tree has a root, and the starting node's head.
 pub fn read_start(edit rest: Str) -> (Bool, Head) fails Problem {
+  claim rest.size <= old rest.size
+  claim every counted: Counted {
+    if counted.is_spelled(old rest) {
+      succeeds
+        and result.0 == counted.script.has_root
+        and is_partway(counted, [:head(result.1)], rest)
+        and has_no_counts(counted, 1)
+    }
+  }
+
+  prove every counted: Counted {
+    if counted.is_spelled(rest) { starts_well(counted, rest) }
+  } by {
+    text_starts(counted, rest)
+  }
+
   skip_blanks(edit rest)
   has_root = not skip_mark(edit rest, '~')
   refuse_count(edit rest, :count_at_start)
@@ -24,42 +51,76 @@ pub fn read_start(edit rest: Str) -> (Bool, Head) fails Problem {
 }
 
 // Knows which pieces may come next. `open` has the arrangement of each node whose closing bracket
-// is still to come. `had_backs` has the depths of those that have had their `^`.
-//
-// A record for each node would make deep texts slower to read in JavaScript.
-pub type Parser { has_root: Bool, open: List<Arrangement>, had_backs: List<Int> = [] }
+// is still to come, and `had_backs` has the depths of those that have had their `^`. A record for
+// each node would make deep texts slower to read in JavaScript.
+pub type Parser {
+  pub readonly has_root: Bool,
+  open: List<Arrangement>,
+  had_backs: List<Int> = [],
+  pub readonly pieces: ProofOnly<List<Piece>>,
+}
+  claim is_in_step(@has_root, @pieces, @open, @had_backs)
 
-// `brackets` are the starting node's.
-pub fn Parser.new(has_root: Bool, brackets: Arrangement?) -> Parser {
-  Parser { has_root, open: if brackets is some(arrangement) { [arrangement] } else { [] } }
+// `head` is the starting node's.
+pub fn Parser.new(has_root: Bool, head: Head) -> Parser {
+  claim result.has_root == has_root and result.pieces == [:head(head)]
+
+  open: List<Arrangement> = if head.brackets is some(arrangement) { [arrangement] } else { [] }
+  proof start_is_in_step(has_root, head, open)
+  Parser { has_root, open, pieces: proof_only([:head(head)]) }
 }
 
 pub fn Parser.is_done(self) -> Bool { @open.is_empty() }
 
 // Reads the next link of the innermost open node, or else its closing bracket.
 pub inline fn Parser.read_piece(edit self, edit rest: Str) -> Piece fails Problem {
+  proved require not @is_done()
+  claim rest.size <= old rest.size and @has_root == old @has_root
+  claim if succeeds {
+    rest.size < old rest.size
+      and total_weight([result]) <= old rest.size - rest.size
+      and @pieces == old @pieces + [result]
+  }
+
+  claim every piece: Piece {
+    if starts_with_piece(old rest, piece)
+        and drafted(@has_root, old @pieces + [piece]) is not none {
+      succeeds and result == piece and rest.bytes == past_piece(old rest, piece)
+    }
+  }
+
+  prove every piece: Piece {
+    if drafted(@has_root, @pieces + [piece]) is not none {
+      is_allowed(@has_root, @open, @had_backs, piece)
+    }
+  } by {
+    drafted_piece_is_allowed(@has_root, @pieces, @open, @had_backs, piece)
+  }
+
   arrangement = @open[@open.size - 1]
-  if rest.get(0) == '^' {
+  piece: Piece = if rest.get(0) == '^' {
     if @has_root { fail :back_with_root }
     if @open.size == 1 { fail :back_at_start }
     if @had_backs.last() == @open.size { fail :back_twice }
     _ = skip_mark(edit rest, '^')
     @had_backs.push(@open.size)
-    return :back
-  }
-
-  if skip_mark(edit rest, closer(arrangement)) {
+    :back
+  } else if skip_mark(edit rest, closer(arrangement)) {
     if @had_backs.last() == @open.size { _ = @had_backs.pop() }
     _ = @open.pop()
-    return :close(arrangement)
+    :close(arrangement)
+  } else {
+    head = read_head(edit rest) else {
+      fail if rest.get(0) == '*' { :no_count } else { unclosed(arrangement) }
+    }
+
+    if head.brackets is some(brackets) { @open.push(brackets) }
+    :head(head)
   }
 
-  head = read_head(edit rest) else {
-    fail if rest.get(0) == '*' { :no_count } else { unclosed(arrangement) }
-  }
-
-  if head.brackets is some(brackets) { @open.push(brackets) }
-  :head(head)
+  proof piece_keeps_step(@has_root, @pieces, old @open, old @had_backs, piece, @open, @had_backs)
+  @pieces = proof_only(@pieces + [piece])
+  piece
 }
 
 table unclosed(arrangement: Arrangement) -> Problem {
@@ -70,10 +131,39 @@ table unclosed(arrangement: Arrangement) -> Problem {
 
 // Reads all the pieces that are left, with their counts, and checks that nothing follows the tree.
 pub fn Parser.read_to_end(edit self, edit rest: Str) -> List<TypedPiece> fails Problem {
+  claim rest.size <= old rest.size
+  claim if succeeds { total_weight(untyped(result)) <= old rest.size }
+  claim every counted: Counted {
+    if (old self).is_reading(counted, old rest) {
+      succeeds and are_typed_from(counted, (old @pieces).size, result)
+    }
+  }
+
   var pieces = List<TypedPiece>()
   while not @is_done() {
+    decreases rest.size
+    invariant total_weight(untyped(pieces)) <= old rest.size - rest.size
+    invariant @pieces.size == (old @pieces).size + pieces.size
+    invariant every counted: Counted {
+      if (old self).is_reading(counted, old rest) {
+        @is_reading(counted, rest) and are_typed_at(counted, (old @pieces).size, pieces)
+      }
+    }
+
+    prove every counted: Counted {
+      if @is_reading(counted, rest) { goes_on(counted, @pieces, rest) }
+    } by {
+      text_goes_on(self, counted, rest)
+    }
+
     count = read_count(edit rest)
     pieces.push(TypedPiece { piece: @read_piece(edit rest), count })
+  }
+
+  prove every counted: Counted {
+    if @is_reading(counted, rest) { rest.is_empty() and @pieces == counted.script.pieces }
+  } by {
+    text_ends(self, counted, rest)
   }
 
   check_end(rest)
@@ -86,11 +176,20 @@ pub fn check_end(rest: Str) fails Problem {
 
 // Moves past a count if one comes next, and checks that a node follows it.
 fn read_count(edit rest: Str) -> Count? fails Problem {
+  spec after = past_count(old rest)
+
+  claim rest.size <= old rest.size
+  claim if count_digits(old rest).size == 0
+      or (after.get(0) is some(byte) and starts_label(byte) and count_digits(after).size == 0) {
+    succeeds and stands_for(result, count_digits(old rest)) and rest.bytes == after
+  }
+
   (digits, from_star) = try split_count(rest)
   rest = from_star[1..]
   skip_blanks(edit rest)
   if not (rest.get(0) is some(byte) and starts_label(byte)) { fail :no_counted_node }
   refuse_count(edit rest, :count_twice)
+  proof one_decimal(digits)
   Count { copies: (digits.to_int() else largest_count) - 1, unread: from_star.size }
 }
 
@@ -101,7 +200,11 @@ fn refuse_count(edit rest: Str, problem: Problem) fails Problem {
   fail problem
 }
 
-pub fn starts_with_count(text: Str) -> Bool { split_count(text) is not none }
+pub fn starts_with_count(text: Str) -> Bool {
+  claim result == (count_digits(text).size > 0)
+
+  split_count(text) is not none
+}
 
 const digit_bytes = ascii_set("0123456789")
 
@@ -133,4 +236,39 @@ pub spec fn count_digits(text: [u8]) -> [u8] {
 pub spec fn past_count(text: [u8]) -> [u8] {
   size = count_digits(text).size
   if size == 0 { text } else { past_blanks(past_blanks(text[size..])[1..]) }
+}
+
+pub spec fn copies_of(count: Count?) -> Int {
+  if count is some(given) { given.copies } else { 0 }
+}
+
+// A count, or the lack of one, is what these digits are read as.
+pub spec fn stands_for(count: Count?, digits: [u8]) -> Bool {
+  copies_of(count) == min(copy_count(digits), largest_count - 1)
+}
+
+pub spec fn untyped(pieces: [TypedPiece]) -> [Piece] { pieces.map(typed => typed.piece) }
+
+// These are the text's pieces and counts from `start` on, though there may be more.
+pub spec fn are_typed_at(counted: Counted, start: Int, pieces: [TypedPiece]) -> Bool {
+  every at, typed in pieces {
+    counted.script.pieces.get(start + at) == typed.piece
+      and stands_for(typed.count, digits_at(counted, start + at))
+  }
+}
+
+pub spec fn are_typed_from(counted: Counted, start: Int, pieces: [TypedPiece]) -> Bool {
+  start + pieces.size == counted.size() and are_typed_at(counted, start, pieces)
+}
+
+// The text starts with these pieces, and `rest` has the others.
+pub spec fn is_partway(counted: Counted, pieces: [Piece], rest: [u8]) -> Bool {
+  counted.is_valid()
+    and 1 <= pieces.size <= counted.size()
+    and pieces == counted.script.pieces[..pieces.size]
+    and rest == typed_from(counted, pieces.size)
+}
+
+pub spec fn Parser.is_reading(self, counted: Counted, rest: [u8]) -> Bool {
+  @has_root == counted.script.has_root and is_partway(counted, @pieces, rest)
 }

@@ -31,7 +31,7 @@ pub fn read(text: Str, max_copies: Size) -> Tree<Text> fails InvalidText {
 
 fn read_tree(edit rest: Str, max_copies: Size) -> Tree<Text> fails Problem {
   (has_root, head) = read_start(edit rest)
-  var parser = Parser.new(has_root, head.brackets), builder = Builder.new(has_root, head)
+  var parser = Parser.new(has_root, head), builder = Builder.new(has_root, head)
   while not parser.is_done() and not starts_with_count(rest) {
     builder.add(parser.read_piece(edit rest))
   }

@@ -98,3 +98,8 @@ pub proof fn beginning_is_drafted(has_root: Bool, pieces: [Piece], count: Int) {
     beginning_is_drafted(has_root, pieces[..pieces.size - 1], count)
   }
 }
+
+pub proof fn piece_is_drafted(has_root: Bool, pieces: [Piece], piece: Piece) {
+  claim drafted(has_root, pieces + [piece])
+    == if drafted(has_root, pieces) is some(draft) { draft.after(piece) } else { none }
+}
