@@ -59,7 +59,7 @@ pub proof fn uncounted_text_stays(counted: Counted, size: Int) {
   if size > 0 { uncounted_text_stays(counted, size - 1) }
 }
 
-pub proof fn copies_weigh(pieces: [Piece], node: [Piece], count: Int) {
+proof fn copies_weigh(pieces: [Piece], node: [Piece], count: Int) {
   require count >= 0
   decreases count
   claim total_weight(pieces + node.repeat(count))
@@ -68,8 +68,31 @@ pub proof fn copies_weigh(pieces: [Piece], node: [Piece], count: Int) {
   if count > 0 { copies_weigh(pieces, node, count - 1) }
 }
 
-proof fn copies_add_weight(expansion: Expansion) {
-  claim total_weight(expansion.with_copies().pieces) >= total_weight(expansion.pieces)
+pub proof fn copies_add_weight(whole: Expansion) {
+  added = total_weight(whole.with_copies().pieces) - total_weight(whole.pieces)
+  claim added >= 0
+  claim if whole.unfinished.last() is some(node)
+      and whole.pieces.get(node.start) is some(:head(_)) {
+    weight = total_weight(whole.pieces) - total_weight(whole.pieces[..node.start])
+    weight >= 1 and added == copy_count(node.digits) * weight
+  }
+
+  node = whole.unfinished.last() else return
+  start = node.start.clamp(0, whole.pieces.size)
+  copies_weigh(whole.pieces, whole.pieces[start..], copy_count(node.digits))
+  prove whole.pieces == whole.pieces[..start] + whole.pieces[start..]
+}
+
+// A piece adds the weight of the copies that follow it, if it's the last of its node.
+pub proof fn piece_adds_copies(counted: Counted, at: Int) {
+  require 0 <= at < counted.size()
+
+  piece = counted.script.pieces[at]
+  longer = expansion(counted, at).with_piece(digits_at(counted, at), piece)
+  claim counted.added_weight(at + 1) - counted.added_weight(at)
+    == total_weight(expansion(counted, at + 1).pieces) - total_weight(longer.pieces)
+
+  prove counted.script.pieces[..at + 1] == counted.script.pieces[..at] + [piece]
 }
 
 pub proof fn added_weight_grows(counted: Counted, from: Int, to: Int) {
@@ -79,11 +102,12 @@ pub proof fn added_weight_grows(counted: Counted, from: Int, to: Int) {
 
   if from == to { return }
   added_weight_grows(counted, from, to - 1)
-  piece = counted.script.pieces[to - 1]
-  prove counted.script.pieces[..to] == counted.script.pieces[..to - 1] + [piece]
 
-  // This spares importers a long search.
-  copies_add_weight(expansion(counted, to - 1).with_piece(digits_at(counted, to - 1), piece))
+  // These spare importers a long search.
+  piece_adds_copies(counted, to - 1)
+  copies_add_weight(
+    expansion(counted, to - 1).with_piece(digits_at(counted, to - 1), counted.script.pieces[to - 1])
+  )
 }
 
 // The definitions mean what they should for one text, so the claims that use them aren't empty.
