@@ -3,12 +3,14 @@
 // Each piece goes straight into the tree, until there's a count. From there on the pieces are held
 // back, so that no copy is made unless the whole text is valid and within the limit.
 
-import ./copying { first_count_over, order_with_copies }
+part proofs/reading
+
+import ./copying { first_count_over, order_with_copies, picked }
 import ./notation { Head, Piece }
-import ./parsing { Parser, check_end, read_start, starts_with_count }
+import ./parsing { Parser, check_end, goes_on, read_start, starts_with_count }
 import ./refusals { InvalidText, Problem, refusal }
-import ./specs/counted_texts { Counted }
-import ./specs/drafts { Script }
+import ./specs/counted_texts { Counted, has_no_counts }
+import ./specs/drafts { Script, drafted }
 import ./trees { Tree }
 
 pub fn read(text: Str, max_copies: Size) -> Tree<Text> fails InvalidText {
@@ -23,6 +25,13 @@ pub fn read(text: Str, max_copies: Size) -> Tree<Text> fails InvalidText {
     }
   }
 
+  // A text with no counts is the simplest case of one with them.
+  prove every script: Script {
+    if script.is_spelled(text) { is_plain(counted_texts.uncounted(script), text) }
+  } by {
+    spelled_script_is_plain(script, text)
+  }
+
   var rest = text
   read_tree(edit rest, max_copies) catch problem {
     fail refusal(problem, text.bytes[..text.size - rest.size])
@@ -30,24 +39,61 @@ pub fn read(text: Str, max_copies: Size) -> Tree<Text> fails InvalidText {
 }
 
 fn read_tree(edit rest: Str, max_copies: Size) -> Tree<Text> fails Problem {
+  claim rest.size <= old rest.size
+  claim every counted: Counted {
+    if counted.is_spelled(old rest) and counted.written_out().is_complete() {
+      succeeds == (counted.added_weight(counted.size()) <= max_copies)
+        and if succeeds { counted.written_out().builds(result) }
+    }
+  }
+
   (has_root, head) = read_start(edit rest)
   var parser = Parser.new(has_root, head), builder = Builder.new(has_root, head)
   while not parser.is_done() and not starts_with_count(rest) {
+    decreases rest.size
+    invariant builder.pieces == parser.pieces and builder.has_root() == has_root
+    invariant every counted: Counted {
+      if counted.is_spelled(old rest) { is_before_counts(parser, counted, rest) }
+    }
+
+    prove every counted: Counted {
+      if counted.is_spelled(old rest) { goes_on(counted, parser.pieces, rest) }
+    } by {
+      parsing.text_goes_on(parser, counted, rest)
+    }
+
     builder.add(parser.read_piece(edit rest))
   }
 
   if parser.is_done() {
+    prove every counted: Counted {
+      if counted.is_spelled(old rest) { rest.is_empty() and stays_as_typed(counted, parser.pieces) }
+    } by {
+      parsing.text_ends(parser, counted, rest)
+      counted_texts.uncounted_text_stays(counted, counted.size())
+    }
+
     check_end(rest)
   } else {
     read_with_copies(edit rest, edit parser, edit builder, max_copies)
   }
 
+  proof builder_builds(builder)
   builder.tree
 }
 
 // Reads the rest of a text, from its first count on.
 fn read_with_copies(edit rest: Str, edit parser: Parser, edit builder: Builder, max_copies: Size)
     fails Problem {
+  proved require builder.pieces == parser.pieces
+  claim rest.size <= old rest.size and builder.has_root() == (old builder).has_root()
+  claim every counted: Counted {
+    if is_before_counts(old parser, counted, old rest) {
+      succeeds == (counted.added_weight(counted.size()) <= max_copies)
+        and if succeeds { builder.pieces == counted.written_out().pieces }
+    }
+  }
+
   from_first_count = rest
   pieces = parser.read_to_end(edit rest)
   if first_count_over(max_copies, pieces) is some(count) {
@@ -55,19 +101,36 @@ fn read_with_copies(edit rest: Str, edit parser: Parser, edit builder: Builder, 
     fail :too_many_copies
   }
 
-  for at in order_with_copies(pieces) { builder.add(pieces[at].piece) }
+  order = order_with_copies(pieces)
+  for done, at in order {
+    invariant builder.has_root() == (old builder).has_root()
+    invariant builder.pieces == (old builder).pieces + picked(pieces, order[..done])
+
+    builder.add(pieces[at].piece)
+  }
 }
 
-// Grows a tree from pieces that are in their places. `open` has the nodes whose closing brackets
+// Grows a tree from pieces that a Parser has checked. `open` has the nodes whose closing brackets
 // are still to come, apart from node 0, which all others are within.
-type Builder { tree: Tree<Text>, open: List<Int> = [] }
+type Builder { tree: Tree<Text>, open: List<Int> = [], pieces: ProofOnly<List<Piece>> }
+  claim every node in @open { 0 <= node < @tree.nodes.size }
+  claim is_built_from(@pieces, @tree, @open)
 
 fn Builder.new(has_root: Bool, take head: Head) -> Builder {
-  tree = Tree<Text>.new(head.label, head.brackets else :list)
-  Builder { tree: if has_root { tree } else { tree.without_root() } }
+  claim result.has_root() == has_root and result.pieces == [:head(head)]
+
+  spec first = head
+  var tree = Tree<Text>.new(head.label, head.brackets else :list)
+  if not has_root { tree = tree.without_root() }
+  proof start_is_built(first, tree)
+  Builder { tree, pieces: proof_only([:head(first)]) }
 }
 
+// This and `Parser.read_piece` are inline so that a piece is used where it's made, which is faster.
 inline fn Builder.add(edit self, take piece: Piece) {
+  claim @pieces == old @pieces + [piece] and @has_root() == (old self).has_root()
+
+  spec added = piece
   node = @open.last() else 0
   match take piece {
     :head(head) => {
@@ -79,4 +142,7 @@ inline fn Builder.add(edit self, take piece: Piece) {
     :back => @tree.move_first_link_last(node)
     :close(_) => _ = @open.pop()
   }
+
+  proof piece_is_built(old self, added, @tree, @open)
+  @pieces = proof_only(@pieces + [added])
 }

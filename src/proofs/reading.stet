@@ -1,0 +1,87 @@
+// Shows that a builder's tree is the one that its pieces stand for.
+
+part of reading
+
+spec fn Builder.has_root(self) -> Bool { @tree.root is not none }
+
+// If the pieces are in their places, the tree and its open nodes are those of their draft.
+spec fn is_built_from(pieces: [Piece], tree: Tree<Text>, open: [Int]) -> Bool {
+  opaque
+
+  has_root = tree.root is not none
+  pieces.size > 0
+    and (tree.root else 0) == 0
+    and if drafted(has_root, pieces) is some(draft) {
+      draft.has_root == has_root
+        and draft.nodes == drafts.nodes_of(tree)
+        and (draft.open.size == 0 or draft.open == [0] + open)
+    }
+}
+
+proof fn start_is_built(head: Head, tree: Tree<Text>) {
+  require tree.nodes.size == 1, (tree.root else 0) == 0, tree.nodes[0].links.size == 0
+  require tree.nodes[0].label == head.label, tree.nodes[0].arrangement == (head.brackets else :list)
+  claim is_built_from([:head(head)], tree, [])
+
+  drafts.piece_is_drafted(tree.root is not none, [], :head(head))
+}
+
+// The builder's tree and open nodes have become these, by the addition of one piece.
+spec fn has_added(builder: Builder, piece: Piece, tree: Tree<Text>, open: [Int]) -> Bool {
+  earlier = drafts.nodes_of(builder.tree)
+  parent = builder.open.last() else 0
+  node = earlier.get(parent) else return false
+  tree.root == builder.tree.root and match piece {
+    :head(head) => {
+      child = drafts.DraftNode {
+        label: head.label,
+        arrangement: head.brackets else :list,
+        links: if builder.has_root() { [] } else { [parent] },
+      }
+
+      longer = drafts.DraftNode { ..node, links: node.links + [earlier.size] }
+      drafts.nodes_of(tree) == earlier.with_item_at(parent, longer) + [child]
+        and open == builder.open + if head.brackets is none { [] } else { [earlier.size] }
+    }
+    :back => open == builder.open
+      and if node.links.size > 0 {
+        turned = drafts.DraftNode { ..node, links: node.links[1..] + node.links[..1] }
+        drafts.nodes_of(tree) == earlier.with_item_at(parent, turned)
+      }
+    :close(_) =>
+      drafts.nodes_of(tree) == earlier and open == builder.open[..max(builder.open.size - 1, 0)]
+  }
+}
+
+proof fn piece_is_built(builder: Builder, piece: Piece, tree: Tree<Text>, open: [Int]) {
+  require has_added(builder, piece, tree, open)
+  claim is_built_from(builder.pieces + [piece], tree, open)
+
+  drafts.piece_is_drafted(builder.has_root(), builder.pieces, piece)
+}
+
+proof fn builder_builds(builder: Builder) {
+  script = Script { has_root: builder.has_root(), pieces: builder.pieces }
+  claim if script.is_complete() { script.builds(builder.tree) }
+}
+
+// The parser is partway through the text, and hasn't come to a count.
+spec fn is_before_counts(parser: Parser, counted: Counted, rest: [u8]) -> Bool {
+  parser.is_reading(counted, rest) and has_no_counts(counted, parser.pieces.size)
+}
+
+spec fn stays_as_typed(counted: Counted, pieces: [Piece]) -> Bool {
+  counted.written_out().pieces == pieces and counted.added_weight(counted.size()) == 0
+}
+
+spec fn is_plain(counted: Counted, text: [u8]) -> Bool {
+  counted.is_spelled(text) and stays_as_typed(counted, counted.script.pieces)
+}
+
+proof fn spelled_script_is_plain(script: Script, text: [u8]) {
+  require script.is_spelled(text)
+  claim is_plain(counted_texts.uncounted(script), text)
+
+  counted_texts.plain_text_is_spelled(script, 0)
+  counted_texts.uncounted_text_stays(counted_texts.uncounted(script), script.pieces.size)
+}
