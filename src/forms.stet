@@ -72,8 +72,8 @@ pub fn standardize<Label: Owned + Copy + Ordered>(tree: Tree<Label>) -> Standard
   proof form_is_tree(tree, nodes, positions)
   form = Form { nodes, has_root: tree.root is not none }
   proof layouts.levels_keep_layout(layout, ranked, positions)
-  proof reading_gives_form(
-    Reading { ranked, layout: Shape { ..layout, levels: positions }, order: originals },
+  proof traversal_gives_form(
+    Traversal { ranked, layout: Shape { ..layout, levels: positions }, order: originals },
     tree,
     form,
   )

@@ -3,29 +3,33 @@
 
 part of forms
 
-// What a form was read from: a ranked tree, its layout, and the order of a walk down that.
-spec data Reading<Label: Owned> { ranked: Ranked<Label>, layout: Shape, order: List<Int> }
+// What a form was made from: a ranked tree, its layout, and the order of a walk down that.
+spec data Traversal<Label: Owned> { ranked: Ranked<Label>, layout: Shape, order: List<Int> }
 
-spec fn Reading.is_valid<Label: Owned + Ordered>(self) -> Bool {
+spec fn Traversal.is_valid<Label: Owned + Ordered>(self) -> Bool {
   is_layout(@layout, @ranked)
     and is_breadth_first(@layout, @order)
     and @ranked.rank(@layout.top) <= @ranked.rank(@layout.twin)
 }
 
-spec fn Reading.node(self, place: Int) -> Int { @order.get(place) else -1 }
+spec fn Traversal.node(self, place: Int) -> Int { @order.get(place) else -1 }
 
-spec fn Reading.rank(self, place: Int) -> Int { @ranked.rank(@node(place)) }
+spec fn Traversal.rank(self, place: Int) -> Int { @ranked.rank(@node(place)) }
 
 // The place of the parent of the node at `place`, and which of the parent's links leads there.
-spec fn Reading.source(self, place: Int) -> (Int, Int) {
+spec fn Traversal.source(self, place: Int) -> (Int, Int) {
   (@layout.level(@layout.parent(@node(place))), @layout.slot(@node(place)))
 }
 
-spec fn Reading.links(self, place: Int) -> [Int] {
+spec fn Traversal.links(self, place: Int) -> [Int] {
   renumbered(@layout.links_of(@node(place)), @layout.levels)
 }
 
-spec fn Reading.gives<Label: Owned + Ordered>(self, tree: Tree<Label>, form: Form<Label>) -> Bool {
+spec fn Traversal.gives<Label: Owned + Ordered>(
+  self,
+  tree: Tree<Label>,
+  form: Form<Label>,
+) -> Bool {
   @is_valid()
     and is_ranking_of(@ranked, tree)
     and form.has_root == (tree.root is not none)
@@ -40,15 +44,15 @@ spec fn Reading.gives<Label: Owned + Ordered>(self, tree: Tree<Label>, form: For
 pub spec fn is_form_of<Label: Owned + Ordered>(form: Form<Label>, tree: Tree<Label>) -> Bool {
   opaque
 
-  any reading: Reading<Label> { reading.gives(tree, form) }
+  any traversal: Traversal<Label> { traversal.gives(tree, form) }
 }
 
-proof fn reading_gives_form<Label: Owned + Ordered>(
-  reading: Reading<Label>,
+proof fn traversal_gives_form<Label: Owned + Ordered>(
+  traversal: Traversal<Label>,
   tree: Tree<Label>,
   form: Form<Label>,
 ) {
-  require reading.gives(tree, form)
+  require traversal.gives(tree, form)
   claim is_form_of(form, tree)
 }
 
@@ -61,7 +65,7 @@ spec fn mean_the_same<Label: Owned + Ordered>(a: Ranked<Label>, b: Ranked<Label>
   }
 }
 
-spec fn start_alike<Label: Owned + Ordered>(a: Reading<Label>, b: Reading<Label>) -> Bool {
+spec fn start_alike<Label: Owned + Ordered>(a: Traversal<Label>, b: Traversal<Label>) -> Bool {
   a.is_valid()
     and b.is_valid()
     and a.order.size == b.order.size
@@ -95,8 +99,8 @@ proof fn ranks_mean_the_same<Label: Owned + Ordered>(
 proof fn equal_trees_start_alike<Label: Owned + Ordered>(
   from: Tree<Label>,
   to: Tree<Label>,
-  a: Reading<Label>,
-  b: Reading<Label>,
+  a: Traversal<Label>,
+  b: Traversal<Label>,
   partners: [Int],
 ) {
   require a.is_valid(), b.is_valid(), is_ranking_of(a.ranked, from), is_ranking_of(b.ranked, to)
@@ -109,7 +113,7 @@ proof fn equal_trees_start_alike<Label: Owned + Ordered>(
   partners_rank_alike(from, to, a.ranked, b.ranked, partners, a.layout.twin)
 }
 
-spec fn agree_at<Label: Owned>(a: Reading<Label>, b: Reading<Label>, place: Int) -> Bool {
+spec fn agree_at<Label: Owned>(a: Traversal<Label>, b: Traversal<Label>, place: Int) -> Bool {
   a.rank(place) == b.rank(place)
     and (place < a.layout.top_count() or a.source(place) == b.source(place))
 }
@@ -117,8 +121,8 @@ spec fn agree_at<Label: Owned>(a: Reading<Label>, b: Reading<Label>, place: Int)
 // The link that leads to the child at `place` of `a` is in `b` too. So `b` has its child at that
 // place, unless it has an earlier link's child there.
 proof fn child_is_no_earlier<Label: Owned + Ordered>(
-  a: Reading<Label>,
-  b: Reading<Label>,
+  a: Traversal<Label>,
+  b: Traversal<Label>,
   place: Int,
 ) {
   require start_alike(a, b), a.layout.top_count() <= place < a.order.size
@@ -143,7 +147,7 @@ proof fn child_is_no_earlier<Label: Owned + Ordered>(
   }
 }
 
-proof fn walks_agree<Label: Owned + Ordered>(a: Reading<Label>, b: Reading<Label>, count: Int) {
+proof fn walks_agree<Label: Owned + Ordered>(a: Traversal<Label>, b: Traversal<Label>, count: Int) {
   require start_alike(a, b), 0 <= count <= a.order.size
   decreases count
   claim every place in 0..count { agree_at(a, b, place) }
@@ -157,9 +161,9 @@ proof fn walks_agree<Label: Owned + Ordered>(a: Reading<Label>, b: Reading<Label
   }
 }
 
-proof fn places_read_alike<Label: Owned + Ordered>(
-  a: Reading<Label>,
-  b: Reading<Label>,
+proof fn places_are_alike<Label: Owned + Ordered>(
+  a: Traversal<Label>,
+  b: Traversal<Label>,
   place: Int,
 ) {
   require start_alike(a, b), 0 <= place < a.order.size
@@ -193,14 +197,14 @@ pub proof fn partners_share_form<Label: Owned + Ordered>(
     pairs_roots(from.root, to.root, partners)
   claim from_form == to_form
 
-  prove every a: Reading<Label> {
-    every b: Reading<Label> {
+  prove every a: Traversal<Label> {
+    every b: Traversal<Label> {
       if a.gives(from, from_form) and b.gives(to, to_form) { from_form == to_form }
     }
   } by {
     equal_trees_start_alike(from, to, a, b, partners)
     prove every place in 0..a.order.size { from_form.nodes[place] == to_form.nodes[place] } by {
-      places_read_alike(a, b, place)
+      places_are_alike(a, b, place)
     }
   }
 }

@@ -6,10 +6,10 @@ import ../specs/pairings {
   Pairing, are_equal, correspondences_meet, is_correspondence, renumbered, turns_into,
 }
 import ../trees { Tree }
-import ../writing { copies, is_text_of }
+import ../writing { drafts_form, is_text_of }
 
-proof fn copy_corresponds(script: Script, form: Form<Text>, order: [Int], again: Tree<Text>) {
-  require copies(script, form, order), script.builds(again)
+proof fn draft_corresponds(script: Script, form: Form<Text>, order: [Int], again: Tree<Text>) {
+  require drafts_form(script, form, order), script.builds(again)
   claim is_correspondence(again.nodes, form.nodes, order)
   claim order.get(0) == 0 and again.root == if form.has_root { 0 } else { none }
 
@@ -36,12 +36,12 @@ pub proof fn text_gives_equal_tree(
 
   prove every script: Script {
     every order: Pairing {
-      if script.is_spelled(text) and copies(script, standard.form, order.partners) {
+      if script.is_spelled(text) and drafts_form(script, standard.form, order.partners) {
         are_equal(again, tree)
       }
     }
   } by {
-    copy_corresponds(script, standard.form, order.partners, again)
+    draft_corresponds(script, standard.form, order.partners, again)
     pairing = Pairing { partners: renumbered(order.partners, standard.originals) }
     correspondences_meet(
       again.nodes, tree.nodes, standard.form.nodes, order.partners, standard.positions,

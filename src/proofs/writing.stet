@@ -8,12 +8,13 @@ pub spec fn is_text_of(text: [u8], form: Form<Text>) -> Bool {
 
   any script: Script {
     any pairing: pairings.Pairing {
-      script.is_spelled(text) and copies(script, form, pairing.partners)
+      script.is_spelled(text) and drafts_form(script, form, pairing.partners)
     }
   }
 }
 
-pub spec fn copies(script: Script, form: Form<Text>, order: [Int]) -> Bool {
+// The script stands for the form, whose nodes it gives in this order.
+pub spec fn drafts_form(script: Script, form: Form<Text>, order: [Int]) -> Bool {
   drafted(script.has_root, script.pieces) is some(draft)
     and draft.has_root == form.has_root
     and order.size == form.nodes.size
@@ -57,7 +58,7 @@ spec fn Walk.follows(self, shape: Shape, form: Form<Text>) -> Bool {
     and drafted(form.has_root, @pieces) is some(draft)
     and draft.has_root == form.has_root
     and @has_opened(shape, draft)
-    and @has_copied(shape, form, draft)
+    and @has_drafted(shape, form, draft)
 }
 
 // The path leads down from the top.
@@ -99,14 +100,14 @@ spec fn Walk.links_so_far(self, shape: Shape, node: Int) -> [Int] {
   if @owes_back(shape, node) { [shape.parent(node)] + passed } else { passed }
 }
 
-spec fn Walk.has_copied(self, shape: Shape, form: Form<Text>, draft: Draft) -> Bool {
+spec fn Walk.has_drafted(self, shape: Shape, form: Form<Text>, draft: Draft) -> Bool {
   opaque
 
   draft.nodes.size == @order.size
-    and every n in 0..@order.size { @has_copied_node(shape, form, draft, n) }
+    and every n in 0..@order.size { @has_drafted_node(shape, form, draft, n) }
 }
 
-spec fn Walk.has_copied_node(self, shape: Shape, form: Form<Text>, draft: Draft, n: Int) -> Bool {
+spec fn Walk.has_drafted_node(self, shape: Shape, form: Form<Text>, draft: Draft, n: Int) -> Bool {
   draft.nodes.get(n) is some(node)
     and @order.get(n) is some(number)
     and form.nodes.get(number) is some(original)
@@ -207,11 +208,11 @@ proof fn closing_follows(before: Walk, after: Walk, form: Form<Text>, shape: Sha
   claim after.follows(shape, form)
 
   draft = drafted(form.has_root, before.pieces) else return
-  prove before.has_copied_node(shape, form, draft, draft.open[draft.open.size - 1])
+  prove before.has_drafted_node(shape, form, draft, draft.open[draft.open.size - 1])
   prove drafted(form.has_root, after.pieces) is not none
   next = drafted(form.has_root, after.pieces) else return
   prove after.has_reached(shape)
-  prove after.has_copied(shape, form, next)
+  prove after.has_drafted(shape, form, next)
 }
 
 proof fn going_back_follows(before: Walk, after: Walk, form: Form<Text>, shape: Shape) {
@@ -225,7 +226,7 @@ proof fn going_back_follows(before: Walk, after: Walk, form: Form<Text>, shape: 
   shapes.links_are_valid(shape, node)
   shapes.tops_are_valid(shape)
   prove shape.links_of(node).find(shape.parent(node)) == before.slot(node)
-  prove before.has_copied_node(shape, form, draft, number)
+  prove before.has_drafted_node(shape, form, draft, number)
   prove drafted(form.has_root, after.pieces) is not none
   next = drafted(form.has_root, after.pieces) else return
   prove every n in 1..shape.size() {
@@ -235,9 +236,9 @@ proof fn going_back_follows(before: Walk, after: Walk, form: Form<Text>, shape: 
   }
 
   prove after.has_reached(shape)
-  prove after.has_copied_node(shape, form, next, number)
-  prove every n in 0..after.order.size { after.has_copied_node(shape, form, next, n) } by {
-    prove before.has_copied_node(shape, form, draft, n)
+  prove after.has_drafted_node(shape, form, next, number)
+  prove every n in 0..after.order.size { after.has_drafted_node(shape, form, next, n) } by {
+    prove before.has_drafted_node(shape, form, draft, n)
   }
 
   prove after.has_opened(shape, next)
@@ -265,7 +266,7 @@ proof fn going_down_follows(
   prove shape.slot(child) == before.slot(node)
   prove not before.order.has(child) and before.slot(child) == 0
   prove shape.links_of(child).has(node) != shape.has_root
-  prove before.has_copied_node(shape, form, draft, number)
+  prove before.has_drafted_node(shape, form, draft, number)
   prove drafted(form.has_root, after.pieces) is not none
   next = drafted(form.has_root, after.pieces) else return
   prove every n in 1..shape.size() {
@@ -277,13 +278,13 @@ proof fn going_down_follows(
   }
 
   prove after.has_reached(shape)
-  prove after.has_copied_node(shape, form, next, number)
-  prove after.has_copied_node(shape, form, next, before.order.size)
-  prove every n in 0..before.order.size { after.has_copied_node(shape, form, next, n) } by {
-    prove before.has_copied_node(shape, form, draft, n)
+  prove after.has_drafted_node(shape, form, next, number)
+  prove after.has_drafted_node(shape, form, next, before.order.size)
+  prove every n in 0..before.order.size { after.has_drafted_node(shape, form, next, n) } by {
+    prove before.has_drafted_node(shape, form, draft, n)
   }
 
-  prove after.has_copied(shape, form, next)
+  prove after.has_drafted(shape, form, next)
   prove after.has_opened(shape, next)
 }
 
@@ -330,7 +331,7 @@ proof fn walk_ends(walk: Walk, form: Form<Text>, text: [u8]) {
   pairing = pairings.Pairing { partners: walk.order }
   prove every shape: Shape {
     if walk.follows(shape, form) {
-      script.is_spelled(text) and copies(script, form, pairing.partners)
+      script.is_spelled(text) and drafts_form(script, form, pairing.partners)
     }
   } by {
     prove every node in 0..shape.size() {
