@@ -4,7 +4,7 @@ part proofs/forms
 
 import ./proofs/layouts { is_layout, sketch_tells_child, sketch_tells_link }
 import ./proofs/matching { is_ranking_of, partners_rank_alike }
-import ./proofs/walks { agree, has_walked, is_breadth_first, unplaced }
+import ./proofs/walks { agree, has_walked, is_breadth_first }
 import ./ranking { Ranking, parent_rank }
 import ./specs/pairings {
   Pairing, are_equal, are_inverses, correspondences_meet, is_correspondence, is_partner,
@@ -91,10 +91,7 @@ pub fn correspondence<Label: Owned + Copy + Ordered>(
   }
 
   claim (result is not none) == are_equal(from, to)
-  claim if result is some(partners) {
-    is_correspondence(from.nodes, to.nodes, partners) and pairs_roots(from.root, to.root, partners)
-  }
-
+  claim if result is some(partners) { turns_into(from, to, partners) }
   claim if identical(from, to) and result is some(partners) {
     every n, partner in partners { partner == n }
   }
@@ -123,7 +120,8 @@ pub fn Form.tree<Label: Owned + Copy>(self) -> Tree<Label> {
   }
 }
 
-const unnumbered = unplaced
+// The position of a node that a walk has yet to reach.
+pub const unplaced = -1
 
 // Returns each node's new number, and the node that has each new number.
 fn number_breadth_first(
@@ -137,7 +135,7 @@ fn number_breadth_first(
   claim Shape { ..layout, levels: result.0 }.is_valid()
   claim is_breadth_first(Shape { ..layout, levels: result.0 }, result.1)
 
-  var positions = List.filled(links.size, unnumbered), originals = List<Int>()
+  var positions = List.filled(links.size, unplaced), originals = List<Int>()
   proof tops_are_valid(layout)
   proof unfold with_new(positions, originals, tops) 3
   number_new(tops, edit positions, edit originals)
@@ -168,7 +166,7 @@ fn number_new(nodes: [Int], edit positions: [Int], edit originals: List<Int>) {
   for at, node in nodes {
     invariant (positions[..], originals[..]) == with_new(old positions, old originals, nodes[..at])
 
-    if positions[node] != unnumbered { continue }
+    if positions[node] != unplaced { continue }
     positions[node] = originals.size
     originals.push(node)
   }

@@ -4,7 +4,7 @@
 part proofs/hanging
 
 import ./proofs/rehanging { rehung, rehung_is_valid, twin_keeps_valid }
-import ./proofs/walks { has_walked, is_breadth_first, unplaced }
+import ./proofs/walks { has_walked, is_breadth_first }
 import ./specs/distances { is_center, is_path_up }
 import ./specs/shapes { Shape, no_parent, parent_is_valid }
 import ./trees { Tree }

@@ -61,6 +61,7 @@ const blanks = ascii_set(" \t\r\n")
 pub fn skip_blanks(edit rest: Str) {
   claim rest.bytes == past_blanks(old rest)
 
+  // Most pieces have no blank after them, and this test is quicker than a search.
   if rest.get(0) is some(byte) and byte <= ' ' { rest = rest[rest.bytes.skip(0, blanks)..] }
 }
 
@@ -89,6 +90,14 @@ pub fn read_head(edit rest: Str) -> Head? fails Problem {
   }
 
   label = try read_label(edit rest)
+
+  // This spares importers a long search.
+  prove every head: Head {
+    if starts_with_head(old rest, head) {
+      label == head.label and rest.bytes == (old rest).bytes[label_bytes(label).size..]
+    }
+  }
+
   skip_blanks(edit rest)
   for arrangement in Arrangement.all {
     if skip_mark(edit rest, opener(arrangement)) { return Head { label, brackets: arrangement } }

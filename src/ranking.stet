@@ -56,7 +56,7 @@ pub fn Ranking.of<Label: Owned + Ordered>(tree: Tree<Label>) -> Ranking {
   lowest_first.sort_by_int(node => heights[node])
   prove every node in lowest_first { 0 <= node < heights.size }
   layers = lowest_first.chunks_by(node => heights[node])
-  proof layers_are_sorted(layers, lowest_first, heights)
+  proof chunks_are_layers(layers, lowest_first, heights)
 
   var rank = 0
   spec var last = 0
@@ -106,7 +106,7 @@ pub fn Ranking.of<Label: Owned + Ordered>(tree: Tree<Label>) -> Ranking {
     }
 
     proof layer_keeps_order(before, ranking.model(tree), rank, height)
-    proof next_layer_is_ranked(before.ranks, ranking.ranks, heights, layers, done)
+    proof next_layer_is_ranked(before.ranks, ranking.ranks, heights, layers, lowest_first, done)
   }
 
   ranking

@@ -84,8 +84,7 @@ proof fn ranks_mean_the_same<Label: Owned + Ordered>(
   partners: [Int],
 ) {
   require is_ranking_of(a, from), is_ranking_of(b, to)
-  require is_correspondence(from.nodes, to.nodes, partners),
-    pairs_roots(from.root, to.root, partners)
+  require turns_into(from, to, partners)
   claim mean_the_same(a, b) and mean_the_same(b, a)
 
   prove every m in 0..a.nodes.size {
@@ -104,8 +103,7 @@ proof fn equal_trees_start_alike<Label: Owned + Ordered>(
   partners: [Int],
 ) {
   require a.is_valid(), b.is_valid(), is_ranking_of(a.ranked, from), is_ranking_of(b.ranked, to)
-  require is_correspondence(from.nodes, to.nodes, partners),
-    pairs_roots(from.root, to.root, partners)
+  require turns_into(from, to, partners)
   claim start_alike(a, b)
 
   ranks_mean_the_same(from, to, a.ranked, b.ranked, partners)
@@ -193,8 +191,7 @@ pub proof fn partners_share_form<Label: Owned + Ordered>(
   partners: [Int],
 ) {
   require is_form_of(from_form, from), is_form_of(to_form, to)
-  require is_correspondence(from.nodes, to.nodes, partners),
-    pairs_roots(from.root, to.root, partners)
+  require turns_into(from, to, partners)
   claim from_form == to_form
 
   prove every a: Traversal<Label> {

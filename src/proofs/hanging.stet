@@ -2,6 +2,8 @@
 
 part of hanging
 
+import ../forms { unplaced }
+
 // The shape has the tree's links, hung from these tops.
 spec fn hangs_from<Label: Owned>(shape: Shape, tree: Tree<Label>, tops: [Int]) -> Bool {
   shape.describes(tree) and shape.tops() == tops

@@ -4,7 +4,7 @@
 import ../arrangements
 import ../hanging { is_hung_by_rule }
 import ../specs/distances { is_center, is_within, reaches_all }
-import ../specs/pairings { are_inverses, inverse, is_correspondence, pairs_roots, renumbered }
+import ../specs/pairings { are_inverses, inverse, is_correspondence, renumbered, turns_into }
 import ../specs/ranked_trees { Ranked, height_is_valid, ranks_follow_sketches, ranks_have_no_gap }
 import ../specs/shapes { link_is_valid, links_in, parent_is_valid }
 import ../trees { Node, Tree, links_exist }
@@ -21,18 +21,8 @@ spec fn pair_up<Label: Owned + Equal>(
     and b.size == there.size
     and links_exist(a)
     and links_exist(b)
-    and corresponds(a, b, there)
-    and corresponds(b, a, back)
-}
-
-spec fn corresponds<Label: Owned + Equal>(
-  a: [Node<Label>],
-  b: [Node<Label>],
-  there: [Int],
-) -> Bool {
-  opaque
-
-  is_correspondence(a, b, there)
+    and is_correspondence(a, b, there)
+    and is_correspondence(b, a, back)
 }
 
 proof fn partners_are_alike<Label: Owned + Equal>(
@@ -301,8 +291,7 @@ proof fn correspondence_matches<Label: Owned + Ordered>(
   partners: [Int],
 ) {
   require is_ranking_of(a, from), is_ranking_of(b, to)
-  require is_correspondence(from.nodes, to.nodes, partners),
-    pairs_roots(from.root, to.root, partners)
+  require turns_into(from, to, partners)
 
   back = inverse(partners)
   claim are_matched(a, b, partners, back)
@@ -339,8 +328,7 @@ pub proof fn partners_rank_alike<Label: Owned + Ordered>(
   node: Int,
 ) {
   require is_ranking_of(a, from), is_ranking_of(b, to), a.has(node)
-  require is_correspondence(from.nodes, to.nodes, partners),
-    pairs_roots(from.root, to.root, partners)
+  require turns_into(from, to, partners)
   claim ranks_alike(a, b, partners, node)
 
   back = inverse(partners)

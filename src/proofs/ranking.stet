@@ -3,60 +3,35 @@
 part of ranking
 
 // Each layer has all the nodes of one height, each height has a layer, and they're in order.
-spec fn are_layers(layers: [List<Int>], nodes: [Int], height_of: fn(Int) -> Int) -> Bool {
+spec fn are_layers(layers: [List<Int>], nodes: [Int], heights: [Int]) -> Bool {
   (every layer in layers {
-    layer.size > 0 and every n in layer { nodes.has(n) and height_of(n) == height_of(layer[0]) }
+    layer.size > 0 and every n in layer { nodes.has(n) and heights.get(n) == heights.get(layer[0]) }
   })
     and (every j in 0..layers.size {
-      every i in 0..j { height_of(layers[i][0]) < height_of(layers[j][0]) }
+      every i in 0..j {
+        (heights.get(layers[i][0]) else 0) < (heights.get(layers[j][0]) else 0)
+      }
     })
     and every n in nodes {
       any layer in layers { layer.has(n) }
     }
 }
 
-proof fn chunks_are_layers(nodes: [Int], height_of: fn(Int) -> Int) {
-  require nodes.sorted((a, b) => height_of(a) < height_of(b))
-  decreases nodes.size
-
-  layers = nodes.chunks_by(height_of)
-  claim are_layers(layers, nodes, height_of)
-
-  if nodes.size == 0 { return }
-  unfold nodes.chunks_by(height_of)
-  end = layers[0].size
-  rest = nodes[end..]
-  prove layers == [nodes[..end]] + rest.chunks_by(height_of)
-  chunks_are_layers(rest, height_of)
-  prove every n in rest { height_of(nodes[0]) < height_of(n) }
-  prove every n in nodes { layers[0].has(n) or rest.has(n) }
-}
-
-spec fn are_layers_by(layers: [List<Int>], heights: [Int]) -> Bool {
-  (every layer in layers {
-    layer.size > 0 and every n in layer {
-      0 <= n < heights.size and heights.get(n) == heights.get(layer[0])
-    }
-  })
-    and (every n in 0..heights.size {
-      any layer in layers { layer.has(n) }
-    })
-    and (every j in 0..layers.size {
-      every i in 0..j {
-        (heights.get(layers[i][0]) else 0) < (heights.get(layers[j][0]) else 0)
-      }
-    })
-}
-
-proof fn layers_are_sorted(layers: [List<Int>], nodes: [Int], heights: [Int]) {
+proof fn chunks_are_layers(layers: [List<Int>], nodes: [Int], heights: [Int]) {
   require every n in nodes { 0 <= n < heights.size }
-  require every n in 0..heights.size { nodes.has(n) }
   require nodes.sorted((a, b) => heights[a] < heights[b])
   require layers == nodes.chunks_by(n => heights[n])
-  claim are_layers_by(layers, heights)
+  decreases nodes.size
+  claim are_layers(layers, nodes, heights)
 
-  chunks_are_layers(nodes, n => heights.get(n) else 0)
-  prove nodes.map(n => heights[n]) == nodes.map(n => heights.get(n) else 0)
+  if nodes.size == 0 { return }
+  unfold nodes.chunks_by(n => heights[n])
+  end = layers[0].size
+  rest = nodes[end..]
+  prove layers == [nodes[..end]] + rest.chunks_by(n => heights[n])
+  chunks_are_layers(layers[1..], rest, heights)
+  prove every n in rest { heights[nodes[0]] < heights[n] }
+  prove every n in nodes { layers[0].has(n) or rest.has(n) }
 }
 
 // The first `count` layers have a rank, and no other node does.
@@ -167,9 +142,12 @@ proof fn next_layer_is_ranked(
   after: [Int],
   heights: [Int],
   layers: [List<Int>],
+  nodes: [Int],
   done: Int,
 ) {
-  require are_layers_by(layers, heights),
+  require every n in nodes { 0 <= n < heights.size }
+  require every n in 0..heights.size { nodes.has(n) }
+  require are_layers(layers, nodes, heights),
     0 <= done < layers.size,
     has_ranked_layers(before, heights, layers, done)
   require before.size == heights.size, after.size == heights.size

@@ -1,10 +1,9 @@
 // Follows a breadth-first walk down a shape, one link at a time. A walk lists the nodes in `order`,
 // and `places` has each node's index there.
 
+import ../forms { unplaced }
 import ../specs/pairings { are_inverses }
 import ../specs/shapes { Shape, links_are_valid }
-
-pub const unplaced = -1
 
 // The shape's levels are the places in a finished walk.
 pub spec fn is_breadth_first(shape: Shape, order: [Int]) -> Bool {
