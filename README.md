@@ -222,7 +222,7 @@ The calls that ask about a tree always finish and never panic, and so do `rooted
 - They cover the four kinds of label in proved.stet: Int, Text, a tuple of those, and a record of those. For `map_labels`, they cover just the functions that proved.stet passes to it. Other labels and functions run the same code, and Stet doesn't let a label's `<` and `==` disagree.
 - They suppose that Stet's library, such as its sorts, works as it claims.
 
-To rely on a claim in your own program, put one such as `claim never panics` on a function that calls the package. Stet then proves ours again for your label. A rule that compares calls is a lemma, which you cite as in `proof canontree.text_reads_back(tree)`. The others are `form_is_canonical`, `text_is_canonical` and `counts_read_as_copies`. That one describes its texts by a `Counted`, a type that only proofs use. slow/promises.sh proves and releases programs that rely on each call and lemma, so it has examples to copy, and slow/importer.sh tries each kind of label. Both take minutes.
+To rely on a claim in your own program, put one such as `claim never panics` on a function that calls the package. Stet then proves ours again for your label. A rule that compares calls is a lemma, which you cite as in `proof canontree.text_reads_back(tree)`. The others are `form_is_canonical`, `text_is_canonical` and `counts_read_as_copies`. That one describes its texts by a `Counted`, a type that only proofs use. importers/ has programs to copy, and slow/importers.sh proves and releases them.
 
 A file that says `must not panic` can make trees and call `centers` and `read`. It can't call `form`, `standardize`, `correspondence` or the two calls that return groups, so use `claim never panics` for those.
 

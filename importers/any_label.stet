@@ -1,27 +1,13 @@
-#!/bin/sh
-# For each kind of label, adds the package to a new program that relies on the claims of every call.
-# A program proves those again for its own label, without the proofs that are saved in proofs/, so
-# `stet prove` can pass here and still fail for a user. Run this from the package's folder.
-set -eu
+// Relies on the calls that ask about a tree, for a label type of its own. slow/importers.sh also
+// tries this with other kinds of label, by replacing the lines that give `Label` and `label`.
 
-package=$PWD
-work=$(mktemp -d)
-trap 'rm -rf "$work"' EXIT
-
-stet new "$work/importer" tool empty > /dev/null
-cd "$work/importer"
-stet add "$package" trees/canontree > /dev/null
-
-# Takes a label's type, and a value of it.
-prove_with() {
-  cat > src/main.stet << END
 import trees/canontree { Tree }
 
 pub data Screw { thread: Text, length: Int }
 
 Screw is Ordered
 
-type Label = $1
+type Label = Screw
 
 fn ask_everything(a: Tree<Label>, b: Tree<Label>) -> Bool {
   claim never panics
@@ -47,17 +33,7 @@ fn goes_to_text(tree: Tree<Label>, text: Str) -> Bool {
 }
 
 fn main() {
-  label: Label = $2
+  label: Label = Screw { thread: "M3", length: 8 }
   a = Tree<Label>.from_edges([(label, :bag)], [])
   Console.print("{ask_everything(a, Tree.new(label, :ring))} {goes_to_text(a, "part")}")
 }
-END
-
-  echo "Labels of type $1:"
-  stet prove --thorough --fresh
-}
-
-prove_with Int 8
-prove_with Text '"M3"'
-prove_with '(Text, Int)' '("M3", 8)'
-prove_with Screw 'Screw { thread: "M3", length: 8 }'
