@@ -2,14 +2,14 @@ import canontree { correspondence, read, standardize }
 import random
 
 import ./model { all_correspondences, is_correspondence }
-import ./samples { all_trees, any_tree, disguised, parse }
+import ./samples { all_trees, any_tree, disguised }
 
 test "nodes are paired through bags and rings" {
-  expect correspondence(parse(`r{s(abc)x}`), parse(`r{xs(cab)}`)) == [0, 2, 4, 5, 3, 1]
+  expect correspondence(read(`r{s(a b c) x}`), read(`r{x s(c a b)}`)) == [0, 2, 4, 5, 3, 1]
 }
 
 test "repeated children each get a partner of their own" {
-  expect correspondence(parse(`r{aab}`), parse(`r{baa}`)) == [0, 2, 3, 1]
+  expect correspondence(read(`r{a a b}`), read(`r{b a a}`)) == [0, 2, 3, 1]
 }
 
 test "a count's copies are paired like any other nodes" {
@@ -18,13 +18,13 @@ test "a count's copies are paired like any other nodes" {
 }
 
 test "trees with no root are paired from their centers" {
-  (from, to) = (parse(`a{b{c{d{}}}}`), parse(`d{c{b{a{}}}}`))
+  (from, to) = (read(`a{b{c{d{}}}}`), read(`d{c{b{a{}}}}`))
   expect correspondence(from.without_root(), to.without_root()) == [3, 2, 1, 0]
 }
 
 test "trees that differ have no correspondence" {
-  expect correspondence(parse(`r(abc)`), parse(each(`r(cba)`, `r(ab)`, `r{abc}`))) is none
-  expect correspondence(parse(`r`), parse(`r`).without_root()) is none
+  expect correspondence(read(`r(a b c)`), read(each(`r(c b a)`, `r(a b)`, `r{a b c}`))) is none
+  expect correspondence(read(`r`), read(`r`).without_root()) is none
 }
 
 test "a tree is paired with itself node for node" (seed: u64) {

@@ -57,6 +57,10 @@ fn expect_same_as_ints<Label: Owned + Copy + Ordered + Key>(seed: u64, labels: [
   expect canontree.symmetric_positions(tree) == canontree.symmetric_positions(plain)
 }
 
+test "characters give the answers that Ints do" (seed: u64) {
+  expect_same_as_ints<Char>(seed, ['Z', 'a'])
+}
+
 test "texts, tuples and records give the answers that Ints do" (seed: u64) {
   expect_same_as_ints<Text>(seed, ["M3", "M3 long"])
   expect_same_as_ints<(Text, Int)>(seed, [("M3", 8), ("M3", 9)])

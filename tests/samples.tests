@@ -99,31 +99,6 @@ pub fn disguised(edit rng: random.Rng, tree: Tree<Int>) -> Tree<Int> {
   if tree.root is some(root) { Tree.rooted(nodes, numbers[root]) } else { Tree.unrooted(nodes) }
 }
 
-// Reads a tree such as "r(a[xy]b{xx})". A label is one letter, and its children are in [] for a
-// list, {} for a bag or () for a ring. A bare letter is an empty list. Nodes are numbered as read.
-pub fn parse(text: Str) -> Tree<Char> {
-  var nodes = List<Node<Char>>(), open = List<Int>()
-  for c in text.chars {
-    match c {
-      '[' | '{' | '(' => {
-        open.push(nodes.size - 1)
-        nodes[nodes.size - 1].arrangement = match c {
-          '[' => :list
-          '{' => :bag
-          else => :ring
-        }
-      }
-      ']' | '}' | ')' => open.pop()
-      else => {
-        if open.last() is some(parent) { nodes[parent].links.push(nodes.size) }
-        nodes.push(Node { label: c, arrangement: :list })
-      }
-    }
-  }
-
-  Tree.rooted(nodes, 0)
-}
-
 // Returns every ordered shape of this size, as `from_parents` takes it.
 pub fn all_shapes(size: Int) -> List<List<Int>> {
   if size == 1 { return [[]] }

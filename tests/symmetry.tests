@@ -4,21 +4,21 @@ import canontree {
 import random
 
 import ./model
-import ./samples { all_trees, all_unrooted_trees, any_tree, from_parents, parse, patterned_tree }
+import ./samples { all_trees, all_unrooted_trees, any_tree, from_parents, patterned_tree }
 
 test "equal children of a bag are symmetric, and so is what hangs from them" {
-  expect symmetric_positions(parse(`r{s[ab]xs[ab]}`)) == [[0], [1, 5], [2, 6], [3, 7], [4]]
+  expect symmetric_positions(read(`r{s[a b] x s[a b]}`)) == [[0], [1, 5], [2, 6], [3, 7], [4]]
 }
 
 test "equal children of a list are interchangeable, and not symmetric" {
-  tree = parse(`r[aa]`)
+  tree = read(`r[a a]`)
   expect interchangeable_branches(tree) == [[0], [1, 2]]
   expect symmetric_positions(tree) == [[0], [1], [2]]
 }
 
 test "children of a ring are only symmetric if a turn keeps the whole pattern" {
-  expect symmetric_positions(parse(`r(aabaab)`)) == [[0], [1, 4], [2, 5], [3, 6]]
-  expect symmetric_positions(parse(`r(aba)`)) == [[0], [1], [2], [3]]
+  expect symmetric_positions(read(`r(a a b a a b)`)) == [[0], [1, 4], [2, 5], [3, 6]]
+  expect symmetric_positions(read(`r(a b a)`)) == [[0], [1], [2], [3]]
 }
 
 test "with no root, a ring's link back keeps its children from being symmetric" {
@@ -29,7 +29,7 @@ test "with no root, a ring's link back keeps its children from being symmetric" 
 }
 
 test "a long pattern repeats around a ring" {
-  groups = symmetric_positions(parse(`r(abcdeabcde)`))
+  groups = symmetric_positions(read(`r(a b c d e a b c d e)`))
   expect groups == [[0], [1, 6], [2, 7], [3, 8], [4, 9], [5, 10]]
 }
 
@@ -42,7 +42,7 @@ test "a ring's positions are symmetric when they're whole periods apart, whateve
 }
 
 test "wide branches that differ only in their last child aren't interchangeable" {
-  groups = interchangeable_branches(parse(`r{s[aaaaaaaab]s[aaaaaaaac]}`))
+  groups = interchangeable_branches(read(`r{s[a a a a a a a a b] s[a a a a a a a a c]}`))
   expect groups.has([1]) and groups.has([11])
 }
 
@@ -63,7 +63,7 @@ test "one child tells two wide branches apart, wherever it is" {
 }
 
 test "branches are interchangeable at any depth" {
-  groups = interchangeable_branches(parse(`r[s{ab}t[s{ba}]]`))
+  groups = interchangeable_branches(read(`r[s{a b} t[s{b a}]]`))
   expect groups == [[0], [1, 5], [2, 7], [3, 6], [4]]
 }
 

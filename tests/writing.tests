@@ -1,28 +1,30 @@
 import canontree { Arrangement, Node, Tree, form, write }
 import random
 
-import ./samples {
-  all_trees, all_unrooted_trees, any_tree, parse, patterned_tree, with_awkward_labels,
-}
+import ./reading_model
+import ./samples { all_trees, all_unrooted_trees, any_tree, patterned_tree, with_awkward_labels }
 import ./text_model
 
-fn text_of(tree: Tree<Char>) -> Text { write(form(tree.map_labels(letter => "{letter}"))) }
+// These tests mustn't rest on `read`, or a slip in both it and `write` could go unseen.
+fn tree_of(text: Str) -> Tree<Text> { reading_model.tree_of(text) else panic("the text is valid") }
+
+fn text_of(tree: Tree<Text>) -> Text { write(form(tree)) }
 
 fn label_text(label: Str) -> Text { write(form(Tree<Text>.new(label, :list))) }
 
 test "links go in their arrangement's brackets, with a space between them" {
-  expect text_of(parse(`f[r(bab)s{yx}c]`)) == `f[r(a b b) s{x y} c]`
+  expect text_of(tree_of(`f[r(b a b) s{y x} c]`)) == `f[r(a b b) s{x y} c]`
 }
 
 test "only an empty list has no brackets" {
-  expect text_of(parse(`r[a[]b{}c()]`)) == `r[a b{} c()]`
-  expect text_of(parse(`a`)) == `a` and text_of(parse(`a()`)) == `a()`
+  expect text_of(tree_of(`r[a[] b{} c()]`)) == `r[a b{} c()]`
+  expect text_of(tree_of(`a`)) == `a` and text_of(tree_of(`a()`)) == `a()`
 }
 
 test "a tree with no root is written from its center, or the lesser of two" {
-  expect text_of(parse(`a`).without_root()) == `~a`
-  expect text_of(parse(`a[b[c]]`).without_root()) == `~b[a c]`
-  expect text_of(parse(`b[a]`).without_root()) == `~a[b]`
+  expect text_of(tree_of(`a`).without_root()) == `~a`
+  expect text_of(tree_of(`a[b[c]]`).without_root()) == `~b[a c]`
+  expect text_of(tree_of(`b[a]`).without_root()) == `~a[b]`
 }
 
 test "a link back is shown unless it comes first" {
@@ -53,8 +55,8 @@ test "only quotes, backslashes and characters below the space are escaped" {
 // Users have saved texts in this order, so the tests from here on must never change their answers.
 
 test "branches compare by height, then label, then arrangement, then links" {
-  expect text_of(parse(`k{a[z]b()b{}b[]9Z}`)) == `k{9 Z b b{} b() a[z]}`
-  expect text_of(parse(`k{p[b]p[ac]p[a]}`)) == `k{p[a] p[a c] p[b]}`
+  expect text_of(tree_of(`k{a[z] b() b{} b[] 9 Z}`)) == `k{9 Z b b{} b() a[z]}`
+  expect text_of(tree_of(`k{p[b] p[a c] p[a]}`)) == `k{p[a] p[a c] p[b]}`
 }
 
 test "labels compare by their bytes, and not by how they're written" {
