@@ -23,7 +23,7 @@ test "lines may end in a carriage return and a line feed, and are saved with jus
   expect io.read_text("catalog.txt") == "kit\{M3 M3}\nrotor(a b)\n"
 }
 
-fn refusal(contents: [u8]) -> Text {
+fn load_refusal(contents: [u8]) -> Text {
   _ = load_from(contents) catch problem { return "{problem}" }
   "loaded"
 }
@@ -32,7 +32,7 @@ const cut_off = "the catalog doesn't end in a line feed, so it may have been cut
 
 test "a file that stops partway through a line is refused as cut off" {
   kit = `kit{"M3 x 8" M4}` + "\n"
-  expect refusal(kit + "rot") == cut_off
+  expect load_refusal(kit + "rot") == cut_off
   expect load_from(kit + "rot\n").size == 2
   expect load_from("").is_empty()
 }
@@ -43,7 +43,7 @@ test "a whole file that isn't UTF-8 is refused for that" {
 
 test "a mistake is reported by its line in the file" {
   lines = [`kit{"M3 x 8" M4}`, `rotor(long long short)`, `wheel(a b]`]
-  expect refusal(lines.join("\n") + "\n") == "line 3, column 10: expected a link or )"
+  expect load_refusal(lines.join("\n") + "\n") == "line 3, column 10: expected a link or )"
 }
 
 // Designs' lines, with bare labels, quoted ones and characters of several bytes.
@@ -68,7 +68,7 @@ test "wherever a file is cut, it's refused or gives just its whole lines" (seed:
     if cut == file_of(kept).bytes {
       expect Set.of(load_from(cut).map(design => canontree.write(design))) == Set.of(kept)
     } else {
-      expect refusal(cut) == cut_off
+      expect load_refusal(cut) == cut_off
     }
   }
 }
@@ -84,6 +84,7 @@ test "the first bad line is reported by its number, with what reading says of it
 
   expect canontree.read(lines[first]) fails InvalidText { .. }
   _ = canontree.read(lines[first]) catch problem {
-    expect refusal(file_of(lines)) == "line {first + 1}, column {problem.column}: {problem.message}"
+    expect load_refusal(file_of(lines))
+      == "line {first + 1}, column {problem.column}: {problem.message}"
   }
 }

@@ -5,6 +5,8 @@
 import canontree { Arrangement, Node, Tree }
 import random
 
+import ../tests/helpers { tree_from }
+
 const default_size = 300_000
 
 // For one call at the default size. The slowest takes under a second, so a slow machine has room.
@@ -46,7 +48,7 @@ fn rearranged(tree: Tree<Int>) -> Tree<Int> {
     Node { ..node, links }
   })
 
-  if tree.root is none { Tree.unrooted(nodes) } else { Tree.rooted(nodes, size - 1) }
+  tree_from(nodes, tree.root.map(root => size - 1 - root))
 }
 
 fn expected_symmetric_groups(shape: Shape, size: Int, has_root: Bool) -> Int? {

@@ -1,7 +1,9 @@
 // Times reading texts that have many counts. test/many_counts.sh runs this as JavaScript and as
 // Wasm, since a step that's quick in one build may copy a whole text in another.
 
-import canontree { Form }
+import canontree
+
+import ../tests/helpers { form_of }
 
 // This allows for a busy machine. Quadratic work on the large samples takes far longer.
 const slack = 3s
@@ -72,8 +74,6 @@ fn time_both(sample: Sample) -> Duration {
   expect_within(sample.name, counted, typed * 5 + slack)
   counted
 }
-
-fn form_of(text: Str) -> Form<Text> { canontree.form(canontree.read(text)) }
 
 fn main() {
   for sample in samples(1000) {

@@ -1,7 +1,9 @@
 // Reads texts whose counts ask for as much as the default limit allows, and for more.
 // test/most_copies.sh runs this as JavaScript and as Wasm, where memory runs out sooner.
 
-import canontree { Form }
+import canontree
+
+import ../tests/helpers { form_of, too_many_at }
 
 data WrongAnswer { text: Text, answer: Text }
 
@@ -16,13 +18,7 @@ fn expect_answer(text: Str, expected: Str) {
   if answer != expected { fail WrongAnswer { text, answer } }
 }
 
-fn too_many_at(column: Int) -> Text {
-  "line 1, column {column}: this count makes more copies than max_copies allows"
-}
-
 fn quoted(spelling: Str, times: Int) -> Text { `"` + spelling.repeat(times) + `"` }
-
-fn form_of(text: Str) -> Form<Text> { canontree.form(canontree.read(text)) }
 
 // Lowers a node's count until it's no longer refused, so this comes within a tenth of the limit,
 // whatever that is. The node has `size` nodes in it.

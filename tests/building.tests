@@ -1,14 +1,11 @@
 import canontree { Node, NotATree, Tree }
 import random
 
+import ./helpers { links_of }
 import ./samples { any_tree }
 
 fn nodes_with(links: [List<Int>]) -> List<Node<Int>> {
   links.map(each_links => Node { label: 0, arrangement: :bag, links: each_links })
-}
-
-fn links_of<Label: Owned>(tree: Tree<Label>) -> List<List<Int>> {
-  tree.nodes.map(node => node.links)
 }
 
 test "a tree grows a leaf at a time" {

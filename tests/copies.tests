@@ -3,7 +3,7 @@
 import canontree { InvalidText, read }
 import random
 
-import ./round_trips { expect_same_as_model }
+import ./reading_checks { expect_same_as_model }
 import ./text_model { closers, openers }
 
 // `nodes` and `typed_nodes` are how many the written-out text and the counted one have.

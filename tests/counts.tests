@@ -1,10 +1,8 @@
 import canontree { InvalidText, form, read }
 
-import ./reading { gives, refusal }
+import ./helpers { gives, links_of, refusal, too_many_at }
 
 fn labels_of(text: Str) -> List<Text> { read(text).nodes.map(node => node.label) }
-
-fn links_of(text: Str) -> List<List<Int>> { read(text).nodes.map(node => node.links) }
 
 test "a count stands for its node, with all that's within it, that many times in a row" {
   expect gives(`kit{4*bolt 2*leg{foot 2*screw}}`)
@@ -16,16 +14,16 @@ test "a count stands for its node, with all that's within it, that many times in
 test "each copy is a node of its own, numbered as if it were written out" {
   text = `r(2*a[x] b)`
   expect labels_of(text) == ["r", "a", "x", "a", "x", "b"]
-  expect links_of(text) == [[1, 3, 5], [2], [], [4], [], []]
+  expect links_of(read(text)) == [[1, 3, 5], [2], [], [4], [], []]
   expect gives(text) == `r(b a[x] a[x])`
 }
 
 test "with no root, each copy has its own link back, where its ^ is" {
   text = `~m[2*p[x ^]]`
   expect labels_of(text) == ["m", "p", "x", "p", "x"]
-  expect links_of(text) == [[1, 3], [2, 0], [1], [4, 0], [3]]
+  expect links_of(read(text)) == [[1, 3], [2, 0], [1], [4, 0], [3]]
   expect gives(text) == `~m[p[x ^] p[x ^]]`
-  expect links_of(`~a[b[2*c ^ d]]`)[1] == [2, 3, 0, 4]
+  expect links_of(read(`~a[b[2*c ^ d]]`))[1] == [2, 3, 0, 4]
 }
 
 test "digits with no * after them are a label, and so is a * within quotes" {
@@ -78,10 +76,6 @@ test "a large count has the form of its copies" {
   tree = read(`panel{200000*rivet}`)
   expect tree.nodes[0].arrangement is :bag and tree.nodes[0].links.size == 200_000
   expect form(tree) == form(read(`panel{` + "rivet ".repeat(200_000) + `}`))
-}
-
-fn too_many_at(column: Int) -> Text {
-  "line 1, column {column}: this count makes more copies than max_copies allows"
 }
 
 test "counts that would exhaust memory are refused" {

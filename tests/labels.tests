@@ -3,6 +3,7 @@
 import canontree { Form, Node, Tree, correspondence, form, interchangeable_branches }
 import random
 
+import ./helpers { tree_from }
 import ./samples { any_tree, disguised }
 
 data Screw { thread: Text, length: Int }
@@ -41,7 +42,7 @@ fn relabeled<Label: Owned + Copy>(tree: Tree<Int>, labels: [Label]) -> Tree<Labe
     Node<Label> { label: labels[node.label], arrangement: node.arrangement, links: node.links }
   })
 
-  if tree.root is some(root) { Tree.rooted(nodes, root) } else { Tree.unrooted(nodes) }
+  tree_from(nodes, tree.root)
 }
 
 // The two labels stand for 0 and 1, and are in that order.

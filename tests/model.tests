@@ -3,6 +3,8 @@
 
 import canontree { Arrangement, Tree }
 
+import ./helpers { tree_from }
+
 pub fn allowed_orders(items: [Int], arrangement: Arrangement) -> List<List<Int>> {
   if items.is_empty() { return [[]] }
   match arrangement {
@@ -73,7 +75,7 @@ pub fn symmetric_groups_by_marking(tree: Tree<Int>) -> List<List<Int>> {
   spellings = List.filled_by(tree.nodes.size, marked => {
     var nodes = copy tree.nodes
     nodes[marked].label = -1 - nodes[marked].label
-    spelling(if tree.root is some(root) { Tree.rooted(nodes, root) } else { Tree.unrooted(nodes) })
+    spelling(tree_from(nodes, tree.root))
   })
 
   List.filled_by(tree.nodes.size, node => node).group_by(node => spellings[node][..]).values()

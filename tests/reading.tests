@@ -1,11 +1,6 @@
 import canontree { InvalidText, Node, Tree, form, read, write }
 
-pub fn gives(text: Str) -> Text { write(form(read(text))) }
-
-pub fn refusal(text: Str) -> Text {
-  _ = read(text) catch problem { return "{problem}" }
-  "accepted"
-}
+import ./helpers { gives, refusal }
 
 test "bags ascend, and rings take their least rotation" {
   expect gives(`fan[rotor(short long short long) screws{M4 M3 M4}]`)

@@ -3,6 +3,7 @@
 
 import canontree { Arrangement, Node, Tree }
 
+import ./helpers { tree_from }
 import ./text_model { arrangements, closers, is_bare, char_spelling, openers }
 
 data Invalid {}
@@ -12,7 +13,7 @@ pub fn tree_of(text: Str) -> Tree<Text>? {
   has_root = not eat(edit rest, "~")
   read_node(edit rest, edit nodes, has_root, none) catch _ { return none }
   if not rest.trim_chars(blanks).is_empty() { return none }
-  if has_root { Tree.rooted(nodes, 0) } else { Tree.unrooted(nodes) }
+  tree_from(nodes, if has_root { 0 } else { none })
 }
 
 const blanks = ascii_set(" \t\r\n")

@@ -1,7 +1,9 @@
 // Checks that a refusal says something true, since it's how a user finds the fault in their data.
 
-import canontree { Node, NotATree, Tree }
+import canontree { Node, NotATree }
 import random
+
+import ./helpers { tree_from }
 
 // Returns where each path of at most `steps` links ends. With no root, a path doesn't go back by
 // the link that it came by.
@@ -47,8 +49,6 @@ test "a refusal is true of the links, however they repeat, loop or dangle" (seed
 
     nodes = links.map(others => Node { label: 0, arrangement: :bag, links: others })
     root: Int? = if rng.chance(0.5) { any_number(edit rng, size) } else { none }
-    _ = (if root is some(top) { Tree.rooted(nodes, top) } else { Tree.unrooted(nodes) }) catch e {
-      expect is_true(e, links, root)
-    }
+    _ = tree_from(nodes, root) catch e { expect is_true(e, links, root) }
   }
 }

@@ -3,7 +3,8 @@
 import canontree { Form, Tree, form, read, write }
 import random
 
-import ./reading_model { can_begin, place_of_problem }
+import ./reading_checks { expect_same_as_model }
+import ./reading_model { can_begin }
 import ./samples { all_trees, all_unrooted_trees, any_tree, patterned_tree, with_awkward_labels }
 
 test "a form's text reads as a tree with that form" (seed: u64) {
@@ -30,16 +31,6 @@ test "small trees share a text exactly when they share a form" {
       expect forms.add(standard) == texts.add(write(standard))
     }
   }
-}
-
-pub fn expect_same_as_model(text: Str) {
-  expected = reading_model.tree_of(text)
-  tree = read(text) catch problem {
-    expect expected is none and (problem.line, problem.column) == place_of_problem(text)
-    return
-  }
-
-  expect expected == tree
 }
 
 test "every short text is read or refused as the model says" {

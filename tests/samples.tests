@@ -3,6 +3,8 @@
 import canontree { Arrangement, Node, Tree }
 import random
 
+import ./helpers { tree_from }
+
 // Grows a tree from a root, with each later node under a random earlier one. It often uses just one
 // label or arrangement, so that branches are likely to be equal.
 pub fn random_tree(edit rng: random.Rng, size: Int) -> Tree<Int> {
@@ -29,7 +31,7 @@ pub fn any_tree(edit rng: random.Rng, size: Int) -> Tree<Int> {
   has_root = rng.chance(0.5)
   var nodes = if has_root { copy tree.nodes } else { copy tree.without_root().nodes }
   for edit node in nodes { rng.shuffle(edit node.links) }
-  disguised(edit rng, if has_root { Tree.rooted(nodes, 0) } else { Tree.unrooted(nodes) })
+  disguised(edit rng, tree_from(nodes, if has_root { 0 } else { none }))
 }
 
 // Makes a tree of a few wide branches. Each has the same pattern of leaves, repeated, and half of
@@ -96,7 +98,7 @@ pub fn disguised(edit rng: random.Rng, tree: Tree<Int>) -> Tree<Int> {
     nodes[numbers[number]] = Node { ..node, links }
   }
 
-  if tree.root is some(root) { Tree.rooted(nodes, numbers[root]) } else { Tree.unrooted(nodes) }
+  tree_from(nodes, tree.root.map(root => numbers[root]))
 }
 
 // Returns every ordered shape of this size, as `from_parents` takes it.

@@ -3,6 +3,7 @@ import canontree {
 }
 import random
 
+import ./helpers { tree_from }
 import ./model
 import ./samples { all_trees, all_unrooted_trees, any_tree, from_parents, patterned_tree }
 
@@ -152,7 +153,7 @@ fn with_swapped(tree: Tree<Int>, a: Int, b: Int) -> Tree<Int> {
     }
   }
 
-  if tree.root is some(root) { Tree.rooted(nodes, root) } else { Tree.unrooted(nodes) }
+  tree_from(nodes, tree.root)
 }
 
 test "swapping interchangeable branches never changes the form" (seed: u64) {
