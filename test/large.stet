@@ -6,16 +6,12 @@ import canontree { Arrangement, Node, Tree }
 import random
 
 import ../tests/helpers { tree_from }
+import ./checks { check, time_limit, timed }
 
 const default_size = 300_000
 
-// For one call at the default size. The slowest takes under a second, so a slow machine has room.
-const time_limit = 10s
-
 type Shape = path | star | nearly_even_ring | binary | scattered
 
-data WrongAnswer { call: Text }
-data TooSlow { call: Text, elapsed: Duration }
 data NotASize {}
 
 fn grow(shape: Shape, size: Int) -> Tree<Int> {
@@ -115,11 +111,9 @@ fn expected_branches(tree: Tree<Int>) -> List<List<Int>> {
   numbers.group_by(node => classes[node]).values()
 }
 
-fn timed<E>(call: Str, size: Int, is_right: fn() -> Bool fails E) -> Text {
-  start = Clock.monotonic()
-  if not is_right() { fail WrongAnswer { call } }
-  elapsed = Clock.monotonic() - start
-  if elapsed > time_limit * size.ceil_div(default_size) { fail TooSlow { call, elapsed } }
+fn try_call<E>(call: Str, size: Int, is_right: fn() -> Bool fails E) -> Text {
+  (was_right, elapsed) = timed(call, time_limit * size.ceil_div(default_size), is_right)
+  check(call, was_right)
   "{call} {elapsed.ms()} ms"
 }
 
@@ -130,8 +124,8 @@ fn try_calls(shape: Shape, tree: Tree<Int>) {
   branches = expected_branches(tree)
   centers = peel(tree).last()?.sorted()
   times = [
-    timed("form", size, () => canontree.form(tree).nodes.size == size),
-    timed("correspondence", size, () => {
+    try_call("form", size, () => canontree.form(tree).nodes.size == size),
+    try_call("correspondence", size, () => {
       partners = canontree.correspondence(tree, other) else return false
       for number, node in tree.nodes {
         partner = other.nodes[partners[number]]
@@ -141,7 +135,7 @@ fn try_calls(shape: Shape, tree: Tree<Int>) {
 
       true
     }),
-    timed("symmetric_positions", size, () => {
+    try_call("symmetric_positions", size, () => {
       groups = canontree.symmetric_positions(tree)
       if expected_symmetric_groups(shape, size, has_root) is some(count) and groups.size != count {
         return false
@@ -149,12 +143,12 @@ fn try_calls(shape: Shape, tree: Tree<Int>) {
 
       groups.sum(group => group.size) == size
     }),
-    timed(
+    try_call(
       "interchangeable_branches",
       size,
       () => canontree.interchangeable_branches(tree) == branches,
     ),
-    timed("centers", size, () => centers == canontree.centers(tree)),
+    try_call("centers", size, () => centers == canontree.centers(tree)),
   ]
 
   Console.print("{shape}, {if has_root { "rooted" } else { "unrooted" }}: {times.join(", ")}")
@@ -170,7 +164,7 @@ fn try_building(shape: Shape, tree: Tree<Int>) {
   }
 
   expected = tree.without_root()
-  time = timed("from_edges", labels.size, () => Tree<Int>.from_edges(labels, edges) == expected)
+  time = try_call("from_edges", labels.size, () => Tree<Int>.from_edges(labels, edges) == expected)
   Console.print("{shape}: {time}")
 }
 

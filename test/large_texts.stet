@@ -3,51 +3,34 @@
 
 import canontree
 
+import ../tests/helpers { refusal }
+import ./checks { check, time_limit, timed }
+
 const size = 1_000_000
 
-// For one call. The slowest takes under a second, so a slow machine has room.
-const time_limit = 10s
-
-data WrongAnswer { sample: Text }
-data TooSlow { sample: Text, elapsed: Duration }
-
-fn time_since(start: MonotonicTime, sample: Str) -> Duration {
-  elapsed = Clock.monotonic() - start
-  if elapsed > time_limit { fail TooSlow { sample, elapsed } }
-  elapsed
-}
-
 fn expect_gives(sample: Str, text: Str, expected: Str) {
-  var start = Clock.monotonic()
-  tree = canontree.read(text)
-  reading = time_since(start, sample)
+  (tree, reading) = timed(sample, time_limit, () => canontree.read(text))
 
   // The labels stay as they are. This only tries `map_labels` at size too.
   form = canontree.form(tree.map_labels(label => copy label))
-  start = Clock.monotonic()
-  written = canontree.write(form)
-  writing = time_since(start, sample)
-  if written != expected { fail WrongAnswer { sample } }
+  (written, writing) = timed(sample, time_limit, () => canontree.write(form))
+  check(sample, written == expected)
   Console.print("{sample}: read {reading.ms()} ms, write {writing.ms()} ms")
 }
 
 fn expect_gives_itself(sample: Str, text: Str) { expect_gives(sample, text, text) }
 
 fn expect_refused(sample: Str, text: Str, line: Int, column: Int) {
-  start = Clock.monotonic()
-  _ = canontree.read(text) catch problem {
-    if (problem.line, problem.column) != (line, column) { fail WrongAnswer { sample } }
-    Console.print("{sample}: refused in {time_since(start, sample).ms()} ms")
-    return
-  }
-
-  fail WrongAnswer { sample }
+  (words, elapsed) = timed(sample, time_limit, () => refusal(text))
+  check(sample, words.starts_with("line {line}, column {column}: "))
+  Console.print("{sample}: refused in {elapsed.ms()} ms")
 }
 
 fn expect_nodes(sample: Str, text: Str, max_copies: Size, count: Int) {
-  start = Clock.monotonic()
-  if canontree.read(text, max_copies).nodes.size != count { fail WrongAnswer { sample } }
-  Console.print("{sample}: read {time_since(start, sample).ms()} ms")
+  (size_read, elapsed) =
+    timed(sample, time_limit, () => canontree.read(text, max_copies).nodes.size)
+  check(sample, size_read == count)
+  Console.print("{sample}: read {elapsed.ms()} ms")
 }
 
 // A chain of `count` nodes, each labeled `a`, and each but the last with this opening and closing.

@@ -4,21 +4,15 @@
 import canontree
 
 import ../tests/helpers { form_of }
+import ./checks { check, time_limit, timed }
 
 // This allows for a busy machine. Quadratic work on the large samples takes far longer.
 const slack = 3s
 
-data WrongAnswer { sample: Text }
-data TooSlow { sample: Text, elapsed: Duration, limit: Duration }
-
-fn time_to_read(sample: Str, text: Str, node_count: Int) -> Duration {
-  start = Clock.monotonic()
-  if canontree.read(text).nodes.size != node_count { fail WrongAnswer { sample } }
-  Clock.monotonic() - start
-}
-
-fn expect_within(sample: Str, elapsed: Duration, limit: Duration) {
-  if elapsed > limit { fail TooSlow { sample, elapsed, limit } }
+fn time_to_read(sample: Str, text: Str, node_count: Int, limit: Duration) -> Duration {
+  (size, elapsed) = timed(sample, limit, () => canontree.read(text).nodes.size)
+  check(sample, size == node_count)
+  elapsed
 }
 
 // A text with counts, the same with its copies typed out, and how many nodes both have.
@@ -67,26 +61,27 @@ fn samples(size: Int) -> List<Sample> {
 }
 
 // Returns the time for the text with counts, which mustn't be far from that for the other.
-fn time_both(sample: Sample) -> Duration {
-  typed = time_to_read(sample.name, sample.typed, sample.node_count)
-  counted = time_to_read(sample.name, sample.counted, sample.node_count)
+fn time_both(sample: Sample, limit: Duration) -> Duration {
+  typed = time_to_read(sample.name, sample.typed, sample.node_count, time_limit)
+  counted =
+    time_to_read(sample.name, sample.counted, sample.node_count, min(typed * 5 + slack, limit))
   Console.print("{sample.name}: {counted.ms()} ms, or {typed.ms()} ms typed out")
-  expect_within(sample.name, counted, typed * 5 + slack)
   counted
 }
 
 fn main() {
+  // Keep a call of `form` in this program. Without one, `stet prove` of the whole project skips the
+  // claims of `form` here, and then reports that the lemmas which use them aren't proved.
   for sample in samples(1000) {
-    if form_of(sample.counted) != form_of(sample.typed) { fail WrongAnswer { sample: sample.name } }
+    check(sample.name, form_of(sample.counted) == form_of(sample.typed))
   }
 
   // A text that's 8 times as long would take 64 times as long if reading were quadratic.
   large = samples(80_000)
   for at, small in samples(10_000) {
-    limit = time_both(small) * 16 + slack
-    expect_within("{small.name}, grown", time_both(large[at]), limit)
+    _ = time_both(large[at], time_both(small, time_limit) * 16 + slack)
   }
 
   parts = `k{` + `4*"bolt M3 x 8" `.repeat(80_000) + `}`
-  expect_within("80,000 parts", time_to_read("80,000 parts", parts, 320_001), 5s)
+  _ = time_to_read("80,000 parts", parts, 320_001, 5s)
 }

@@ -4,8 +4,7 @@
 import canontree
 
 import ../tests/helpers { form_of, too_many_at }
-
-data WrongAnswer { text: Text, answer: Text }
+import ./checks { check }
 
 // Says how many nodes the text gives, or else why it's refused.
 fn answer_to(text: Str) -> Text {
@@ -15,7 +14,7 @@ fn answer_to(text: Str) -> Text {
 
 fn expect_answer(text: Str, expected: Str) {
   answer = answer_to(text)
-  if answer != expected { fail WrongAnswer { text, answer } }
+  check("{text} gives {answer}", answer == expected)
 }
 
 fn quoted(spelling: Str, times: Int) -> Text { `"` + spelling.repeat(times) + `"` }
@@ -23,20 +22,18 @@ fn quoted(spelling: Str, times: Int) -> Text { `"` + spelling.repeat(times) + `"
 // Lowers a node's count until it's no longer refused, so this comes within a tenth of the limit,
 // whatever that is. The node has `size` nodes in it.
 fn expect_most_copies_fit(start: Str, node: Str, size: Int) {
-  if form_of("{start}[2*{node}]") != form_of("{start}[{node} {node}]") {
-    fail WrongAnswer { text: node, answer: "its copies differ" }
-  }
+  // Keep a call of `form` in this program, for the reason that many_counts.stet gives.
+  check("two of {node}", form_of("{start}[2*{node}]") == form_of("{start}[{node} {node}]"))
 
   var count = 1 << 40
-  while count > 1 {
+  loop {
+    check("some copies of {node} are allowed", count > 1)
     text = "{start}[{count}*{node}]"
     answer = answer_to(text)
     if answer == "{1 + count * size} nodes" { return }
-    if answer != too_many_at(text.size - node.size - 1) { fail WrongAnswer { text, answer } }
+    check("{text} gives {answer}", answer == too_many_at(text.size - node.size - 1))
     count = count * 9 / 10
   }
-
-  fail WrongAnswer { text: node, answer: "no copies are allowed" }
 }
 
 // A label of 31 bytes is the longest that weighs no more than a short one, and escapes make the
