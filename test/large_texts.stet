@@ -1,5 +1,6 @@
 // Reads and writes texts of a million nodes, and prints how long that took. Recursion would
-// overflow the stack here, and quadratic work would exceed the time limit.
+// overflow the stack here, and quadratic work would exceed the time limit. The counts here are for
+// their speed, and most_copies.stet tries the edge of the default limit.
 
 import canontree
 
@@ -72,8 +73,6 @@ fn try_counts() {
   expect_gives("counted chain", "k[2*{half}]", "k[{half} {half}]")
   expect_nodes("doubling", chain(20, "a[2*", "]"), 1 << 20, (1 << 20) - 1)
   expect_nodes("counted blanks", "k[{size}*a[{" ".repeat(size)}]]", size, size + 1)
-  expect_refused("one copy too many", "~k[1000002*a]", 1, 11)
-  expect_nodes("a limit of one more", `k{1000002*a}`, 1_000_001, 1_000_003)
   expect_nodes("a raised limit", `k{10000001*a}`, 10_000_000, 10_000_002)
   expect_nodes("a raised limit with no root", "~k[10000001*a]", 10_000_000, 10_000_002)
 

@@ -3,6 +3,4 @@
 set -eu
 
 stet run test/most_copies.stet --wasm
-
-# All of the shapes take over a minute in JavaScript, so slow/most_copies.sh tries those.
-stet run test/most_copies.stet --js -- quick
+stet run test/most_copies.stet --js

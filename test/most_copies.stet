@@ -1,10 +1,11 @@
-// Reads texts whose counts ask for as much as the default limit allows, and for more.
-// test/most_copies.sh runs this as JavaScript and as Wasm, where memory runs out sooner.
+// Tries the edge of the default limit on copies: as many as it allows have to fit in memory, and
+// one more is refused. test/most_copies.sh runs this as JavaScript and as Wasm, where memory runs
+// out sooner.
 
 import canontree
 
 import ../tests/helpers { form_of, too_many_at }
-import ./checks { check }
+import ./checks { check, time_limit, timed }
 
 // Says how many nodes the text gives, or else why it's refused.
 fn answer_to(text: Str) -> Text {
@@ -13,7 +14,7 @@ fn answer_to(text: Str) -> Text {
 }
 
 fn expect_answer(text: Str, expected: Str) {
-  answer = answer_to(text)
+  (answer, _) = timed(text, time_limit, () => answer_to(text))
   check("{text} gives {answer}", answer == expected)
 }
 
@@ -48,13 +49,17 @@ fn try_shapes() {
   expect_most_copies_fit("~k", "a[2*".repeat(9) + "a" + "]".repeat(9), 1023)
 }
 
-// With any argument, such as `quick`, this tries only the fixed texts.
 fn main() {
-  if Env.args().is_empty() { try_shapes() }
+  try_shapes()
   expect_answer("k\{10000001*{quoted(`\x00`, 31)}}", too_many_at(11))
   expect_answer("k\{1000001*{quoted(`\x00`, 31)}}", "1000002 nodes")
   expect_answer(`k{1000001*a}`, "1000002 nodes")
   expect_answer(`k{1000*a{999*b}}`, "1000001 nodes")
   expect_answer(`k{1000002*a}`, too_many_at(10))
   expect_answer(`k{1000*a{1000*b}}`, too_many_at(7))
+  expect_answer("~k[1000002*a]", too_many_at(11))
+
+  raised = "a limit of one more"
+  (size, _) = timed(raised, time_limit, () => canontree.read(`k{1000002*a}`, 1_000_001).nodes.size)
+  check(raised, size == 1_000_003)
 }

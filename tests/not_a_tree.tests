@@ -1,4 +1,4 @@
-// Checks that a refusal says something true, since it's how a user finds the fault in their data.
+// Checks that a NotATree says something true, since it's how a user finds the fault in their data.
 
 import canontree { Node, NotATree }
 import random
