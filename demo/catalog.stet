@@ -1,4 +1,5 @@
-// Saves a catalog of designs, one on each line, and loads it again. The README shows this program.
+// Saves a catalog of designs, one on each line, and loads it again.
+// Its limits in package.stet need the line `may edit catalog.txt`.
 
 import canontree { Form, InvalidText }
 import io
