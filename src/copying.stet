@@ -12,6 +12,10 @@ import ./specs/counted_texts {
   total_weight,
 }
 
+// If a `proved require` here made this call itself, a file that says `must not panic` couldn't call
+// `read`.
+const largest_size: Int = Size.largest()
+
 // A node that hasn't ended yet. `before` is the weight or the number of all that precedes it.
 data Unfinished { count: Count?, before: Int }
 
@@ -20,7 +24,7 @@ data Unfinished { count: Count?, before: Int }
 pub fn first_count_over(max_copies: Size, pieces: [TypedPiece]) -> Count? {
   // The typed nodes weigh no more than their text has bytes, and the copies no more than the limit.
   // Both of those are Sizes, so no weight here can overflow.
-  proved require total_weight(untyped(pieces)) <= Size.largest()
+  proved require total_weight(untyped(pieces)) <= largest_size
   claim never panics
   claim every counted: Counted {
     if is_end_of(counted, pieces) {
@@ -159,7 +163,7 @@ pub spec fn is_end_of(counted: Counted, pieces: [TypedPiece]) -> Bool {
 }
 
 pub spec fn is_within_limit(counted: Counted, pieces: [TypedPiece]) -> Bool {
-  is_end_of(counted, pieces) and counted.added_weight(counted.size()) <= Size.largest()
+  is_end_of(counted, pieces) and counted.added_weight(counted.size()) <= largest_size
 }
 
 // All of the text that comes before these pieces.

@@ -74,7 +74,8 @@ pub fn Parser.is_done(self) -> Bool { @open.is_empty() }
 
 // Reads the next link of the innermost open node, or else its closing bracket.
 pub inline fn Parser.read_piece(edit self, edit rest: Str) -> Piece fails Problem {
-  proved require not @is_done()
+  // If this called `is_done`, a file that says `must not panic` couldn't call `read`.
+  proved require @open.size > 0
   claim rest.size <= old rest.size and @has_root == old @has_root
   claim if succeeds {
     rest.size < old rest.size

@@ -135,7 +135,7 @@ proof fn ending_adds_weight(nodes: [Unfinished], whole: Expansion, measure: Meas
   added = total_weight(whole.with_copies().pieces) - total_weight(whole.pieces)
   claim if nodes.last() is some(node) {
     more = copies_of(node.count) * (measure.of(whole.pieces) - node.before)
-    more == added or (more > Size.largest() and added > Size.largest())
+    more == added or (more > largest_size and added > largest_size)
   } else {
     added == 0
   }
@@ -154,7 +154,7 @@ proof fn weighing_goes_on(
   limit: Int,
   room: Int,
 ) {
-  require is_end_of(counted, pieces), 0 <= at < pieces.size, 0 <= room <= limit <= Size.largest()
+  require is_end_of(counted, pieces), 0 <= at < pieces.size, 0 <= room <= limit <= largest_size
   require has_weighed(counted, pieces, at, earlier, weight, limit - room)
   require has_begun(earlier, nodes, pieces[at], weight)
   claim weighs_next(
