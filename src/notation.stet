@@ -90,20 +90,30 @@ pub fn read_head(edit rest: Str) -> Head? fails Problem {
   }
 
   label = try read_label(edit rest)
+  skip_blanks(edit rest)
 
   // This spares importers a long search.
   prove every head: Head {
     if starts_with_head(old rest, head) {
-      label == head.label and rest.bytes == (old rest).bytes[label_bytes(label).size..]
+      label == head.label and rest.bytes == past_blanks((old rest).bytes[label_bytes(label).size..])
     }
   }
 
-  skip_blanks(edit rest)
-  for arrangement in Arrangement.all {
-    if skip_mark(edit rest, opener(arrangement)) { return Head { label, brackets: arrangement } }
+  Head { label, brackets: read_opener(edit rest) }
+}
+
+fn read_opener(edit rest: Str) -> Arrangement? {
+  claim if result is some(arrangement) {
+    (old rest).get(0) == opener(arrangement) and rest.bytes == past_blanks((old rest).bytes[1..])
+  } else {
+    (old rest).get(0) is not some('[' | '{' | '(') and rest == old rest
   }
 
-  Head { label, brackets: none }
+  for arrangement in Arrangement.all {
+    if skip_mark(edit rest, opener(arrangement)) { return arrangement }
+  }
+
+  none
 }
 
 // The claims above are written in terms of these definitions.
