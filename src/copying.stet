@@ -101,8 +101,6 @@ pub fn order_with_copies(pieces: [TypedPiece]) -> List<Int> {
   }
 
   for at, typed in pieces {
-    invariant every index in order { 0 <= index < pieces.size }
-    invariant every node in unfinished { 0 <= node.before <= order.size }
     invariant every counted: Counted {
       if is_within_limit(counted, pieces) { has_ordered(counted, pieces, at, unfinished, order) }
     }
@@ -140,7 +138,6 @@ fn repeat_end(edit order: List<Int>, start: Int, times: Int) {
   end = copy order[start..]
   for made in 0..times {
     invariant order == old order + end.repeat(made)
-    invariant every item in order { (old order).has(item) }
 
     order.extend(end)
   }

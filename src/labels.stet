@@ -84,7 +84,6 @@ fn read_quoted(edit rest: Str) -> Text fails Problem {
   rest = rest[1..]
   spec inside = rest.bytes
   loop {
-    invariant label.size <= old rest.size - rest.size
     invariant every wanted: Text {
       if quoted_bytes(wanted).is_prefix_of(inside) {
         is_partway(wanted, inside[quoted_bytes(wanted).size..], label, rest)

@@ -66,7 +66,6 @@ pub fn Parser.new(has_root: Bool, head: Head) -> Parser {
   claim result.has_root == has_root and result.pieces == [:head(head)]
 
   open: List<Arrangement> = if head.brackets is some(arrangement) { [arrangement] } else { [] }
-  proof start_is_in_step(has_root, head, open)
   Parser { has_root, open, pieces: proof_only([:head(head)]) }
 }
 
@@ -88,14 +87,6 @@ pub inline fn Parser.read_piece(edit self, edit rest: Str) -> Piece fails Proble
         and drafted(@has_root, old @pieces + [piece]) is not none {
       succeeds and result == piece and rest.bytes == past_piece(old rest, piece)
     }
-  }
-
-  prove every piece: Piece {
-    if drafted(@has_root, @pieces + [piece]) is not none {
-      is_allowed(@has_root, @open, @had_backs, piece)
-    }
-  } by {
-    drafted_piece_is_allowed(@has_root, @pieces, @open, @had_backs, piece)
   }
 
   arrangement = @open[@open.size - 1]

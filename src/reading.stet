@@ -51,6 +51,8 @@ fn read_tree(edit rest: Str, max_copies: Size) -> Tree<Text> fails Problem {
   var parser = Parser.new(has_root, head), builder = Builder.new(has_root, head)
   while not parser.is_done() and not starts_with_count(rest) {
     decreases rest.size
+
+    // The builder has been given every piece that's been read.
     invariant builder.pieces == parser.pieces and builder.has_root() == has_root
     invariant every counted: Counted {
       if counted.is_spelled(old rest) { is_before_counts(parser, counted, rest) }
@@ -103,7 +105,6 @@ fn read_with_copies(edit rest: Str, edit parser: Parser, edit builder: Builder, 
 
   order = order_with_copies(pieces)
   for done, at in order {
-    invariant builder.has_root() == (old builder).has_root()
     invariant builder.pieces == (old builder).pieces + picked(pieces, order[..done])
 
     builder.add(pieces[at].piece)
@@ -122,7 +123,6 @@ fn Builder.new(has_root: Bool, take head: Head) -> Builder {
   spec first = head
   var tree = Tree<Text>.new(head.label, head.brackets else :list)
   if not has_root { tree = tree.without_root() }
-  proof start_is_built(first, tree)
   Builder { tree, pieces: proof_only([:head(first)]) }
 }
 
@@ -143,6 +143,5 @@ inline fn Builder.add(edit self, take piece: Piece) {
     :close(_) => _ = @open.pop()
   }
 
-  proof piece_is_built(old self, added, @tree, @open)
   @pieces = proof_only(@pieces + [added])
 }

@@ -16,6 +16,8 @@ pub fn write(form: Form<Text>) -> Text {
   claim is_text_of(result, form)
 
   var walk = Walk { next_slots: List.filled(form.nodes.size, 0) }
+
+  // Even a form with no root hangs from node 0, so the walk can start there.
   proof form_hangs(form)
   spec unstarted = walk
   walk.enter(form, 0)

@@ -115,9 +115,6 @@ proof fn typed_weight_grows(pieces: [TypedPiece], at: Int) {
   weight = total_weight(untyped(pieces[..at + 1]))
   claim weight == total_weight(untyped(pieces[..at])) + total_weight([pieces[at].piece])
   claim weight <= total_weight(untyped(pieces))
-
-  prove untyped(pieces[..at + 1]) == untyped(pieces[..at]) + [pieces[at].piece]
-  prove untyped(pieces) == untyped(pieces[..at + 1]) + untyped(pieces[at + 1..])
 }
 
 proof fn weighing_starts(counted: Counted, pieces: [TypedPiece]) {

@@ -19,35 +19,6 @@ spec fn is_in_step(has_root: Bool, pieces: [Piece], open: [Arrangement], had_bac
     and every depth in had_backs { draft.has_backs.get(depth - 1) == true }
 }
 
-proof fn start_is_in_step(has_root: Bool, head: Head, open: [Arrangement]) {
-  require open == if head.brackets is some(arrangement) { [arrangement] } else { [] }
-  claim is_in_step(has_root, [:head(head)], open, [])
-
-  prove drafted(has_root, [:head(head)]) == drafts.empty(has_root).after(:head(head))
-}
-
-spec fn is_allowed(has_root: Bool, open: [Arrangement], had_backs: [Int], piece: Piece) -> Bool {
-  open.size > 0 and match piece {
-    :head(_) => true
-    :back => not has_root and open.size > 1 and had_backs.last() != open.size
-    :close(arrangement) => open.last() == arrangement
-  }
-}
-
-proof fn drafted_piece_is_allowed(
-  has_root: Bool,
-  pieces: [Piece],
-  open: [Arrangement],
-  had_backs: [Int],
-  piece: Piece,
-) {
-  require is_in_step(has_root, pieces, open, had_backs)
-  require drafted(has_root, pieces + [piece]) is not none
-  claim is_allowed(has_root, open, had_backs, piece)
-
-  drafts.piece_is_drafted(has_root, pieces, piece)
-}
-
 proof fn piece_keeps_step(
   has_root: Bool,
   pieces: [Piece],
@@ -69,8 +40,6 @@ proof fn piece_keeps_step(
   }
 
   claim is_in_step(has_root, pieces + [piece], next_open, next_backs)
-
-  drafts.piece_is_drafted(has_root, pieces, piece)
 }
 
 // There's another piece, which comes next in the text and may follow the earlier ones.
@@ -89,7 +58,6 @@ proof fn piece_fits(counted: Counted, earlier: [Piece]) {
   claim goes_on(counted, earlier, typed_from(counted, earlier.size))
 
   drafts.beginning_is_drafted(counted.script.has_root, counted.script.pieces, earlier.size + 1)
-  prove earlier + [counted.script.pieces[earlier.size]] == counted.script.pieces[..earlier.size + 1]
   counted_texts.piece_comes_next(counted, earlier.size)
 }
 
@@ -113,8 +81,6 @@ pub proof fn text_goes_on(parser: Parser, counted: Counted, rest: [u8]) {
   require parser.is_reading(counted, rest), not parser.is_done()
   claim goes_on(counted, parser.pieces, rest)
 
-  prove parser.pieces != counted.script.pieces
-
   piece_fits(counted, parser.pieces)
 }
 
@@ -124,6 +90,5 @@ pub proof fn text_ends(parser: Parser, counted: Counted, rest: [u8]) {
 
   if counted.script.pieces.get(parser.pieces.size) is some(piece) {
     piece_fits(counted, parser.pieces)
-    drafted_piece_is_allowed(parser.has_root, parser.pieces, parser.open, parser.had_backs, piece)
   }
 }

@@ -25,7 +25,6 @@ proof fn chunks_are_layers(layers: [List<Int>], nodes: [Int], heights: [Int]) {
   claim are_layers(layers, nodes, heights)
 
   if nodes.size == 0 { return }
-  unfold nodes.chunks_by(n => heights[n])
   end = layers[0].size
   rest = nodes[end..]
   prove layers == [nodes[..end]] + rest.chunks_by(n => heights[n])

@@ -18,48 +18,6 @@ spec fn is_built_from(pieces: [Piece], tree: Tree<Text>, open: [Int]) -> Bool {
     }
 }
 
-proof fn start_is_built(head: Head, tree: Tree<Text>) {
-  require tree.nodes.size == 1, (tree.root else 0) == 0, tree.nodes[0].links.size == 0
-  require tree.nodes[0].label == head.label, tree.nodes[0].arrangement == (head.brackets else :list)
-  claim is_built_from([:head(head)], tree, [])
-
-  drafts.piece_is_drafted(tree.root is not none, [], :head(head))
-}
-
-// The builder's tree and open nodes have become these, by the addition of one piece.
-spec fn has_added(builder: Builder, piece: Piece, tree: Tree<Text>, open: [Int]) -> Bool {
-  earlier = drafts.nodes_of(builder.tree)
-  parent = builder.open.last() else 0
-  node = earlier.get(parent) else return false
-  tree.root == builder.tree.root and match piece {
-    :head(head) => {
-      child = drafts.DraftNode {
-        label: head.label,
-        arrangement: head.brackets else :list,
-        links: if builder.has_root() { [] } else { [parent] },
-      }
-
-      longer = drafts.DraftNode { ..node, links: node.links + [earlier.size] }
-      drafts.nodes_of(tree) == earlier.with_item_at(parent, longer) + [child]
-        and open == builder.open + if head.brackets is none { [] } else { [earlier.size] }
-    }
-    :back => open == builder.open
-      and if node.links.size > 0 {
-        turned = drafts.DraftNode { ..node, links: node.links[1..] + node.links[..1] }
-        drafts.nodes_of(tree) == earlier.with_item_at(parent, turned)
-      }
-    :close(_) =>
-      drafts.nodes_of(tree) == earlier and open == builder.open[..max(builder.open.size - 1, 0)]
-  }
-}
-
-proof fn piece_is_built(builder: Builder, piece: Piece, tree: Tree<Text>, open: [Int]) {
-  require has_added(builder, piece, tree, open)
-  claim is_built_from(builder.pieces + [piece], tree, open)
-
-  drafts.piece_is_drafted(builder.has_root(), builder.pieces, piece)
-}
-
 proof fn builder_builds(builder: Builder) {
   script = Script { has_root: builder.has_root(), pieces: builder.pieces }
   claim if script.is_complete() { script.builds(builder.tree) }

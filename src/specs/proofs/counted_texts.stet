@@ -80,7 +80,6 @@ pub proof fn copies_add_weight(whole: Expansion) {
   node = whole.unfinished.last() else return
   start = node.start.clamp(0, whole.pieces.size)
   copies_weigh(whole.pieces, whole.pieces[start..], copy_count(node.digits))
-  prove whole.pieces == whole.pieces[..start] + whole.pieces[start..]
 }
 
 // A piece adds the weight of the copies that follow it, if it's the last of its node.
@@ -91,8 +90,6 @@ pub proof fn piece_adds_copies(counted: Counted, at: Int) {
   longer = expansion(counted, at).with_piece(digits_at(counted, at), piece)
   claim counted.added_weight(at + 1) - counted.added_weight(at)
     == total_weight(expansion(counted, at + 1).pieces) - total_weight(longer.pieces)
-
-  prove counted.script.pieces[..at + 1] == counted.script.pieces[..at] + [piece]
 }
 
 pub proof fn added_weight_grows(counted: Counted, from: Int, to: Int) {
