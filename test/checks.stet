@@ -1,4 +1,8 @@
 // How the programs in this folder check an answer, and time the work that gives it.
+//
+// Each program here also has to reach `canontree.form`, if only by importing `form_of` from the
+// tests' helpers. Otherwise `stet prove` of the whole project skips the claims of `form` for that
+// program, and then reports that the lemmas which use them aren't proved.
 
 data WrongAnswer { sample: Text }
 data TooSlow { sample: Text, elapsed: Duration, limit: Duration }

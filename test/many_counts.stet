@@ -70,8 +70,7 @@ fn time_both(sample: Sample, limit: Duration) -> Duration {
 }
 
 fn main() {
-  // Keep a call of `form` in this program. Without one, `stet prove` of the whole project skips the
-  // claims of `form` here, and then reports that the lemmas which use them aren't proved.
+  // Keep a call of `form` in this program. checks.stet says why.
   for sample in samples(1000) {
     check(sample.name, form_of(sample.counted) == form_of(sample.typed))
   }

@@ -23,7 +23,7 @@ fn quoted(spelling: Str, times: Int) -> Text { `"` + spelling.repeat(times) + `"
 // Lowers a node's count until it's no longer refused, so this comes within a tenth of the limit,
 // whatever that is. The node has `size` nodes in it.
 fn expect_most_copies_fit(start: Str, node: Str, size: Int) {
-  // Keep a call of `form` in this program, for the reason that many_counts.stet gives.
+  // Keep a call of `form` in this program. checks.stet says why.
   check("two of {node}", form_of("{start}[2*{node}]") == form_of("{start}[{node} {node}]"))
 
   var count = 1 << 40

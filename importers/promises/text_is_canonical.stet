@@ -12,4 +12,6 @@ fn same_text(a: Tree<Text>, b: Tree<Text>) -> Bool {
   (text_a == text_b) == (canontree.correspondence(a, b) is not none)
 }
 
-fn main() { Console.print("{same_text(Tree.new("a", :bag), Tree.new("a", :ring))}") }
+fn main() {
+  Console.print("{same_text(Tree.new("a", :bag), Tree.new("a", :ring))}")
+}
