@@ -58,6 +58,9 @@ fn main() {
   expect_answer(`k{1000002*a}`, too_many_at(10))
   expect_answer(`k{1000*a{1000*b}}`, too_many_at(7))
   expect_answer("~k[1000002*a]", too_many_at(11))
+  expect_answer(`k{2*b 1000000*a}`, "1000003 nodes")
+  expect_answer(`k{2*b 1000001*a}`, too_many_at(14))
+  expect_answer(`k{2*b 1000001*a`, `line 1, column 16: expected a link or }`)
 
   raised = "a limit of one more"
   (size, _) = timed(raised, time_limit, () => canontree.read(`k{1000002*a}`, 1_000_001).nodes.size)

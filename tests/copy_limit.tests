@@ -51,3 +51,11 @@ test "a text that isn't valid is refused for that, however large its counts" {
   expect refusal(`k{99999999999999999999*a ,}`) == `line 1, column 26: expected a link or }`
   expect refusal(`k{99999999999*a`) == `line 1, column 16: expected a link or }`
 }
+
+test "a text that stops short is refused without the copies that its limit allows" {
+  expect read(`k{1000000000000*a`, max_copies: 1_000_000_000_000) fails InvalidText {
+    message: `expected a link or }`,
+    line: 1,
+    column: 18,
+  }
+}
