@@ -46,6 +46,18 @@ const samples: List<Sample> = [
     written_out: [(`k[`, 1), (`a[`, size), (`]`, size + 1)],
     node_count: size + 1,
   },
+  Sample {
+    name: "a chain within a count of 2",
+    counted: [(`k{2*`, 1), (`a[`, size), (`]`, size), (`}`, 1)],
+    written_out: [(`k{`, 1), (`a[`, size), (`]`, size), (`a[`, size), (`]`, size), (`}`, 1)],
+    node_count: 2 * size + 1,
+  },
+  Sample {
+    name: "a count on every leaf",
+    counted: [(`~k{`, 1), (`2*a `, size), (`}`, 1)],
+    written_out: [(`~k{`, 1), (`a a `, size), (`}`, 1)],
+    node_count: 2 * size + 1,
+  },
 ]
 
 fn read_and_print_peak(sample: Sample, has_counts: Bool) {
