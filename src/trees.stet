@@ -104,6 +104,27 @@ internal fn Tree.move_first_link_last(edit self, node: Int) {
   proof reordering_keeps_tree(old @nodes, @nodes, @root)
 }
 
+// Adds a copy of one of `parent`'s branches after its other links. The branch is the nodes from
+// `top` up to `end`.
+internal fn Tree.copy_branch<Label: Owned + Copy>(edit self, parent: Int, top: Int, end: Int) {
+  proved require is_branch(@nodes, parent, top, end) and (@root else 0) == 0
+  claim never panics
+  claim @root == old @root and has_copy(old @nodes, @nodes, parent, top, end)
+
+  shift = @nodes.size - top
+  for n in top..end {
+    invariant @nodes.size == n + shift and are_copied(old @nodes, @nodes, top, n)
+    invariant every at, node in old @nodes { identical(@nodes[at], node) }
+
+    node = @nodes[n]
+    links = node.links.map(link => if link < top { link } else { link + shift })
+    @nodes.push(Node { label: node.label, arrangement: node.arrangement, links })
+  }
+
+  @nodes[parent].links.push(top + shift)
+  proof copy_keeps_tree(old @nodes, @nodes, @root, parent, top, end)
+}
+
 // Makes a tree from nodes that each list their children.
 pub fn Tree.rooted(take nodes: List<Node<Label>>, root: Int) -> Tree<Label> fails NotATree {
   claim never panics
@@ -307,6 +328,52 @@ spec fn is_node<Label: Owned>(
   links: [Int],
 ) -> Bool {
   identical(node.label, label) and node.arrangement == arrangement and node.links == links
+}
+
+// The nodes from `top` up to `end` are linked to no others, except that `top` is to `parent`.
+pub spec fn is_branch<Label: Owned>(nodes: [Node<Label>], parent: Int, top: Int, end: Int) -> Bool {
+  0 <= parent < top < end <= nodes.size and every n, node in nodes {
+    every link in node.links {
+      (top <= n < end) == (top <= link < end)
+        or (n == parent and link == top)
+        or (n == top and link == parent)
+    }
+  }
+}
+
+// Some numbers of nodes, once those from `top` on have moved up by `shift`.
+pub spec fn shifted(numbers: [Int], top: Int, shift: Int) -> [Int] {
+  numbers.map(n => if n < top { n } else { n + shift })
+}
+
+// In `grown`, the nodes are followed by copies of those from `top` up to `end`.
+spec fn are_copied<Label: Owned>(
+  nodes: [Node<Label>],
+  grown: [Node<Label>],
+  top: Int,
+  end: Int,
+) -> Bool {
+  shift = nodes.size - top
+  0 <= top <= end <= nodes.size
+    and grown.size == end + shift
+    and every n in nodes.size..grown.size {
+      node = nodes[n - shift]
+      is_node(grown[n], node.label, node.arrangement, shifted(node.links, top, shift))
+    }
+}
+
+// And the only other change is that `parent` links to the first copy.
+pub spec fn has_copy<Label: Owned>(
+  nodes: [Node<Label>],
+  grown: [Node<Label>],
+  parent: Int,
+  top: Int,
+  end: Int,
+) -> Bool {
+  are_copied(nodes, grown, top, end) and every n, node in nodes {
+    links = if n == parent { node.links + [nodes.size] } else { node.links }
+    is_node(grown[n], node.label, node.arrangement, links)
+  }
 }
 
 spec fn has_edges<Label: Owned>(

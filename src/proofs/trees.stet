@@ -81,6 +81,105 @@ proof fn reordering_keeps_tree<Label: Owned>(
   }
 }
 
+// The way up from any node of a branch leads through its top, to `parent`.
+proof fn branch_hangs<Label: Owned>(
+  shape: Shape,
+  nodes: [Node<Label>],
+  parent: Int,
+  top: Int,
+  end: Int,
+  node: Int,
+) {
+  require shape.is_valid(), shape.links == links_in(nodes), shape.top == 0, shape.twin == 0
+  require is_branch(nodes, parent, top, end), top <= node < end
+  decreases shape.level(node)
+  claim shape.parent(top) == parent
+
+  shapes.parent_is_valid(shape, node)
+  if top <= shape.parent(node) < end {
+    branch_hangs(shape, nodes, parent, top, end, shape.parent(node))
+  }
+}
+
+// Each node of the branch has a copy in `grown`, which hangs as it does.
+spec fn hangs_copy(shape: Shape, grown: Shape, top: Int, end: Int) -> Bool {
+  (parent, shift) = (shape.parent(top), shape.size() - top)
+  shape.top == 0
+    and shape.twin == 0
+    and grown.top == 0
+    and grown.twin == 0
+    and grown.has_root == shape.has_root
+    and 0 <= parent < top < end <= shape.size()
+    and grown.size() == end + shift
+    and (every n in 0..shape.size() {
+      (top <= shape.parent(n) < end) == (top < n < end)
+        and grown.parent(n) == shape.parent(n)
+        and grown.level(n) == shape.level(n)
+        and grown.links_of(n) == shape.links_of(n) + if n == parent { [shape.size()] } else { [] }
+    })
+    and every n in shape.size()..grown.size() {
+      grown.parent(n) == (if n == shape.size() { parent } else { shape.parent(n - shift) + shift })
+        and grown.level(n) == shape.level(n - shift)
+        and grown.links_of(n) == shifted(shape.links_of(n - shift), top, shift)
+    }
+}
+
+proof fn copy_keeps_parent(shape: Shape, grown: Shape, top: Int, end: Int, node: Int) {
+  require shape.is_valid(), hangs_copy(shape, grown, top, end), grown.has(node)
+  claim grown.has_valid_parent(node)
+
+  shapes.parent_is_valid(shape, if shape.has(node) { node } else { node - shape.size() + top })
+}
+
+proof fn copy_keeps_links(shape: Shape, grown: Shape, top: Int, end: Int, node: Int) {
+  require shape.is_valid(), hangs_copy(shape, grown, top, end), grown.has(node)
+  claim grown.has_valid_links(node, grown.links_of(node).size)
+
+  shapes.links_are_valid(shape, if shape.has(node) { node } else { node - shape.size() + top })
+}
+
+proof fn copy_keeps_tree<Label: Owned>(
+  nodes: [Node<Label>],
+  grown: [Node<Label>],
+  root: Int?,
+  parent: Int,
+  top: Int,
+  end: Int,
+) {
+  require is_tree(nodes, root), (root else 0) == 0
+  require is_branch(nodes, parent, top, end), has_copy(nodes, grown, parent, top, end)
+  claim is_tree(grown, root)
+
+  prove every any_shape: Shape {
+    if any_shape.shows_tree(nodes, root) { is_tree(grown, root) }
+  } by {
+    if root is none { rehanging.rehung_is_valid(any_shape, 0) }
+    shape = rehanging.rehung(any_shape, 0)
+    branch_hangs(shape, nodes, parent, top, end, top)
+    larger = Shape {
+      ..shape,
+      links: links_in(grown),
+      parents: shape.parents + shifted(shape.parents[top..end], top, nodes.size - top),
+      levels: shape.levels + shape.levels[top..end],
+    }
+
+    prove every n in 0..shape.size() { (top <= shape.parent(n) < end) == (top < n < end) } by {
+      shapes.parent_is_valid(shape, n)
+      shapes.parent_is_valid(shape, top)
+    }
+
+    prove hangs_copy(shape, larger, top, end)
+    prove every n in 0..larger.size() {
+      larger.has_valid_parent(n) and larger.has_valid_links(n, larger.links_of(n).size)
+    } by {
+      copy_keeps_parent(shape, larger, top, end, n)
+      copy_keeps_links(shape, larger, top, end, n)
+    }
+
+    shape_shows_tree(larger, grown, root)
+  }
+}
+
 // The nodes that a search has reached hang from each other. It has yet to check their links back.
 spec fn has_hung(shape: Shape, is_reached: [Bool]) -> Bool {
   shape.has_valid_tops()
