@@ -1,174 +1,143 @@
-// Weighs the copies that a text's counts ask for, and works out where they go.
-//
-// Both functions take a text's pieces from its first count on. So some of their closing brackets
-// belong to nodes that began earlier, which have no count.
+// Finds where each counted node ends, and weighs the copies that a text's counts ask for.
 
 part proofs/copying
 
 import ./notation { Piece }
-import ./parsing { Count, TypedPiece, are_typed_from, copies_of, stands_for, untyped }
-import ./specs/counted_texts {
-  Counted, Expansion, copy_count, digits_at, expansion, has_no_counts, is_last_of_node,
-  total_weight,
+import ./parsing { Count, Parser, TypedPiece, check_end, is_typed_at, stands_for }
+import ./refusals { Problem }
+import ./specs/counted_texts { Counted, Expansion, copy_count, digits_at, expansion, total_weight }
+import ./specs/drafts { node_count }
+
+// `before` is the weight or the number of the nodes that precede this one.
+pub data CountedNode { count: Count, depth: Int, before: Int }
+
+// The nodes that are to be copied once they end, with the innermost last. No others are kept, so a
+// text within the limit has only a few here, however deep it is.
+pub type OpenCounts { pub readonly nodes: List<CountedNode> }
+  claim @nodes.strictly_sorted((outer, inner) => outer.depth < inner.depth)
+
+pub fn OpenCounts.new() -> OpenCounts { OpenCounts { nodes: [] } }
+
+// Takes a text's next piece, and returns the counted node that it ends, if there is one.
+pub inline fn OpenCounts.follow(edit self, typed: TypedPiece, before: Int) -> CountedNode? {
+  proved require typed.piece is not :head(_) or every node in @nodes { node.depth < typed.depth }
+  claim has_followed(old @nodes, @nodes, typed, before, result)
+
+  match typed.piece {
+    :head(head) => {
+      node = CountedNode { count: try typed.count, depth: typed.depth, before }
+      if head.brackets is none { return node }
+      if node.count.copies > 0 { @nodes.push(node) }
+      none
+    }
+    :back => none
+    :close(_) => if @nodes.last()?.depth == typed.depth { @nodes.pop() } else { none }
+  }
 }
 
-// If a `proved require` here made this call itself, a file that says `must not panic` couldn't call
-// `read`.
-const largest_size: Int = Size.largest()
-
-// A node that hasn't ended yet. `before` is the weight or the number of all that precedes it.
-data Unfinished { count: Count?, before: Int }
-
-// Returns the count whose copies take the added weight over the limit, if there is one. It takes
-// the counts in the order that their nodes end.
-pub fn first_count_over(max_copies: Size, pieces: [TypedPiece]) -> Count? {
-  // The typed nodes weigh no more than their text has bytes, and the copies no more than the limit.
-  // Both of those are Sizes, so no weight here can overflow.
-  proved require total_weight(untyped(pieces)) <= largest_size
+// Goes through the rest of a text, from its first count on, and keeps none of it. Fails unless it's
+// valid, and its copies are within the limit. If it succeeds, `rest` is left where it was.
+pub fn check_rest(edit rest: Str, take parser: Parser, max_copies: Size) fails Problem {
   claim never panics
+  claim rest.size <= old rest.size and if succeeds { rest == old rest }
   claim every counted: Counted {
-    if is_end_of(counted, pieces) {
-      (result is none) == (counted.added_weight(counted.size()) <= max_copies)
+    if (old parser).is_before_counts(counted, old rest) {
+      succeeds == (counted.added_weight(counted.size()) <= max_copies)
     }
   }
 
-  var unfinished = List<Unfinished>(), weight = 0, room: Int = max_copies
+  from_first_count = rest
+  var counts = OpenCounts(), weight = 0, room: Int = max_copies, first_over: Count? = none
+  spec measure = Measure.weight(total_weight(parser.pieces))
   prove every counted: Counted {
-    if is_end_of(counted, pieces) {
-      has_weighed(counted, pieces, 0, unfinished, weight, max_copies - room)
+    if parser.is_before_counts(counted, rest) {
+      has_weighed(counted, parser.pieces.size, measure, [], 0, 0)
     }
   } by {
-    weighing_starts(counted, pieces)
+    following_starts(counted, parser.pieces.size, measure)
   }
 
-  for at, typed in pieces {
-    invariant 0 <= room <= max_copies
-    invariant 0 <= weight == total_weight(untyped(pieces[..at])) + max_copies - room
-    invariant every node in unfinished { 0 <= node.before < weight }
+  while not parser.is_done() {
+    decreases rest.size
+
+    // The typed nodes weigh no more than their text has bytes, and the copies no more than the
+    // limit. Both of those are Sizes, so no weight here can overflow.
+    invariant 0 <= room <= max_copies and rest.size <= old rest.size
+    invariant 0 <= weight <= old rest.size - rest.size + max_copies - room
+    invariant every node in counts.nodes {
+      0 <= node.before < weight and node.depth < parser.depth()
+    }
+
     invariant every counted: Counted {
-      if is_end_of(counted, pieces) {
-        has_weighed(counted, pieces, at, unfinished, weight, max_copies - room)
+      if (old parser).is_before_counts(counted, old rest) {
+        parser.is_reading(counted, rest)
+          and if first_over is none {
+            has_weighed(
+              counted,
+              parser.pieces.size,
+              measure,
+              counts.nodes,
+              weight,
+              max_copies - room,
+            )
+          } else {
+            counted.added_weight(counted.size()) > max_copies
+          }
       }
     }
 
-    proof typed_weight_grows(pieces, at)
-    spec earlier = unfinished
-    spec earlier_weight = weight
-    if typed.piece is :head(head) {
-      unfinished.push(Unfinished { count: typed.count, before: weight })
-      weight += weight_of(head.label)
-    }
-
+    spec at = parser.pieces.size
+    spec earlier = counts.nodes
+    typed = parser.read_typed_piece(edit rest)
+    ended = counts.follow(typed, weight)
     prove every counted: Counted {
-      if is_end_of(counted, pieces) {
-        weighs_next(counted, pieces, at, unfinished, weight, max_copies, room)
+      if (old parser).is_before_counts(counted, old rest) and first_over is none {
+        weighs_next(
+          counted,
+          at,
+          measure,
+          counts.nodes,
+          ended,
+          weight + total_weight([typed.piece]),
+          max_copies,
+          room,
+        )
       }
     } by {
-      weighing_goes_on(counted, pieces, at, earlier, unfinished, earlier_weight, max_copies, room)
+      following_goes_on(counted, at, measure, earlier, counts.nodes, typed, ended)
+      weighing_goes_on(counted, at, measure, counts.nodes, ended, max_copies, room)
     }
 
-    if ends_node(typed.piece) and unfinished.pop() is some(node) and node.count is some(count) {
-      node_weight = weight - node.before
-      prove (count.copies > room / node_weight) == (copies_of(node.count) * node_weight > room)
-      if count.copies > room / node_weight { return count }
-      weight += count.copies * node_weight
-      room -= count.copies * node_weight
+    if typed.piece is :head(head) { weight += weight_of(head.label) }
+    if ended is some(node) and first_over is none {
+      (copies, node_weight) = (node.count.copies, weight - node.before)
+      prove (copies > room / node_weight) == (copies * node_weight > room)
+      if copies > room / node_weight {
+        first_over = node.count
+      } else {
+        weight += copies * node_weight
+        room -= copies * node_weight
+      }
     }
   }
 
-  none
+  prove every counted: Counted {
+    if parser.is_reading(counted, rest) {
+      rest.is_empty() and parser.pieces == counted.script.pieces
+    }
+  } by {
+    parsing.text_ends(parser, counted, rest)
+  }
+
+  // Only a text that's otherwise valid is refused for its copies.
+  check_end(rest)
+  if first_over is some(count) {
+    rest = from_first_count.last_bytes(count.unread)
+    fail :too_many_copies
+  }
+
+  rest = from_first_count
 }
 
 // How many nodes one with this label counts as, since each copy holds its own label.
 fn weight_of(label: Str) -> Int { 1 + label.size / 32 }
-
-// Returns the pieces' indexes in the order that they'd have with their copies written out. A few
-// characters can ask for more memory than there is, so check the limit first.
-pub fn order_with_copies(pieces: [TypedPiece]) -> List<Int> {
-  claim never panics
-  claim every at in result { 0 <= at < pieces.size }
-  claim every counted: Counted {
-    if is_within_limit(counted, pieces) {
-      counted.written_out().pieces == start_of(counted, pieces) + picked(pieces, result)
-    }
-  }
-
-  var unfinished = List<Unfinished>(), order = List<Int>()
-  prove every counted: Counted {
-    if is_within_limit(counted, pieces) { has_ordered(counted, pieces, 0, unfinished, order) }
-  } by {
-    ordering_starts(counted, pieces)
-  }
-
-  for at, typed in pieces {
-    invariant every counted: Counted {
-      if is_within_limit(counted, pieces) { has_ordered(counted, pieces, at, unfinished, order) }
-    }
-
-    spec earlier = unfinished
-    if typed.piece is :head(_) {
-      unfinished.push(Unfinished { count: typed.count, before: order.size })
-    }
-
-    prove every counted: Counted {
-      if is_within_limit(counted, pieces) {
-        orders_next(counted, pieces, at, unfinished, order + [at])
-      }
-    } by {
-      ordering_goes_on(counted, pieces, at, earlier, unfinished, order)
-    }
-
-    order.push(at)
-    if ends_node(typed.piece) and unfinished.pop() is some(node) and node.count is some(count) {
-      repeat_end(edit order, node.before, count.copies)
-    }
-  }
-
-  order
-}
-
-// Adds the items from `start` on again that many times.
-fn repeat_end(edit order: List<Int>, start: Int, times: Int) {
-  proved require 0 <= start <= order.size and times >= 0
-  claim order == old order + (old order)[start..].repeat(times)
-  claim every item in order { (old order).has(item) }
-
-  // Without this, a deep chain of `1*` would take quadratic time.
-  if times == 0 { return }
-  end = copy order[start..]
-  for made in 0..times {
-    invariant order == old order + end.repeat(made)
-
-    order.extend(end)
-  }
-}
-
-fn ends_node(piece: Piece) -> Bool {
-  match piece {
-    :head(head) => head.brackets is none
-    :back => false
-    :close(_) => true
-  }
-}
-
-// The claims above are written in terms of these definitions.
-
-// The text ends with these pieces, and has no count before them.
-pub spec fn is_end_of(counted: Counted, pieces: [TypedPiece]) -> Bool {
-  start = counted.size() - pieces.size
-  start >= 0 and has_no_counts(counted, start) and are_typed_from(counted, start, pieces)
-}
-
-pub spec fn is_within_limit(counted: Counted, pieces: [TypedPiece]) -> Bool {
-  is_end_of(counted, pieces) and counted.added_weight(counted.size()) <= largest_size
-}
-
-// All of the text that comes before these pieces.
-pub spec fn start_of(counted: Counted, pieces: [TypedPiece]) -> [Piece] {
-  counted.script.pieces[..max(counted.size() - pieces.size, 0)]
-}
-
-// The pieces that are at these indexes. One that's out of range, which none is, gives a `^`.
-pub spec fn picked(pieces: [TypedPiece], order: [Int]) -> [Piece] {
-  order.map(at => untyped(pieces).get(at) else :back)
-}

@@ -10,12 +10,13 @@ import ./notation {
 }
 import ./refusals { Problem }
 import ./specs/counted_texts {
-  Counted, copy_count, digits_at, has_no_counts, total_weight, typed_from,
+  Counted, copy_count, digits_at, expansion, has_no_counts, total_weight, typed_from,
 }
 import ./specs/drafts { Draft, drafted }
 
-// A piece as it was typed. Only a head can have a count.
-pub data TypedPiece { piece: Piece, count: Count? }
+// A piece as it was typed. Only a head can have a count. `depth` is how many pairs of brackets are
+// around the piece, so it's the same for a head and its closing bracket.
+pub data TypedPiece { piece: Piece, count: Count?, depth: Int }
 
 // `copies` is how many a count adds to the node that's typed, so it's 3 in `k{4*bolt}`. `unread` is
 // the size of the text from its `*` on.
@@ -80,6 +81,7 @@ pub inline fn Parser.read_piece(edit self, edit rest: Str) -> Piece fails Proble
     rest.size < old rest.size
       and total_weight([result]) <= old rest.size - rest.size
       and @pieces == old @pieces + [result]
+      and @depth() == depth_after((old self).depth(), result)
   }
 
   claim every piece: Piece {
@@ -121,45 +123,38 @@ table unclosed(arrangement: Arrangement) -> Problem {
   :ring => :unclosed_ring
 }
 
-// Reads all the pieces that are left, with their counts, and checks that nothing follows the tree.
-pub fn Parser.read_to_end(edit self, edit rest: Str) -> List<TypedPiece> fails Problem {
-  claim rest.size <= old rest.size
-  claim if succeeds { total_weight(untyped(result)) <= old rest.size }
-  claim every counted: Counted {
-    if (old self).is_reading(counted, old rest) {
-      succeeds and are_typed_from(counted, (old @pieces).size, result)
-    }
+// Reads the next piece, with its count if it has one.
+pub inline fn Parser.read_typed_piece(edit self, edit rest: Str) -> TypedPiece fails Problem {
+  proved require @depth() > 0
+  claim rest.size <= old rest.size and @has_root == old @has_root
+  claim if succeeds {
+    rest.size < old rest.size
+      and total_weight([result.piece]) <= old rest.size - rest.size
+      and @pieces == old @pieces + [result.piece]
+      and @depth() == depth_after((old self).depth(), result.piece)
+      and result.depth == min((old self).depth(), @depth())
   }
 
-  var pieces = List<TypedPiece>()
-  while not @is_done() {
-    decreases rest.size
-    invariant total_weight(untyped(pieces)) <= old rest.size - rest.size
-    invariant @pieces.size == (old @pieces).size + pieces.size
-    invariant every counted: Counted {
-      if (old self).is_reading(counted, old rest) {
-        @is_reading(counted, rest) and are_typed_at(counted, (old @pieces).size, pieces)
-      }
+  claim every counted: Counted {
+    if (old self).is_reading(counted, old rest) {
+      succeeds and @is_reading(counted, rest) and is_typed_at(counted, (old @pieces).size, result)
     }
-
-    prove every counted: Counted {
-      if @is_reading(counted, rest) { goes_on(counted, @pieces, rest) }
-    } by {
-      text_goes_on(self, counted, rest)
-    }
-
-    count = read_count(edit rest)
-    pieces.push(TypedPiece { piece: @read_piece(edit rest), count })
   }
 
   prove every counted: Counted {
-    if @is_reading(counted, rest) { rest.is_empty() and @pieces == counted.script.pieces }
+    if @is_reading(counted, rest) {
+      goes_on(counted, @pieces, rest)
+        and @depth() == expansion(counted, @pieces.size).unfinished.size
+    }
   } by {
-    text_ends(self, counted, rest)
+    text_goes_on(self, counted, rest)
+    counted_texts.unfinished_are_open(counted, @pieces.size)
   }
 
-  check_end(rest)
-  pieces
+  depth = @open.size
+  count = read_count(edit rest)
+  piece = @read_piece(edit rest)
+  TypedPiece { piece, count, depth: min(depth, @open.size) }
 }
 
 pub fn check_end(rest: Str) fails Problem {
@@ -239,18 +234,22 @@ pub spec fn stands_for(count: Count?, digits: [u8]) -> Bool {
   copies_of(count) == min(copy_count(digits), largest_count - 1)
 }
 
-pub spec fn untyped(pieces: [TypedPiece]) -> [Piece] { pieces.map(typed => typed.piece) }
+pub spec fn Parser.depth(self) -> Int { @open.size }
 
-// These are the text's pieces and counts from `start` on, though there may be more.
-pub spec fn are_typed_at(counted: Counted, start: Int, pieces: [TypedPiece]) -> Bool {
-  every at, typed in pieces {
-    counted.script.pieces.get(start + at) == typed.piece
-      and stands_for(typed.count, digits_at(counted, start + at))
+pub spec fn depth_after(depth: Int, piece: Piece) -> Int {
+  match piece {
+    :head(head) => if head.brackets is none { depth } else { depth + 1 }
+    :back => depth
+    :close(_) => depth - 1
   }
 }
 
-pub spec fn are_typed_from(counted: Counted, start: Int, pieces: [TypedPiece]) -> Bool {
-  start + pieces.size == counted.size() and are_typed_at(counted, start, pieces)
+// This is the text's piece at that index, with its count and its depth.
+pub spec fn is_typed_at(counted: Counted, at: Int, typed: TypedPiece) -> Bool {
+  depth = expansion(counted, at).unfinished.size
+  counted.script.pieces.get(at) == typed.piece
+    and stands_for(typed.count, digits_at(counted, at))
+    and typed.depth == min(depth, depth_after(depth, typed.piece))
 }
 
 // The text starts with these pieces, and `rest` has the others.
@@ -263,4 +262,9 @@ pub spec fn is_partway(counted: Counted, pieces: [Piece], rest: [u8]) -> Bool {
 
 pub spec fn Parser.is_reading(self, counted: Counted, rest: [u8]) -> Bool {
   @has_root == counted.script.has_root and is_partway(counted, @pieces, rest)
+}
+
+// The parser is partway through the text, and hasn't come to a count.
+pub spec fn Parser.is_before_counts(self, counted: Counted, rest: [u8]) -> Bool {
+  @is_reading(counted, rest) and has_no_counts(counted, @pieces.size)
 }

@@ -1,11 +1,12 @@
-// Reads a tree from text. It goes through the text once, and doesn't recurse.
+// Reads a tree from text, and doesn't recurse.
 //
-// Each piece goes straight into the tree, until there's a count. From there on the pieces are held
-// back, so that no copy is made unless the whole text is valid and within the limit.
+// Each piece goes straight into the tree, and a counted node is copied there once it has ended, so
+// reading holds little but the tree. No copy may be made unless the whole text is valid and within
+// the limit. So at the first count, the rest of the text is checked before it's read.
 
 part proofs/reading
 
-import ./copying { first_count_over, order_with_copies, picked }
+import ./copying { CountedNode, OpenCounts, check_rest }
 import ./notation { Head, Piece }
 import ./parsing { Parser, check_end, goes_on, read_start, starts_with_count }
 import ./refusals { InvalidText, Problem, refusal }
@@ -55,7 +56,7 @@ fn read_tree(edit rest: Str, max_copies: Size) -> Tree<Text> fails Problem {
     // The builder has been given every piece that's been read.
     invariant builder.pieces == parser.pieces and builder.has_root() == has_root
     invariant every counted: Counted {
-      if counted.is_spelled(old rest) { is_before_counts(parser, counted, rest) }
+      if counted.is_spelled(old rest) { parser.is_before_counts(counted, rest) }
     }
 
     prove every counted: Counted {
@@ -90,24 +91,21 @@ fn read_with_copies(edit rest: Str, edit parser: Parser, edit builder: Builder, 
   proved require builder.pieces == parser.pieces
   claim rest.size <= old rest.size and builder.has_root() == (old builder).has_root()
   claim every counted: Counted {
-    if is_before_counts(old parser, counted, old rest) {
+    if (old parser).is_before_counts(counted, old rest) {
       succeeds == (counted.added_weight(counted.size()) <= max_copies)
         and if succeeds { builder.pieces == counted.written_out().pieces }
     }
   }
 
-  from_first_count = rest
-  pieces = parser.read_to_end(edit rest)
-  if first_count_over(max_copies, pieces) is some(count) {
-    rest = from_first_count.last_bytes(count.unread)
-    fail :too_many_copies
-  }
+  check_rest(edit rest, copy parser, max_copies)
+  var counts = OpenCounts()
+  while not parser.is_done() {
+    decreases rest.size
 
-  order = order_with_copies(pieces)
-  for done, at in order {
-    invariant builder.pieces == (old builder).pieces + picked(pieces, order[..done])
-
-    builder.add(pieces[at].piece)
+    typed = parser.read_typed_piece(edit rest)
+    ended = counts.follow(typed, builder.tree.nodes.size)
+    builder.add(typed.piece)
+    if ended is some(node) { builder.add_copies(node.before, node.count.copies) }
   }
 }
 
@@ -144,4 +142,10 @@ inline fn Builder.add(edit self, take piece: Piece) {
   }
 
   @pieces = proof_only(@pieces + [added])
+}
+
+// Adds copies of the node that has just ended, whose number is `top`, with all that's within it.
+fn Builder.add_copies(edit self, top: Int, copies: Int) {
+  (parent, end) = (@open.last() else 0, @tree.nodes.size)
+  for _ in 0..copies { @tree.copy_branch(parent, top, end) }
 }

@@ -23,11 +23,6 @@ proof fn builder_builds(builder: Builder) {
   claim if script.is_complete() { script.builds(builder.tree) }
 }
 
-// The parser is partway through the text, and hasn't come to a count.
-spec fn is_before_counts(parser: Parser, counted: Counted, rest: [u8]) -> Bool {
-  parser.is_reading(counted, rest) and has_no_counts(counted, parser.pieces.size)
-}
-
 spec fn stays_as_typed(counted: Counted, pieces: [Piece]) -> Bool {
   counted.written_out().pieces == pieces and counted.added_weight(counted.size()) == 0
 }

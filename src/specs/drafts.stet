@@ -67,6 +67,8 @@ spec fn Draft.with_node(self, head: Head, links: [Int]) -> Draft {
   Draft { ..self, nodes, open: @open + [@nodes.size], has_backs: @has_backs + [false] }
 }
 
+pub spec fn node_count(pieces: [Piece]) -> Int { pieces.count(piece => piece is :head(_)) }
+
 pub spec fn nodes_of(tree: Tree<Text>) -> [DraftNode] {
   tree.nodes.map(node => DraftNode {
     label: node.label,

@@ -59,6 +59,16 @@ pub proof fn uncounted_text_stays(counted: Counted, size: Int) {
   if size > 0 { uncounted_text_stays(counted, size - 1) }
 }
 
+pub proof fn unfinished_are_open(counted: Counted, size: Int) {
+  require 0 <= size <= counted.size()
+  decreases size
+  claim if drafts.drafted(counted.script.has_root, counted.script.pieces[..size]) is some(draft) {
+    expansion(counted, size).unfinished.size == draft.open.size
+  }
+
+  if size > 0 { unfinished_are_open(counted, size - 1) }
+}
+
 proof fn copies_weigh(pieces: [Piece], node: [Piece], count: Int) {
   require count >= 0
   decreases count
