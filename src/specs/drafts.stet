@@ -1,6 +1,8 @@
 // Says which tree some pieces stand for, so that writing and reading can be proved apart. Only
 // proofs use this.
 
+part proofs/drafts
+
 import ../arrangements { Arrangement }
 import ../notation { Head, Piece, text_bytes }
 import ../trees { Tree }
