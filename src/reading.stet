@@ -8,11 +8,11 @@ part proofs/reading
 
 import ./copying { CountedNode, OpenCounts, check_rest }
 import ./notation { Head, Piece }
-import ./parsing { Parser, check_end, goes_on, read_start, starts_with_count }
+import ./parsing { Copies, Parser, check_end, goes_on, read_start, starts_with_count }
 import ./refusals { InvalidText, Problem, refusal }
-import ./specs/counted_texts { Counted, has_no_counts }
-import ./specs/drafts { Script, drafted }
-import ./trees { Tree }
+import ./specs/counted_texts { Counted, digits_at, expansion }
+import ./specs/drafts { Script, drafted, node_count, nodes_of, pieces_from }
+import ./trees { Node, Tree, has_copy, is_branch }
 
 pub fn read(text: Str, max_copies: Size) -> Tree<Text> fails InvalidText {
   claim every script: Script {
@@ -53,8 +53,7 @@ fn read_tree(edit rest: Str, max_copies: Size) -> Tree<Text> fails Problem {
   while not parser.is_done() and not starts_with_count(rest) {
     decreases rest.size
 
-    // The builder has been given every piece that's been read.
-    invariant builder.pieces == parser.pieces and builder.has_root() == has_root
+    invariant builder.keeps_up_with(parser) and builder.has_root() == has_root
     invariant every counted: Counted {
       if counted.is_spelled(old rest) { parser.is_before_counts(counted, rest) }
     }
@@ -88,7 +87,7 @@ fn read_tree(edit rest: Str, max_copies: Size) -> Tree<Text> fails Problem {
 // Reads the rest of a text, from its first count on.
 fn read_with_copies(edit rest: Str, edit parser: Parser, edit builder: Builder, max_copies: Size)
     fails Problem {
-  proved require builder.pieces == parser.pieces
+  proved require builder.keeps_up_with(parser)
   claim rest.size <= old rest.size and builder.has_root() == (old builder).has_root()
   claim every counted: Counted {
     if (old parser).is_before_counts(counted, old rest) {
@@ -99,13 +98,51 @@ fn read_with_copies(edit rest: Str, edit parser: Parser, edit builder: Builder, 
 
   check_rest(edit rest, copy parser, max_copies)
   var counts = OpenCounts()
+  prove every counted: Counted {
+    if parser.is_before_counts(counted, rest) {
+      has_built(counted, parser.pieces.size, builder.pieces, [])
+    }
+  } by {
+    copying.following_starts(counted, parser.pieces.size, :number)
+  }
+
   while not parser.is_done() {
     decreases rest.size
+    invariant builder.is_as_deep_as(parser) and builder.has_root() == (old builder).has_root()
+    invariant every node in counts.nodes { builder.open.get(node.depth - 1) == node.before }
+    invariant every counted: Counted {
+      if (old parser).is_before_counts(counted, old rest) {
+        parser.is_reading(counted, rest)
+          and has_built(counted, parser.pieces.size, builder.pieces, counts.nodes)
+      }
+    }
 
+    spec at = parser.pieces.size
+    spec earlier = counts.nodes
     typed = parser.read_typed_piece(edit rest)
     ended = counts.follow(typed, builder.tree.nodes.size)
-    builder.add(typed.piece)
+    prove every counted: Counted {
+      if (old parser).is_before_counts(counted, old rest) {
+        has_built(
+          counted,
+          at + 1,
+          with_copies_of(builder.pieces + [typed.piece], ended),
+          counts.nodes,
+        )
+      }
+    } by {
+      copying.following_goes_on(counted, at, :number, earlier, counts.nodes, typed, ended)
+      building_goes_on(counted, at, counts.nodes, ended, max_copies)
+    }
+
+    builder.add(take typed.piece)
     if ended is some(node) { builder.add_copies(node.before, node.count.copies) }
+  }
+
+  prove every counted: Counted {
+    if parser.is_reading(counted, rest) { parser.pieces == counted.script.pieces }
+  } by {
+    parsing.text_ends(parser, counted, rest)
   }
 }
 
@@ -113,7 +150,8 @@ fn read_with_copies(edit rest: Str, edit parser: Parser, edit builder: Builder, 
 // are still to come, apart from node 0, which all others are within.
 type Builder { tree: Tree<Text>, open: List<Int> = [], pieces: ProofOnly<List<Piece>> }
   claim every node in @open { 0 <= node < @tree.nodes.size }
-  claim is_built_from(@pieces, @tree, @open)
+  claim is_built_from(@pieces, @tree, @open) and @tree.nodes.size == node_count(@pieces)
+  claim are_last_branches(@tree.nodes, @open)
 
 fn Builder.new(has_root: Bool, take head: Head) -> Builder {
   claim result.has_root() == has_root and result.pieces == [:head(head)]
@@ -127,6 +165,14 @@ fn Builder.new(has_root: Bool, take head: Head) -> Builder {
 // This and `Parser.read_piece` are inline so that a piece is used where it's made, which is faster.
 inline fn Builder.add(edit self, take piece: Piece) {
   claim @pieces == old @pieces + [piece] and @has_root() == (old self).has_root()
+  claim match piece {
+    :head(head) if head.brackets is none =>
+      @open == old @open and @has_just_ended(old @tree.nodes.size)
+    :head(_) => @open == old @open + [old @tree.nodes.size]
+    :close(_) if (old @open).last() is some(top) =>
+      old @open == @open + [top] and @has_just_ended(top)
+    :close(_) | :back => @open == old @open
+  }
 
   spec added = piece
   node = @open.last() else 0
@@ -145,7 +191,21 @@ inline fn Builder.add(edit self, take piece: Piece) {
 }
 
 // Adds copies of the node that has just ended, whose number is `top`, with all that's within it.
-fn Builder.add_copies(edit self, top: Int, copies: Int) {
+fn Builder.add_copies(edit self, top: Int, copies: Copies) {
+  proved require @has_just_ended(top)
+
+  spec branch = pieces_from(old @pieces, top)
+  claim @pieces == old @pieces + branch.repeat(copies)
+  claim @open == old @open and @has_root() == (old self).has_root()
+
   (parent, end) = (@open.last() else 0, @tree.nodes.size)
-  for _ in 0..copies { @tree.copy_branch(parent, top, end) }
+  for made in 0..copies {
+    invariant (old self).has_grown_to(@pieces + branch.repeat(made), @tree, top)
+
+    spec earlier = @tree
+    @tree.copy_branch(parent, top, end)
+    proof copy_is_built(old self, @pieces + branch.repeat(made), earlier, @tree, top)
+  }
+
+  @pieces = proof_only(@pieces + branch.repeat(copies))
 }

@@ -6,6 +6,8 @@ import ../../trees { shifted }
 
 // The pieces from the head of node `top` on.
 pub spec fn pieces_from(pieces: [Piece], top: Int) -> [Piece] {
+  claim top < 0 or node_count(result) == max(node_count(pieces) - top, 0)
+
   last = pieces.last() else return []
   if node_count(pieces) <= top { [] } else { pieces_from(pieces[..pieces.size - 1], top) + [last] }
 }
@@ -16,6 +18,7 @@ pub proof fn node_starts_at_head(pieces: [Piece], start: Int) {
   claim pieces_from(pieces, node_count(pieces[..start])) == pieces[start..]
 
   prove node_count(pieces[..start]) < node_count(pieces[..start + 1]) <= node_count(pieces)
+
   if start < pieces.size - 1 { node_starts_at_head(pieces[..pieces.size - 1], start) }
 }
 
@@ -28,7 +31,8 @@ spec fn is_well_formed(draft: Draft) -> Bool {
 proof fn piece_keeps_well_formed(draft: Draft, piece: Piece) {
   require is_well_formed(draft)
   claim if draft.after(piece) is some(next) {
-    is_well_formed(next) and next.has_root == draft.has_root
+    is_well_formed(next)
+      and next.has_root == draft.has_root
       and next.nodes.size == draft.nodes.size + node_count([piece])
   }
 }
@@ -41,14 +45,19 @@ proof fn draft_is_well_formed(has_root: Bool, pieces: [Piece]) {
 
   last = pieces.last() else return
   draft_is_well_formed(has_root, pieces[..pieces.size - 1])
-  if drafted(has_root, pieces[..pieces.size - 1]) is some(draft) { piece_keeps_well_formed(draft, last) }
+  if drafted(has_root, pieces[..pieces.size - 1]) is some(draft) {
+    piece_keeps_well_formed(draft, last)
+  }
 }
 
 // `host`'s nodes, and then copies of those from `top` on. The first copy hangs from `parent`.
 pub spec fn with_copy(host: [DraftNode], parent: Int, nodes: [DraftNode], top: Int) -> [DraftNode] {
   if not (0 <= parent < host.size and 0 <= top <= nodes.size) { return host }
   host.with_item_at(parent, DraftNode { ..host[parent], links: host[parent].links + [host.size] })
-    + nodes[top..].map(node => DraftNode { ..node, links: shifted(node.links, top, host.size - top) })
+    + nodes[top..].map(node => DraftNode {
+      ..node,
+      links: shifted(node.links, top, host.size - top),
+    })
 }
 
 // Puts a copy of a draft's last branch within the innermost open node of `host`. The branch begins
@@ -88,7 +97,8 @@ proof fn graft_goes_on(host: Draft, draft: Draft, top: Int, piece: Piece) {
   (parent, shift) = (draft.open[draft.open.size - 1], host.nodes.size - top)
   prove 0 <= draft.open[0] < top <= parent
   prove graft.open.last() == parent + shift
-  prove graft.nodes[parent + shift] == DraftNode { ..draft.nodes[parent], links: shifted(draft.nodes[parent].links, top, shift) }
+  prove graft.nodes[parent + shift]
+    == DraftNode { ..draft.nodes[parent], links: shifted(draft.nodes[parent].links, top, shift) }
   prove graft.after(piece) is not none
   actual = graft.after(piece) else return
   prove actual.open == expected.open and actual.has_backs == expected.has_backs
@@ -102,14 +112,22 @@ proof fn graft_goes_on(host: Draft, draft: Draft, top: Int, piece: Piece) {
 pub spec fn ends_in_branch(has_root: Bool, pieces: [Piece], outer: [Int], top: Int) -> Bool {
   last = pieces.last() else return false
   draft = drafted(has_root, pieces[..pieces.size - 1]) else return false
-  outer.size > 0 and outer.is_prefix_of(draft.open) and if draft.open.size == outer.size {
-    last is :head(_) and draft.nodes.size == top
-  } else {
-    draft.open[outer.size] == top
-  }
+  outer.size > 0
+    and outer.is_prefix_of(draft.open)
+    and if draft.open.size == outer.size {
+      last is :head(_) and draft.nodes.size == top
+    } else {
+      draft.open[outer.size] == top
+    }
 }
 
-proof fn branch_is_grafted(has_root: Bool, before: [Piece], host: Draft, pieces: [Piece], top: Int) {
+proof fn branch_is_grafted(
+  has_root: Bool,
+  before: [Piece],
+  host: Draft,
+  pieces: [Piece],
+  top: Int,
+) {
   require drafted(has_root, before) == host, ends_in_branch(has_root, pieces, host.open, top)
   decreases pieces.size
   claim if drafted(has_root, pieces) is some(draft) {
@@ -133,7 +151,14 @@ proof fn branch_is_grafted(has_root: Bool, before: [Piece], host: Draft, pieces:
 }
 
 // Node `top` has just ended in `draft`, and the same nodes are open in `host`.
-pub proof fn branch_is_copied(has_root: Bool, before: [Piece], host: Draft, pieces: [Piece], draft: Draft, top: Int) {
+pub proof fn branch_is_copied(
+  has_root: Bool,
+  before: [Piece],
+  host: Draft,
+  pieces: [Piece],
+  draft: Draft,
+  top: Int,
+) {
   require drafted(has_root, before) == host, drafted(has_root, pieces) == draft
   require host.open == draft.open, ends_in_branch(has_root, pieces, draft.open, top)
   claim drafted(has_root, before + pieces_from(pieces, top))
