@@ -20,7 +20,7 @@ pub fn OpenCounts.new() -> OpenCounts { OpenCounts { nodes: [] } }
 
 // Takes a text's next piece, and returns the counted node that it ends, if there is one.
 pub inline fn OpenCounts.follow(edit self, typed: TypedPiece, before: Int) -> CountedNode? {
-  proved require typed.piece is not :head(_) or every node in @nodes { node.depth < typed.depth }
+  proved require @are_within(depth_before(typed))
   claim has_followed(old @nodes, @nodes, typed, before, result)
 
   match typed.piece {
@@ -47,78 +47,25 @@ pub fn check_rest(edit rest: Str, take parser: Parser, max_copies: Size) fails P
   }
 
   from_first_count = rest
-  var counts = OpenCounts(), weight = 0, room: Int = max_copies, first_over: Count? = none
-  spec measure = Measure.weight(total_weight(parser.pieces))
+  var scale = Scale { room: max_copies, pieces: proof_only(parser.pieces) }
   prove every counted: Counted {
-    if parser.is_before_counts(counted, rest) {
-      has_weighed(counted, parser.pieces.size, measure, [], 0, 0)
-    }
+    if parser.is_before_counts(counted, rest) { scale.has_weighed(counted, max_copies) }
   } by {
-    following_starts(counted, parser.pieces.size, measure)
+    following_starts(counted, parser.pieces.size, scale.measure(counted))
   }
 
   while not parser.is_done() {
     decreases rest.size
-
-    // The typed nodes weigh no more than their text has bytes, and the copies no more than the
-    // limit. Both of those are Sizes, so no weight here can overflow.
-    invariant 0 <= room <= max_copies and rest.size <= old rest.size
-    invariant 0 <= weight <= old rest.size - rest.size + max_copies - room
-    invariant every node in counts.nodes {
-      0 <= node.before < weight and node.depth < parser.depth()
-    }
-
+    invariant scale.pieces == parser.pieces and rest.size <= old rest.size
+    invariant scale.weight + scale.room <= old rest.size - rest.size + max_copies
+    invariant scale.counts.are_within(parser.depth())
     invariant every counted: Counted {
       if (old parser).is_before_counts(counted, old rest) {
-        parser.is_reading(counted, rest)
-          and if first_over is none {
-            has_weighed(
-              counted,
-              parser.pieces.size,
-              measure,
-              counts.nodes,
-              weight,
-              max_copies - room,
-            )
-          } else {
-            counted.added_weight(counted.size()) > max_copies
-          }
+        parser.is_reading(counted, rest) and scale.has_weighed(counted, max_copies)
       }
     }
 
-    spec at = parser.pieces.size
-    spec earlier = counts.nodes
-    typed = parser.read_typed_piece(edit rest)
-    ended = counts.follow(typed, weight)
-    prove every counted: Counted {
-      if (old parser).is_before_counts(counted, old rest) and first_over is none {
-        weighs_next(
-          counted,
-          at,
-          measure,
-          counts.nodes,
-          ended,
-          weight + total_weight([typed.piece]),
-          max_copies,
-          room,
-        )
-      }
-    } by {
-      following_goes_on(counted, at, measure, earlier, counts.nodes, typed, ended)
-      weighing_goes_on(counted, at, measure, counts.nodes, ended, max_copies, room)
-    }
-
-    if typed.piece is :head(head) { weight += weight_of(head.label) }
-    if ended is some(node) and first_over is none {
-      (copies, node_weight) = (node.count.copies, weight - node.before)
-      prove (copies > room / node_weight) == (copies * node_weight > room)
-      if copies > room / node_weight {
-        first_over = node.count
-      } else {
-        weight += copies * node_weight
-        room -= copies * node_weight
-      }
-    }
+    scale.add(parser.read_typed_piece(edit rest))
   }
 
   prove every counted: Counted {
@@ -131,12 +78,67 @@ pub fn check_rest(edit rest: Str, take parser: Parser, max_copies: Size) fails P
 
   // Only a text that's otherwise valid is refused for its copies.
   check_end(rest)
-  if first_over is some(count) {
+  if scale.first_over is some(count) {
     rest = from_first_count.last_bytes(count.unread)
     fail :too_many_copies
   }
 
   rest = from_first_count
+}
+
+// Weighs a text a piece at a time. `weight` is that of its nodes and their copies, and `room` is
+// how much more copies may add. `first_over` is the first count that there was no room for, taking
+// them in the order that their nodes end.
+type Scale {
+  counts: OpenCounts = OpenCounts(),
+  weight: Int = 0,
+  room: Size,
+  first_over: Count? = none,
+  pieces: ProofOnly<List<Piece>>,
+}
+  claim @weight >= 0 and every node in @counts.nodes { 0 <= node.before < @weight }
+
+// If a `proved require` made this call itself, a file that says `must not panic` couldn't call
+// `read`.
+const largest_size: Int = Size.largest()
+
+inline fn Scale.add(edit self, typed: TypedPiece) {
+  // The typed nodes weigh no more than their text has bytes, and the copies no more than the limit.
+  // Both of those are Sizes, so no weight here can overflow.
+  proved require @weight + @room <= 2 * largest_size
+  proved require @counts.are_within(depth_before(typed))
+  claim @pieces == old @pieces + [typed.piece]
+  claim @weight + @room == old @weight + old @room + total_weight([typed.piece])
+  claim @counts.are_within(parsing.depth_after(depth_before(typed), typed.piece))
+  claim every counted: Counted {
+    every limit: Size {
+      if (old self).weighs_next(counted, limit, typed) { @has_weighed(counted, limit) }
+    }
+  }
+
+  ended = @counts.follow(typed, @weight)
+  if typed.piece is :head(head) { @weight += weight_of(head.label) }
+  if ended is some(node) and @first_over is none {
+    (copies, node_weight) = (node.count.copies, @weight - node.before)
+    prove (copies > @room / node_weight) == (copies * node_weight > @room)
+    if copies > @room / node_weight {
+      @first_over = node.count
+    } else {
+      @weight += copies * node_weight
+      @room -= copies * node_weight
+    }
+  }
+
+  @pieces = proof_only(@pieces + [typed.piece])
+  prove every counted: Counted {
+    every limit: Size {
+      if (old self).weighs_next(counted, limit, typed) { @has_weighed(counted, limit) }
+    }
+  } by {
+    if old @first_over is none {
+      weighing_goes_on(counted, limit, old self, self, typed, ended)
+    }
+  }
 }
 
 // How many nodes one with this label counts as, since each copy holds its own label.

@@ -31,6 +31,15 @@ pub spec fn are_open_counts(nodes: [CountedNode], whole: Expansion, measure: Mea
     }
 }
 
+spec fn OpenCounts.are_within(self, depth: Int) -> Bool {
+  every node in @nodes { node.depth < depth }
+}
+
+// How many brackets are open before a piece.
+spec fn depth_before(typed: TypedPiece) -> Int {
+  if typed.piece is :close(_) { typed.depth + 1 } else { typed.depth }
+}
+
 spec fn is_begun_by(node: CountedNode, typed: TypedPiece, before: Int) -> Bool {
   typed.count == node.count and node.depth == typed.depth and node.before == before
 }
@@ -136,34 +145,19 @@ pub proof fn following_goes_on(
   prove are_open_counts(nodes, next, measure)
 }
 
-spec fn has_weighed(
-  counted: Counted,
-  at: Int,
-  measure: Measure,
-  nodes: [CountedNode],
-  weight: Int,
-  added: Int,
-) -> Bool {
-  whole = expansion(counted, at)
-  are_open_counts(nodes, whole, measure)
-    and weight == measure.of(whole.pieces)
-    and added == counted.added_weight(at)
+spec fn Scale.measure(self, counted: Counted) -> Measure {
+  :weight(total_weight(expansion(counted, @pieces.size).pieces) - @weight)
 }
 
-// The piece at `at` has been weighed, and what's left is to weigh the copies of the node it ends.
-spec fn weighs_next(
-  counted: Counted,
-  at: Int,
-  measure: Measure,
-  nodes: [CountedNode],
-  ended: CountedNode?,
-  weight: Int,
-  limit: Int,
-  room: Int,
-) -> Bool {
-  more = if ended is some(node) { node.count.copies * (weight - node.before) } else { 0 }
-  if more > room { return counted.added_weight(counted.size()) > limit }
-  has_weighed(counted, at + 1, measure, nodes, weight + more, limit - room + more)
+// The scale is right about as much of the text as it has been given.
+spec fn Scale.has_weighed(self, counted: Counted, limit: Int) -> Bool {
+  if @first_over is not none { return counted.added_weight(counted.size()) > limit }
+  are_open_counts(@counts.nodes, expansion(counted, @pieces.size), @measure(counted))
+    and counted.added_weight(@pieces.size) == limit - @room
+}
+
+spec fn Scale.weighs_next(self, counted: Counted, limit: Int, typed: TypedPiece) -> Bool {
+  @has_weighed(counted, limit) and is_typed_at(counted, @pieces.size, typed)
 }
 
 // Ending a node adds the weight of its copies. If a count is too large for an Int, they're over any
@@ -181,26 +175,29 @@ proof fn ending_adds_weight(node: CountedNode, whole: Expansion, measure: Measur
 
 proof fn weighing_goes_on(
   counted: Counted,
-  at: Int,
-  measure: Measure,
-  nodes: [CountedNode],
-  ended: CountedNode?,
   limit: Size,
-  room: Int,
+  scale: Scale,
+  next: Scale,
+  typed: TypedPiece,
+  ended: CountedNode?,
 ) {
-  require 0 <= at < counted.size(),
-    is_past(counted, at, measure, nodes, ended),
-    measure is :weight(_)
-  require 0 <= room <= limit, counted.added_weight(at) == limit - room
+  weight = scale.weight + total_weight([typed.piece])
+  more = if ended is some(node) { node.count.copies * (weight - node.before) } else { 0 }
 
-  (whole, piece) = (expansion(counted, at), counted.script.pieces[at])
-  weight = measure.of(whole.pieces) + total_weight([piece])
-  claim weighs_next(counted, at, measure, nodes, ended, weight, limit, room)
+  require scale.first_over is none, scale.weighs_next(counted, limit, typed)
+  require has_followed(scale.counts.nodes, next.counts.nodes, typed, scale.weight, ended)
+  require next.pieces == scale.pieces + [typed.piece]
+  require (next.first_over is none) == (more <= scale.room)
+  require more > scale.room or (next.weight == weight + more and next.room == scale.room - more)
 
-  longer = whole.with_piece(digits_at(counted, at), piece)
+  claim next.has_weighed(counted, limit)
+
+  (at, measure) = (scale.pieces.size, scale.measure(counted))
+  longer = expansion(counted, at).with_piece(digits_at(counted, at), typed.piece)
+  following_goes_on(counted, at, measure, scale.counts.nodes, next.counts.nodes, typed, ended)
   counted_texts.piece_adds_copies(counted, at)
   prove measure.of(longer.pieces) == weight
-  node = ended else return
-  ending_adds_weight(node, longer, measure)
+  if ended is some(node) { ending_adds_weight(node, longer, measure) }
   counted_texts.added_weight_grows(counted, at + 1, counted.size())
+  prove more > scale.room or next.measure(counted) == measure
 }
