@@ -117,7 +117,13 @@ internal fn Tree.copy_branch<Label: Owned + Copy>(edit self, parent: Int, top: I
     invariant every at, node in old @nodes { identical(@nodes[at], node) }
 
     node = @nodes[n]
-    links = node.links.map(link => if link < top { link } else { link + shift })
+
+    // In JavaScript, `map` would leave spare room in each list, and `copy` doesn't.
+    var links = copy node.links
+    for edit link in links {
+      if link >= top { link += shift }
+    }
+
     @nodes.push(Node { label: node.label, arrangement: node.arrangement, links })
   }
 

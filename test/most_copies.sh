@@ -3,4 +3,7 @@
 set -eu
 
 stet run test/most_copies.stet --wasm
-stet run test/most_copies.stet --js
+
+# The tests of memory are native, and a tree is laid out differently in JavaScript. So this heap
+# holds the copies to what README.md says they take there.
+NODE_OPTIONS=--max-old-space-size=200 stet run test/most_copies.stet --js
