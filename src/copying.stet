@@ -120,7 +120,6 @@ inline fn Scale.add(edit self, typed: TypedPiece) {
   if typed.piece is :head(head) { @weight += weight_of(head.label) }
   if ended is some(node) and @first_over is none {
     (copies, node_weight) = (node.count.copies, @weight - node.before)
-    prove (copies > @room / node_weight) == (copies * node_weight > @room)
     if copies > @room / node_weight {
       @first_over = node.count
     } else {

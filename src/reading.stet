@@ -200,6 +200,7 @@ fn Builder.add_copies(edit self, top: Int, copies: Copies) {
 
   (parent, end) = (@open.last() else 0, @tree.nodes.size)
   for made in 0..copies {
+    // Each copy leaves the tree as adding the node's pieces again would have.
     invariant (old self).has_grown_to(@pieces + branch.repeat(made), @tree, top)
 
     spec earlier = @tree

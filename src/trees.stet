@@ -114,7 +114,6 @@ internal fn Tree.copy_branch<Label: Owned + Copy>(edit self, parent: Int, top: I
   shift = @nodes.size - top
   for n in top..end {
     invariant @nodes.size == n + shift and are_copied(old @nodes, @nodes, top, n)
-    invariant every at, node in old @nodes { identical(@nodes[at], node) }
 
     node = @nodes[n]
 

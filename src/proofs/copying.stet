@@ -69,8 +69,6 @@ pub proof fn following_starts(counted: Counted, at: Int, measure: Measure) {
   require 0 <= at <= counted.size(), counted_texts.has_no_counts(counted, at)
   claim are_open_counts([], expansion(counted, at), measure)
   claim expansion(counted, at).pieces == counted.script.pieces[..at]
-
-  counted_texts.uncounted_text_stays(counted, at)
 }
 
 // The piece at `at` has been followed. The only copies that come after it are those of `ended`.
@@ -94,20 +92,6 @@ pub spec fn is_past(
     }
 }
 
-proof fn node_stays_unfinished(
-  node: CountedNode,
-  whole: Expansion,
-  later: Expansion,
-  measure: Measure,
-) {
-  require is_unfinished(node, whole, measure), whole.pieces.is_prefix_of(later.pieces)
-  require later.unfinished.get(node.depth) == whole.unfinished.get(node.depth)
-  claim is_unfinished(node, later, measure)
-
-  start = whole.unfinished[node.depth].start
-  prove later.pieces[..start] == whole.pieces[..start]
-}
-
 pub proof fn following_goes_on(
   counted: Counted,
   at: Int,
@@ -127,22 +111,13 @@ pub proof fn following_goes_on(
 
   longer = whole.with_piece(digits_at(counted, at), typed.piece)
   next = expansion(counted, at + 1)
-  prove next
-    == if counted_texts.is_last_of_node(typed.piece) { longer.with_copies() } else { longer }
-  prove longer.pieces[..whole.pieces.size] == whole.pieces
-  prove every node in earlier { is_unfinished(node, longer, measure) } by {
-    node_stays_unfinished(node, whole, longer, measure)
-  }
+  prove every node in earlier { is_unfinished(node, longer, measure) }
 
   prove every node in nodes {
     is_unfinished(node, longer, measure) and node.depth < next.unfinished.size
   }
 
-  prove every node in nodes { is_unfinished(node, next, measure) } by {
-    node_stays_unfinished(node, longer, next, measure)
-  }
-
-  prove are_open_counts(nodes, next, measure)
+  prove every node in nodes { is_unfinished(node, next, measure) }
 }
 
 spec fn Scale.measure(self, counted: Counted) -> Measure {
@@ -199,5 +174,4 @@ proof fn weighing_goes_on(
   prove measure.of(longer.pieces) == weight
   if ended is some(node) { ending_adds_weight(node, longer, measure) }
   counted_texts.added_weight_grows(counted, at + 1, counted.size())
-  prove more > scale.room or next.measure(counted) == measure
 }

@@ -95,7 +95,6 @@ proof fn branch_hangs<Label: Owned>(
   decreases shape.level(node)
   claim shape.parent(top) == parent
 
-  shapes.parent_is_valid(shape, node)
   if top <= shape.parent(node) < end {
     branch_hangs(shape, nodes, parent, top, end, shape.parent(node))
   }
@@ -127,15 +126,11 @@ spec fn hangs_copy(shape: Shape, grown: Shape, top: Int, end: Int) -> Bool {
 proof fn copy_keeps_parent(shape: Shape, grown: Shape, top: Int, end: Int, node: Int) {
   require shape.is_valid(), hangs_copy(shape, grown, top, end), grown.has(node)
   claim grown.has_valid_parent(node)
-
-  shapes.parent_is_valid(shape, if shape.has(node) { node } else { node - shape.size() + top })
 }
 
 proof fn copy_keeps_links(shape: Shape, grown: Shape, top: Int, end: Int, node: Int) {
   require shape.is_valid(), hangs_copy(shape, grown, top, end), grown.has(node)
   claim grown.has_valid_links(node, grown.links_of(node).size)
-
-  shapes.links_are_valid(shape, if shape.has(node) { node } else { node - shape.size() + top })
 }
 
 proof fn copy_keeps_tree<Label: Owned>(

@@ -17,8 +17,6 @@ pub proof fn node_starts_at_head(pieces: [Piece], start: Int) {
   decreases pieces.size
   claim pieces_from(pieces, node_count(pieces[..start])) == pieces[start..]
 
-  prove node_count(pieces[..start]) < node_count(pieces[..start + 1]) <= node_count(pieces)
-
   if start < pieces.size - 1 { node_starts_at_head(pieces[..pieces.size - 1], start) }
 }
 
@@ -141,11 +139,9 @@ proof fn branch_is_grafted(
   prove before + pieces_from(pieces, top) == (before + pieces_from(earlier, top)) + [last]
   piece_is_drafted(has_root, before + pieces_from(earlier, top), last)
   if draft.open.size > host.open.size {
-    prove ends_in_branch(has_root, earlier, host.open, top)
     branch_is_grafted(has_root, before, host, earlier, top)
     graft_goes_on(host, draft, top, last)
   } else if last is :head(head) {
-    prove before + pieces_from(earlier, top) == before
     graft_begins(host, draft, head)
   }
 }
