@@ -13,7 +13,8 @@
 10. Reading gives a tree or a refusal for any text, however deep, and with the default limit on copies it never crashes, in any build. That supposes that there's room for a text that's itself huge, with its copies. The default limit is 1,000,000 added nodes, and no text is refused for the size of what's typed.
 11. A refusal's place is in the text as it was typed. It's the first character that no valid text could have there, or just past the end if the text stops short. A valid text whose counts ask for too many copies is refused at a count's `*`.
 12. In every build, the time to read a text grows about in step with the text and its copies.
-13. A program that imports the package can rely on each of its public promises, and be proved and released.
+13. In every build, a text with counts needs little more memory to read than the same text with its copies written out. One that's invalid or over the limit is refused without the cost of its copies.
+14. A program that imports the package can rely on each of its public promises, and be proved and released.
 
 ## Other rules
 - A form's nodes are numbered breadth first, from the root or from the one or two centers.

@@ -94,9 +94,9 @@ A node within brackets may have a count and a `*` before it. `kit{2*bolt 2*leg{f
 ### The limit on copies
 A few characters could ask for more memory than you have. So by default, a text's counts may add 1,000,000 nodes in all, where a node counts once more for each full 32 bytes of its label. Nodes that are typed out have no limit. A text that's otherwise valid is refused at the `*` of the count that goes over, taking counts in the order that their nodes end.
 
-The default's copies can take about 150 MB for each call, or 400 MB in JavaScript. So lower the limit for texts from strangers, as in `read(text, max_copies: 100_000)`. **A raised limit can exhaust memory,** and does so sooner in JavaScript and Wasm.
+The default's copies can take about 120 MB for each call, or 200 MB in JavaScript. So lower the limit for texts from strangers, as in `read(text, max_copies: 100_000)`. **A raised limit can exhaust memory,** and does so sooner in JavaScript and Wasm.
 
-**A text that's itself huge can exhaust memory too,** since its copies come on top of what's typed. One of hundreds of megabytes can do so with counts that are within the limit.
+**A text that's itself huge can exhaust memory too,** with or without counts, and in JavaScript that ends the whole program. A text with counts needs about the memory that it would with its copies written out, and most of that is for the tree. A node with a short label takes up to about 140 bytes natively, 180 in Wasm and 400 in JavaScript. So tens of megabytes of text can be too much. Wasm has no room for a list of 34 million leaves, which is 68 MB of text. JavaScript, with a heap of 4 GB, has none for a chain of 17 million nodes, which is 51 MB.
 
 ## What's proved
 Two trees are *equal* if renumbering the nodes, and rearranging each one's links as it allows, turns one into the other.
@@ -123,6 +123,7 @@ Your own proofs can rely on these promises, and Stet then proves them again for 
 - Texts, characters, tuples and records as labels give the answers that Ints do, and floats can't be compared as labels.
 - The calls are quick on trees of 300,000 nodes and texts of a million. The O(n log n) bound itself isn't checked.
 - In native, JavaScript and Wasm builds, the default limit's copies fit in memory, and reading time grows in step with a text and its copies.
+- Natively, a large text with counts takes little more memory than with its copies written out. A text that's refused has none of its copies made.
 
 The tests also compare the proved rules with slow models, in case a definition is wrong.
 
@@ -136,4 +137,4 @@ The tests also compare the proved rules with slow models, in case a definition i
 | test/ | Programs and scripts that try large inputs and the other builds. |
 | NOTES.md | The rules that must always hold. |
 
-Check a change with `stet prove --thorough` and `stet test --thorough --scripts`. After changing a claim or a proof, also run slow/importers.sh, which takes about ten minutes.
+Check a change with `stet prove --thorough` and `stet test --thorough --scripts`. After changing a claim or a proof, also run slow/importers.sh, which takes about ten minutes. After changing how texts are read, run slow/huge_texts.sh, which needs some 3 GB.

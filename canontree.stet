@@ -149,7 +149,7 @@ pub fn write(form: Form<Text>) -> Text {
 //
 // A count, as in `k{4*bolt}`, reads as if its copies were written out. A text is refused if they'd
 // add over `max_copies` nodes, where a node counts once more for each 32 bytes of its label. Copies
-// within the default can take up to about 400 MB, and a raised limit can exhaust memory.
+// within the default can take up to about 200 MB, and a raised limit can exhaust memory.
 pub fn read(text: Str, max_copies: Size = 1_000_000) -> Tree<Text> fails InvalidText {
   claim never panics
   claim terminates
